@@ -1,0 +1,9 @@
+// The kinds of value that several routes take.
+import server/owned
+
+pub type Name = Text
+  where 1 <= it.char_count() <= 200 and not it.is_blank() and it == it.trim(),
+    "must be 1 to 200 characters, with no space at either end"
+
+// Reads a list's `after` and `limit` from the query string.
+pub type Paging = owned.Wanted<100>

@@ -1,0 +1,42 @@
+// Steps for the tests that run the real server beside an empty database, on a simulated network
+// and clock. The clock starts on 2027-03-01, just after 09:00 UTC.
+import json
+import server/db { Schema }
+import server/scenarios { Reply, TestClient, as_user }
+import server/test_db
+import ./database
+import ./main
+
+const admin_token: Str = "the admin's token for tests"
+
+pub fn with_server(scene: fn()) {
+  test_db.run(main.main, database.Migrations.steps, settings: ["ADMIN_TOKEN={admin_token}"], scene)
+}
+
+fn with_token(name: Str, token: Str) -> TestClient {
+  as_user(name).with_header("authorization", "Bearer {token}")
+}
+
+pub fn supervisor() -> TestClient { with_token("admin", admin_token) }
+
+pub fn technician(name: Str) -> TestClient {
+  body = json.object().put("name", name).put("role", "technician").finish()
+  id = created(supervisor().post("/accounts", body))
+  with_token(name, supervisor().post("/accounts/{id}/token", "").text_at("token"))
+}
+
+// Returns the id of what a request has made.
+pub fn created(reply: Reply) -> Int {
+  expect reply.status() == 201
+  reply.int_at("id")
+}
+
+// Returns the code of a 409.
+pub fn conflict(reply: Reply) -> Text {
+  expect reply.status() == 409
+  reply.text_at("code")
+}
+
+pub fn new_building(name: Str) -> Int {
+  created(supervisor().post("/buildings", json.object().put("name", name).finish()))
+}
