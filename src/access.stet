@@ -67,3 +67,15 @@ pub Buildings is row_ids.Table {
 pub fn buildings() -> sql.Rows<Buildings> { Buildings.rows().read_only() }
 
 pub fn buildings_for(_: Staff<Text>) -> sql.Writable<Buildings, sql.Everyone> { Buildings.rows() }
+
+pub type Machines {}
+Machines is tables.Shared { name = "machine" }
+
+pub Machines is row_ids.Table {
+  Key = Int
+  fn column() -> row_ids.Column { Machines.whole().ids_in("id") }
+}
+
+pub fn machines() -> sql.Rows<Machines> { Machines.rows().read_only() }
+
+pub fn machines_for(_: Staff<Text>) -> sql.Writable<Machines, sql.Everyone> { Machines.rows() }

@@ -16,6 +16,10 @@ pub fn add_routes(edit router: http.Router<Text>) {
 
 pub data Building is Json, Row { id: Id<Buildings>, name: Text }
 
+pub fn find(edit tx: Tx, id: Int) -> Building {
+  tx.find<Building>(access.buildings(), id) else fail error.not_found("there's no such building")
+}
+
 fn list_buildings(_: SignedIn<Text>, paging: Paging) -> Page<Building> {
   db.page<Building>(access.buildings(), "id", paging.page())
 }

@@ -27,5 +27,18 @@ pub Migrations is db.Schema {
       "create_building",
       "create table building (id bigserial primary key, name text not null unique)",
     ),
+    db.step(
+      "create_machine",
+      """
+        create table machine (
+          id bigserial primary key,
+          building_id bigint not null references building,
+          name text not null,
+          gas text not null,
+          full_charge_g bigint not null check (full_charge_g > 0),
+          starts_empty boolean not null,
+          unique (building_id, name))
+        """,
+    ),
   ]
 }

@@ -1,6 +1,12 @@
 // The kinds of value that several routes take.
 import server/owned
 
+// A thousand tonnes, which is far more than any chiller or tank holds.
+const max_grams = 1_000_000_000
+
+pub type Grams = Int where 0 <= it <= max_grams
+pub type PositiveGrams = Int where 1 <= it <= max_grams
+
 pub type Name = Text
   where 1 <= it.char_count() <= 200 and not it.is_blank() and it == it.trim(),
     "must be 1 to 200 characters, with no space at either end"

@@ -40,3 +40,31 @@ pub fn conflict(reply: Reply) -> Text {
 pub fn new_building(name: Str) -> Int {
   created(supervisor().post("/buildings", json.object().put("name", name).finish()))
 }
+
+pub fn machine_body(
+  building_id: Int,
+  name: Str,
+  gas: Str = "R-410A",
+  full_charge_g: Int = 10_000,
+  starts_empty: Bool = false,
+) -> Text {
+  json.object()
+    .put("building_id", building_id)
+    .put("name", name)
+    .put("gas", gas)
+    .put("full_charge_g", full_charge_g)
+    .put("starts_empty", starts_empty)
+    .finish()
+}
+
+// Its full charge is 10 kg.
+pub fn new_machine(
+  building_id: Int,
+  name: Str,
+  gas: Str = "R-410A",
+  starts_empty: Bool = false,
+) -> Int {
+  created(
+    supervisor().post("/machines", machine_body(building_id, name, gas, starts_empty: starts_empty))
+  )
+}
