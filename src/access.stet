@@ -79,3 +79,19 @@ pub Machines is row_ids.Table {
 pub fn machines() -> sql.Rows<Machines> { Machines.rows().read_only() }
 
 pub fn machines_for(_: Staff<Text>) -> sql.Writable<Machines, sql.Everyone> { Machines.rows() }
+
+pub type Cylinders {}
+
+Cylinders is tables.Shared {
+  name = "cylinder"
+  fixed = ["opening_g", "opened_at"]
+}
+
+pub Cylinders is row_ids.Table {
+  Key = Int
+  fn column() -> row_ids.Column { Cylinders.whole().ids_in("id") }
+}
+
+pub fn cylinders() -> sql.Rows<Cylinders> { Cylinders.rows().read_only() }
+
+pub fn cylinders_for(_: Staff<Text>) -> sql.Writable<Cylinders, sql.Everyone> { Cylinders.rows() }

@@ -40,5 +40,18 @@ pub Migrations is db.Schema {
           unique (building_id, name))
         """,
     ),
+    db.step(
+      "create_cylinder",
+      """
+        create table cylinder (
+          id bigserial primary key,
+          serial text not null unique,
+          gas text not null,
+          tare_g bigint not null check (tare_g >= 0),
+          fill_limit_g bigint not null check (fill_limit_g > 0),
+          opening_g bigint not null check (opening_g >= tare_g),
+          opened_at timestamptz not null)
+        """,
+    ),
   ]
 }

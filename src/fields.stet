@@ -1,4 +1,5 @@
 // The kinds of value that several routes take.
+import error
 import server/owned
 
 // A thousand tonnes, which is far more than any chiller or tank holds.
@@ -13,3 +14,13 @@ pub type Name = Text
 
 // Reads a list's `after` and `limit` from the query string.
 pub type Paging = owned.Wanted<100>
+
+// Replies show milliseconds, so no time is kept more finely. A client can then send one back.
+pub fn now() -> Moment { Clock.now().round_down(1ms) }
+
+// The time of something that has already happened, which is now unless the caller says otherwise.
+pub fn past_or_now(field: Str, given: Moment?) -> Moment {
+  at = given else return now()
+  possible: Moment? = if Moment.epoch() <= at <= Clock.now() { at.round_down(1ms) } else { none }
+  error.check_field(field, possible, "can't be in the future, or before 1970")
+}

@@ -12,6 +12,7 @@ import server/http
 import ./access { Role }
 import ./accounts
 import ./buildings
+import ./cylinders
 import ./database
 import ./machines
 
@@ -19,6 +20,7 @@ fn add_routes(edit router: http.Router<Text>) {
   accounts.add_routes(edit router)
   buildings.add_routes(edit router)
   machines.add_routes(edit router)
+  cylinders.add_routes(edit router)
   router.health("/healthz", () => true)
 }
 

@@ -68,3 +68,24 @@ pub fn new_machine(
     supervisor().post("/machines", machine_body(building_id, name, gas, starts_empty: starts_empty))
   )
 }
+
+// It weighs 8 kg when it's empty, and may hold 20 kg of gas.
+pub fn cylinder_body(
+  serial: Str,
+  opening_g: Int,
+  gas: Str = "R-410A",
+  opened_at: Str = "2024-01-01T00:00:00Z",
+) -> Text {
+  json.object()
+    .put("serial", serial)
+    .put("gas", gas)
+    .put("tare_g", 8_000)
+    .put("fill_limit_g", 20_000)
+    .put("opening_g", opening_g)
+    .put("opened_at", opened_at)
+    .finish()
+}
+
+pub fn new_cylinder(serial: Str, opening_g: Int, gas: Str = "R-410A") -> Int {
+  created(supervisor().post("/cylinders", cylinder_body(serial, opening_g, gas)))
+}

@@ -1,0 +1,74 @@
+// The shared cylinders. Every weight is what the scale reads, with the cylinder itself included,
+// except the fill limit, which is a weight of gas.
+import error
+import json { Json }
+import sql { Row }
+import server/db { Page, Tx }
+import server/http { Created, SignedIn, Staff }
+import server/row_ids { Id }
+import server/verbs { Verbs }
+import ./access { Cylinders }
+import ./fields { Grams, Name, Paging, PositiveGrams }
+import ./gases { GasName }
+
+pub fn add_routes(edit router: http.Router<Text>) {
+  router.read("GET /cylinders", list_cylinders)
+  router.query("GET /cylinders/:id", show_cylinder)
+  router.change("POST /cylinders", add_cylinder)
+}
+
+pub data Cylinder is Json, Row {
+  id: Id<Cylinders>,
+  serial: Text,
+  gas: Text,
+  tare_g: Grams,
+  fill_limit_g: PositiveGrams,
+  opening_g: Grams,  // Its history starts with this weight, at `opened_at`.
+  opened_at: Moment,
+}
+
+pub fn find(edit tx: Tx, id: Int) -> Cylinder {
+  tx.find<Cylinder>(access.cylinders(), id) else fail error.not_found("there's no such cylinder")
+}
+
+// A weight under the tare can only be a mistake, such as kilograms typed for grams.
+pub fn check_not_under_tare(weight_g: Grams, tare_g: Grams) {
+  if weight_g < tare_g {
+    fail error.bad_request(
+      "{weight_g} g is less than the empty cylinder's {tare_g} g",
+      code: "under_tare",
+    )
+  }
+}
+
+fn list_cylinders(_: SignedIn<Text>, paging: Paging) -> Page<Cylinder> {
+  db.page<Cylinder>(access.cylinders(), "id", paging.page())
+}
+
+fn show_cylinder(_: SignedIn<Text>, edit tx: Tx, id: Int) -> Cylinder { find(edit tx, id) }
+
+data NewCylinder is Json {
+  serial: Name,
+  gas: GasName,
+  tare_g: Grams,
+  fill_limit_g: PositiveGrams,
+  opening_g: Grams,
+  opened_at: Moment? = none,
+}
+
+fn add_cylinder(supervisor: Staff<Text>, edit tx: Tx, new: NewCylinder) -> Created<Cylinder> {
+  check_not_under_tare(new.opening_g, new.tare_g)
+  opened_at = fields.past_or_now("opened_at", new.opened_at)
+  added = tx.execute_one<Cylinder>("""
+    insert into {access.cylinders_for(supervisor)}
+      (serial, gas, tare_g, fill_limit_g, opening_g, opened_at)
+    values ({new.serial}, {gases.standard_spelling(new.gas)}, {new.tare_g}, {new.fill_limit_g},
+      {new.opening_g}, {opened_at})
+    on conflict (serial) do nothing returning *
+    """)
+  Created(added else fail serial_taken())
+}
+
+fn serial_taken() -> error.Error {
+  error.conflict("another cylinder has that serial", code: "serial_taken")
+}
