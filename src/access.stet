@@ -38,6 +38,10 @@ pub fn sign_in(request: http.SignInRequest, admin_token: keys.Key) -> auth.SignI
   })
 }
 
+pub fn account_id(caller: SignedIn<Text>) -> Int {
+  caller.id.to_int() else panic("sign_in only returns the ids of accounts")
+}
+
 // ## Tables
 
 pub type Accounts {}
@@ -95,3 +99,10 @@ pub Cylinders is row_ids.Table {
 pub fn cylinders() -> sql.Rows<Cylinders> { Cylinders.rows().read_only() }
 
 pub fn cylinders_for(_: Staff<Text>) -> sql.Writable<Cylinders, sql.Everyone> { Cylinders.rows() }
+
+pub type Entries {}
+Entries is tables.Shared { name = "entry" }
+
+pub fn entries() -> sql.Rows<Entries> { Entries.rows().read_only() }
+
+pub fn entries_to_add() -> sql.Writable<Entries, sql.Everyone> { Entries.rows() }

@@ -1,6 +1,7 @@
 // The shared cylinders. Every weight is what the scale reads, with the cylinder itself included,
 // except the fill limit, which is a weight of gas.
 import error
+import format { Flat }
 import json { Json }
 import sql { Row }
 import server/db { Page, Tx }
@@ -8,12 +9,15 @@ import server/http { Created, SignedIn, Staff }
 import server/row_ids { Id }
 import server/verbs { Verbs }
 import ./access { Cylinders }
+import ./entries
 import ./fields { Grams, Name, Paging, PositiveGrams }
 import ./gases { GasName }
+import ./ledger { Balance, Entry, Gap }
 
 pub fn add_routes(edit router: http.Router<Text>) {
-  router.read("GET /cylinders", list_cylinders)
+  router.query("GET /cylinders", list_cylinders)
   router.query("GET /cylinders/:id", show_cylinder)
+  router.query("GET /cylinders/:id/history", show_history)
   router.change("POST /cylinders", add_cylinder)
 }
 
@@ -41,11 +45,38 @@ pub fn check_not_under_tare(weight_g: Grams, tare_g: Grams) {
   }
 }
 
-fn list_cylinders(_: SignedIn<Text>, paging: Paging) -> Page<Cylinder> {
-  db.page<Cylinder>(access.cylinders(), "id", paging.page())
+data CylinderView is Json { cylinder: Flat<Cylinder>, weight_g: Grams, contents_g: Int }
+
+fn view(edit tx: Tx, cylinder: Cylinder) -> CylinderView {
+  weight_g = entries.latest_weight(edit tx, cylinder)
+  CylinderView { cylinder: Flat(cylinder), weight_g, contents_g: weight_g - cylinder.tare_g }
 }
 
-fn show_cylinder(_: SignedIn<Text>, edit tx: Tx, id: Int) -> Cylinder { find(edit tx, id) }
+fn list_cylinders(_: SignedIn<Text>, edit tx: Tx, paging: Paging) -> Page<CylinderView> {
+  page = tx.page<Cylinder>(access.cylinders(), "id", paging.page())
+  Page { items: page.items.map(cylinder => view(edit tx, cylinder)), next: page.next }
+}
+
+fn show_cylinder(_: SignedIn<Text>, edit tx: Tx, id: Int) -> CylinderView {
+  cylinder = find(edit tx, id)
+  view(edit tx, cylinder)
+}
+
+data HistoryLine is Json { entry: Flat<Entry>, gap: Gap }
+data History is Json { balance: Balance, entries: List<HistoryLine> }
+
+fn show_history(_: SignedIn<Text>, edit tx: Tx, id: Int) -> History {
+  cylinder = find(edit tx, id)
+  history = entries.of_cylinder(edit tx, cylinder)
+  statement = ledger.statement(cylinder.opening_g, history)
+  History {
+    balance: statement.balance,
+    entries: List.filled_by(history.size, at => HistoryLine {
+      entry: Flat(history[at]),
+      gap: statement.gaps[at],
+    }),
+  }
+}
 
 data NewCylinder is Json {
   serial: Name,

@@ -1,5 +1,6 @@
 // The tables, and the rules that the database keeps whichever route writes to them.
 import server/db
+import server/db_rules
 import server/idempotency_sql
 
 pub type Migrations {}
@@ -52,6 +53,36 @@ pub Migrations is db.Schema {
           opening_g bigint not null check (opening_g >= tare_g),
           opened_at timestamptz not null)
         """,
+    ),
+    db.step(
+      "create_entry",
+      """
+        create table entry (
+          id bigserial primary key,
+          kind text not null,
+          cylinder_id bigint not null references cylinder,
+          machine_id bigint references machine,
+          before_g bigint not null check (before_g >= 0),
+          after_g bigint not null check (after_g >= 0),
+          done_at timestamptz not null,
+          recorded_by bigint not null references account,
+          recorded_at timestamptz not null default now(),
+          constraint weight_moves_as_its_kind_says check (
+            kind in ('add', 'reclaim') and after_g <= before_g
+            or kind in ('recover', 'refill') and after_g >= before_g
+            or kind = 'check' and after_g = before_g),
+          constraint only_jobs_have_a_machine check (
+            (kind in ('add', 'recover')) = (machine_id is not null)));
+        create index entry_by_cylinder on entry (cylinder_id, done_at, id);
+        create index entry_by_machine on entry (machine_id, done_at, id)
+        """,
+    ),
+    db_rules.on_update("entry_is_never_changed", "entry", "false"),
+    db_rules.on_delete("entry_is_never_erased", "entry", "false"),
+    db_rules.on_update(
+      "opening_is_never_changed",
+      "cylinder",
+      "new.opening_g = old.opening_g and new.opened_at = old.opened_at",
     ),
   ]
 }

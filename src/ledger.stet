@@ -33,6 +33,7 @@ pub data Entry is Json, Row {
   after_g: Grams,
   done_at: Moment,
   recorded_by: Int,
+  recorded_at: Moment,
 } where kind.allows(before_g, after_g)
 
 pub fn Entry.moved_g(self) -> Grams {

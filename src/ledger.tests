@@ -8,6 +8,7 @@ fn weighed(kind: Kind, before_g: Grams, after_g: Grams) -> Entry {
     after_g,
     done_at: Moment.epoch(),
     recorded_by: 1,
+    recorded_at: Moment.epoch(),
   }
 }
 

@@ -15,12 +15,14 @@ import ./buildings
 import ./cylinders
 import ./database
 import ./machines
+import ./stock
 
 fn add_routes(edit router: http.Router<Text>) {
   accounts.add_routes(edit router)
   buildings.add_routes(edit router)
   machines.add_routes(edit router)
   cylinders.add_routes(edit router)
+  stock.add_routes(edit router)
   router.health("/healthz", () => true)
 }
 

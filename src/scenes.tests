@@ -89,3 +89,9 @@ pub fn cylinder_body(
 pub fn new_cylinder(serial: Str, opening_g: Int, gas: Str = "R-410A") -> Int {
   created(supervisor().post("/cylinders", cylinder_body(serial, opening_g, gas)))
 }
+
+pub fn weigh(client: TestClient, cylinder_id: Int, weight_g: Int, done_at: Str? = none) -> Reply {
+  var body = json.object().put("weight_g", weight_g)
+  if done_at is some(at) { body = body.put("done_at", at) }
+  client.post("/cylinders/{cylinder_id}/checks", body.finish())
+}

@@ -1,0 +1,59 @@
+// The stored weighings. Rows are only ever added, and everything else is worked out from them.
+import error
+import server/db { Tx }
+import server/http { SignedIn }
+import server/row
+import ./access
+import ./cylinders { Cylinder }
+import ./fields { Grams }
+import ./ledger { Entry, Kind }
+
+pub data NewEntry {
+  kind: Kind,
+  before_g: Grams,
+  after_g: Grams,
+  done_at: Moment?,
+  machine_id: Int? = none,
+}
+
+// An entry may be recorded late, and then takes its place by when it was done.
+pub fn record(edit tx: Tx, by: SignedIn<Text>, cylinder: Cylinder, new: NewEntry) -> Entry {
+  if not new.kind.allows(new.before_g, new.after_g) {
+    fail error.bad_request(
+      "the cylinder's weight moved the wrong way for that",
+      code: "wrong_direction",
+    )
+  }
+
+  cylinders.check_not_under_tare(min(new.before_g, new.after_g), cylinder.tare_g)
+  done_at = fields.past_or_now("done_at", new.done_at)
+  if done_at < cylinder.opened_at {
+    fail error.bad_request(
+      "that's before the cylinder's history was opened",
+      code: "before_opening",
+    )
+  }
+
+  row.required(tx.execute_one<Entry>("""
+    insert into {access.entries_to_add()}
+      (kind, cylinder_id, machine_id, before_g, after_g, done_at, recorded_by)
+    values ({new.kind}, {cylinder.id}, {new.machine_id}, {new.before_g}, {new.after_g}, {done_at},
+      {access.account_id(by)})
+    returning *
+    """))
+}
+
+pub fn of_cylinder(edit tx: Tx, cylinder: Cylinder) -> List<Entry> {
+  tx.all<Entry>(
+    "select * from {access.entries()} where cylinder_id = {cylinder.id} order by done_at, id"
+  )
+}
+
+// What the cylinder weighed when it was last on a scale.
+pub fn latest_weight(edit tx: Tx, cylinder: Cylinder) -> Grams {
+  latest = tx.one<Grams>("""
+    select after_g from {access.entries()} where cylinder_id = {cylinder.id}
+    order by done_at desc, id desc limit 1
+    """)
+  latest else cylinder.opening_g
+}
