@@ -1,0 +1,105 @@
+// A machine's true loss. A leak can't be weighed, so it's known by the gas that has to be added to
+// make up for it: whatever is neither returned gas nor the first fill.
+import json { Json }
+import ./fields { Grams }
+import ./ledger { Entry }
+
+// What one job meant for its machine. The gas that it added is in three parts.
+pub data Split is Json { returned_g: Grams, first_fill_g: Grams, lost_g: Grams }
+
+spec fn added(job: Entry) -> Int {
+  if job.kind == :add { job.before_g - job.after_g } else { 0 }
+}
+
+spec fn recovered(job: Entry) -> Int {
+  if job.kind == :recover { job.after_g - job.before_g } else { 0 }
+}
+
+spec fn total_added(jobs: [Entry]) -> Int { jobs.sum(job => added(job)) }
+spec fn total_recovered(jobs: [Entry]) -> Int { jobs.sum(job => recovered(job)) }
+spec fn total_returned(splits: [Split]) -> Int { splits.sum(split => split.returned_g) }
+spec fn total_first_fill(splits: [Split]) -> Int { splits.sum(split => split.first_fill_g) }
+spec fn total_lost(splits: [Split]) -> Int { splits.sum(split => split.lost_g) }
+
+// The rule for one job, given the gas that's out of the machine and its first fill so far.
+spec fn is_fair_split(
+  split: Split,
+  job: Entry,
+  out_g: Int,
+  filled_g: Int,
+  first_charge_g: Int,
+) -> Bool {
+  new_g = added(job) - split.returned_g
+  split.returned_g == min(added(job), out_g)
+    and split.first_fill_g + split.lost_g == new_g
+    and split.first_fill_g
+      == if first_charge_g > 0 and filled_g == 0 {
+        new_g
+      } else {
+        min(new_g, max(first_charge_g - filled_g, 0))
+      }
+}
+
+spec fn follows_rule(splits: [Split], jobs: [Entry], first_charge_g: Int) -> Bool {
+  splits.size <= jobs.size and every at in 0..splits.size {
+    is_fair_split(
+      splits[at],
+      jobs[at],
+      total_recovered(jobs[..at]) - total_returned(splits[..at]),
+      total_first_fill(splits[..at]),
+      first_charge_g,
+    )
+  }
+}
+
+// Whether the machine was ever given more than had been taken from it, plus its first charge.
+spec fn was_topped_up(jobs: [Entry], count: Int, first_charge_g: Int) -> Bool {
+  any end in 0..=min(count, jobs.size) {
+    total_added(jobs[..end]) > total_recovered(jobs[..end]) + first_charge_g
+  }
+}
+
+// Returns a Split for each of one machine's jobs, which are in the order in which they were done.
+// `first_charge_g` is its full charge if it started empty, and otherwise 0.
+//
+// Recovered gas is credited by weight. It may come back from any cylinder, however much later.
+pub fn split_jobs(first_charge_g: Grams, jobs: [Entry]) -> List<Split> {
+  claim result.size == jobs.size and follows_rule(result, jobs, first_charge_g)
+
+  // No leak is invented: a machine that only got its first charge and its own gas back lost
+  // nothing.
+  claim total_lost(result) == 0 or was_topped_up(jobs, jobs.size, first_charge_g)
+
+  // No leak is hidden: no more is excused than was taken out, apart from an empty machine's fill.
+  claim total_lost(result) >= total_added(jobs) - total_recovered(jobs) - total_first_fill(result)
+  claim first_charge_g > 0 or total_first_fill(result) == 0
+
+  var splits = List<Split>(), out_g = 0, filled_g = 0
+  for at, job in jobs {
+    invariant splits.size == at and follows_rule(splits, jobs, first_charge_g)
+    invariant 0 <= out_g and out_g == total_recovered(jobs[..at]) - total_returned(splits)
+    invariant 0 <= filled_g and filled_g == total_first_fill(splits)
+    invariant first_charge_g > 0 or filled_g == 0
+    invariant total_added(jobs[..at]) == total_returned(splits) + filled_g + total_lost(splits)
+    invariant total_lost(splits) == 0 or was_topped_up(jobs, at, first_charge_g)
+
+    added_g = if job.kind == :add { job.moved_g() } else { 0 }
+    if job.kind == :recover { out_g += job.moved_g() }
+
+    returned_g = min(added_g, out_g)
+    new_g = added_g - returned_g
+    first_fill_g = first_fill_part(new_g, filled_g, first_charge_g)
+    splits.push(Split { returned_g, first_fill_g, lost_g: new_g - first_fill_g })
+    out_g -= returned_g
+    filled_g += first_fill_g
+  }
+
+  splits
+}
+
+// The first addition is taken whole, since long pipes need more than the nameplate says. Later ones
+// count up to the full charge, since a chiller takes several cylinders.
+fn first_fill_part(new_g: Grams, filled_g: Int, first_charge_g: Grams) -> Grams {
+  if first_charge_g > 0 and filled_g == 0 { return new_g }
+  min(new_g, max(first_charge_g - filled_g, 0))
+}

@@ -1,0 +1,66 @@
+// Gas that goes into the machine is positive, and gas that comes out is negative.
+fn jobs_of(flows: [Int]) -> List<Entry> {
+  flows.map(grams => Entry {
+    id: 1,
+    kind: if grams < 0 { :recover } else { :add },
+    cylinder_id: 1,
+    machine_id: 1,
+    before_g: 50_000,
+    after_g: 50_000 - grams,
+    done_at: Moment.epoch(),
+    recorded_by: 1,
+    recorded_at: Moment.epoch(),
+  })
+}
+
+fn losses(first_charge_g: Grams, flows: [Int]) -> List<Int> {
+  split_jobs(first_charge_g, jobs_of(flows)).map(split => Int(split.lost_g))
+}
+
+test "gas that's put back isn't a leak, but any more is" {
+  expect losses(0, [-3_000, 3_000]) == [0, 0]
+  expect losses(0, [-3_000, 5_000]) == [0, 2_000]
+  expect losses(0, [-1_000, -2_000, 2_500, 501]) == [0, 0, 0, 1]
+}
+
+test "a recovery excuses gas only once, and never an earlier top-up" {
+  expect losses(0, [-500, 500, 500]) == [0, 0, 500]
+  expect losses(0, [500, -500]) == [500, 0]
+}
+
+test "a first fill isn't a leak, whatever its size or number of cylinders" {
+  expect losses(5_000, [5_200, 100]) == [0, 100]
+  expect losses(5_000, [0, 5_200]) == [0, 0]
+  expect losses(5_000, [2_000, 2_000, 1_000, 100]) == [0, 0, 0, 100]
+  expect losses(5_000, [2_000, -2_000, 5_000, 100]) == [0, 0, 0, 100]
+}
+
+test "a machine that's emptied doesn't get a second first fill" {
+  expect losses(5_000, [5_000, -4_000, 5_000]) == [0, 0, 1_000]
+}
+
+type Step = leak(u8) | take_out(u8) | put_back(u8) | fill_up
+
+// This follows the real gas, which the service never sees.
+test "once a machine is full again, its loss is what really leaked" (
+  starts_empty: Bool,
+  steps: List<Step>,
+) {
+  full_g = 600
+  var flows: List<Int> = if starts_empty { [full_g] } else { [] }
+  var inside_g = full_g, leaked_g = 0
+  for step in steps {
+    change_g = match step {
+      :leak(grams) | :take_out(grams) => -min(Int(grams), inside_g)
+      :put_back(grams) => min(Int(grams), full_g - inside_g)
+      :fill_up => full_g - inside_g
+    }
+
+    inside_g += change_g
+    if step is :leak(_) { leaked_g -= change_g } else { flows.push(change_g) }
+
+    reported_g = losses(if starts_empty { 600 } else { 0 }, flows).sum()
+    expect reported_g <= leaked_g
+    if inside_g == full_g { expect reported_g == leaked_g }
+  }
+}
