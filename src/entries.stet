@@ -7,6 +7,7 @@ import ./access
 import ./cylinders { Cylinder }
 import ./fields { Grams }
 import ./ledger { Entry, Kind }
+import ./machines { Machine }
 
 pub data NewEntry {
   kind: Kind,
@@ -46,6 +47,12 @@ pub fn record(edit tx: Tx, by: SignedIn<Text>, cylinder: Cylinder, new: NewEntry
 pub fn of_cylinder(edit tx: Tx, cylinder: Cylinder) -> List<Entry> {
   tx.all<Entry>(
     "select * from {access.entries()} where cylinder_id = {cylinder.id} order by done_at, id"
+  )
+}
+
+pub fn of_machine(edit tx: Tx, machine: Machine) -> List<Entry> {
+  tx.all<Entry>(
+    "select * from {access.entries()} where machine_id = {machine.id} order by done_at, id"
   )
 }
 

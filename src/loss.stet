@@ -103,3 +103,33 @@ fn first_fill_part(new_g: Grams, filled_g: Int, first_charge_g: Grams) -> Grams 
   if first_charge_g > 0 and filled_g == 0 { return new_g }
   min(new_g, max(first_charge_g - filled_g, 0))
 }
+
+pub const year = 24h * 365
+
+// Gas that a machine is known to have lost, dated by the job that replaced it.
+pub data Leak { at: Moment, grams: Grams }
+
+// Returns one for each job, even if it's of no grams.
+pub fn find_leaks(first_charge_g: Grams, jobs: [Entry]) -> List<Leak> {
+  claim result.size == jobs.size and every at in 0..jobs.size {
+    result[at] == Leak { at: jobs[at].done_at, grams: split_jobs(first_charge_g, jobs)[at].lost_g }
+  }
+
+  splits = split_jobs(first_charge_g, jobs)
+  List.filled_by(jobs.size, at => Leak { at: jobs[at].done_at, grams: splits[at].lost_g })
+}
+
+pub spec fn lost_in_year(leaks: [Leak], end: Moment) -> Int {
+  leaks.sum(leak => if 0 <= end.micros() - leak.at.micros() < 365 * 86_400_000_000 {
+    leak.grams
+  } else {
+    0
+  })
+}
+
+// The loss over the year that ends at `end`. A leak that's exactly a year old has dropped out.
+pub fn yearly_loss(leaks: [Leak], end: Moment) -> Int {
+  claim result == lost_in_year(leaks, end)
+
+  leaks.sum(leak => if 0s <= end - leak.at < year { Int(leak.grams) } else { 0 })
+}

@@ -64,3 +64,10 @@ test "once a machine is full again, its loss is what really leaked" (
     if inside_g == full_g { expect reported_g == leaked_g }
   }
 }
+
+test "a leak counts from the moment of its job, for 365 days" {
+  at = Moment.epoch()
+  leaks = [Leak { at, grams: 7 }]
+  expect [at - 1ms, at, at + year - 1ms, at + year].map(end => yearly_loss(leaks, end))
+    == [0, 7, 7, 0]
+}

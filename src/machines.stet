@@ -1,5 +1,6 @@
 // The cooling equipment.
 import error
+import format { Flat }
 import json { Json }
 import sql { Row }
 import server/db { Page, Tx }
@@ -8,12 +9,16 @@ import server/row_ids { Id }
 import server/verbs { Verbs }
 import ./access { Machines }
 import ./buildings
-import ./fields { Name, Paging, PositiveGrams }
+import ./entries
+import ./fields { Grams, Name, Paging, PositiveGrams }
 import ./gases { GasName }
+import ./ledger { Entry }
+import ./loss { Leak, Split }
 
 pub fn add_routes(edit router: http.Router<Text>) {
-  router.read("GET /machines", list_machines)
+  router.query("GET /machines", list_machines)
   router.query("GET /machines/:id", show_machine)
+  router.query("GET /machines/:id/history", show_history)
   router.change("POST /machines", add_machine)
 }
 
@@ -30,15 +35,52 @@ pub fn find(edit tx: Tx, id: Int) -> Machine {
   tx.find<Machine>(access.machines(), id) else fail error.not_found("there's no such machine")
 }
 
-data Filter is http.Query { building_id: Int? = none }
-
-fn list_machines(_: SignedIn<Text>, filter: Filter, paging: Paging) -> Page<Machine> {
-  var rows = access.machines()
-  if filter.building_id is some(id) { rows = rows.where("building_id = {id}") }
-  db.page<Machine>(rows, "id", paging.page())
+fn Machine.first_charge_g(self) -> Grams {
+  if @starts_empty { @full_charge_g } else { 0 }
 }
 
-fn show_machine(_: SignedIn<Text>, edit tx: Tx, id: Int) -> Machine { find(edit tx, id) }
+pub fn find_leaks(edit tx: Tx, machine: Machine) -> List<Leak> {
+  loss.find_leaks(machine.first_charge_g(), entries.of_machine(edit tx, machine))
+}
+
+// `lost_g` is its loss over the last year.
+pub data MachineView is Json { machine: Flat<Machine>, lost_g: Int }
+
+fn view(edit tx: Tx, machine: Machine) -> MachineView {
+  lost_g = loss.yearly_loss(find_leaks(edit tx, machine), fields.now())
+  MachineView { machine: Flat(machine), lost_g }
+}
+
+data Filter is http.Query { building_id: Int? = none }
+
+fn list_machines(
+  _: SignedIn<Text>,
+  edit tx: Tx,
+  filter: Filter,
+  paging: Paging,
+) -> Page<MachineView> {
+  var rows = access.machines()
+  if filter.building_id is some(id) { rows = rows.where("building_id = {id}") }
+  page = tx.page<Machine>(rows, "id", paging.page())
+  Page { items: page.items.map(machine => view(edit tx, machine)), next: page.next }
+}
+
+fn show_machine(_: SignedIn<Text>, edit tx: Tx, id: Int) -> MachineView {
+  machine = find(edit tx, id)
+  view(edit tx, machine)
+}
+
+data HistoryLine is Json { job: Flat<Entry>, split: Split }
+data History is Json { jobs: List<HistoryLine> }
+
+fn show_history(_: SignedIn<Text>, edit tx: Tx, id: Int) -> History {
+  machine = find(edit tx, id)
+  jobs = entries.of_machine(edit tx, machine)
+  splits = loss.split_jobs(machine.first_charge_g(), jobs)
+  History {
+    jobs: List.filled_by(jobs.size, at => HistoryLine { job: Flat(jobs[at]), split: splits[at] }),
+  }
+}
 
 // `starts_empty` has no default, since a wrong guess either hides a leak or invents one.
 data Details is Json {

@@ -14,6 +14,7 @@ import ./accounts
 import ./buildings
 import ./cylinders
 import ./database
+import ./jobs
 import ./machines
 import ./stock
 
@@ -23,6 +24,7 @@ fn add_routes(edit router: http.Router<Text>) {
   machines.add_routes(edit router)
   cylinders.add_routes(edit router)
   stock.add_routes(edit router)
+  jobs.add_routes(edit router)
   router.health("/healthz", () => true)
 }
 

@@ -95,3 +95,27 @@ pub fn weigh(client: TestClient, cylinder_id: Int, weight_g: Int, done_at: Str? 
   if done_at is some(at) { body = body.put("done_at", at) }
   client.post("/cylinders/{cylinder_id}/checks", body.finish())
 }
+
+// A technician, a cylinder that weighs 20 kg, and a machine that's already charged.
+pub fn workshop() -> (TestClient, Int, Int) {
+  (technician("ann"), new_cylinder("C-1", 20_000), new_machine(new_building("Library"), "Roof"))
+}
+
+pub fn job(
+  client: TestClient,
+  kind: Str,
+  cylinder_id: Int,
+  machine_id: Int,
+  before_g: Int,
+  after_g: Int,
+  done_at: Str? = none,
+) -> Reply {
+  var body = json.object()
+    .put("kind", kind)
+    .put("cylinder_id", cylinder_id)
+    .put("machine_id", machine_id)
+    .put("before_g", before_g)
+    .put("after_g", after_g)
+  if done_at is some(at) { body = body.put("done_at", at) }
+  client.post("/jobs", body.finish())
+}

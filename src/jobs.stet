@@ -1,0 +1,40 @@
+// Technicians record their jobs, by what the cylinder weighed before and after.
+import json { Json }
+import server/db { Tx }
+import server/http { Created, SignedIn }
+import server/verbs { Verbs }
+import ./cylinders
+import ./entries { NewEntry }
+import ./fields { Grams }
+import ./ledger { Entry, Kind }
+import ./machines
+
+pub fn add_routes(edit router: http.Router<Text>) { router.change("POST /jobs", record_job) }
+
+table JobKind | in_ledger: Kind {
+  add         | :add
+  recover     | :recover
+}
+
+data NewJob is Json {
+  kind: JobKind,
+  cylinder_id: Int,
+  machine_id: Int,
+  before_g: Grams,
+  after_g: Grams,
+  done_at: Moment? = none,
+}
+
+fn record_job(caller: SignedIn<Text>, edit tx: Tx, new: NewJob) -> Created<Entry> {
+  cylinder = cylinders.find(edit tx, new.cylinder_id)
+  machine = machines.find(edit tx, new.machine_id)
+  job = entries.record(edit tx, caller, cylinder, NewEntry {
+    kind: new.kind.in_ledger,
+    machine_id: machine.id.value,
+    before_g: new.before_g,
+    after_g: new.after_g,
+    done_at: new.done_at,
+  })
+
+  Created(job)
+}

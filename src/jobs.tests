@@ -1,0 +1,74 @@
+import server/scenarios { kill, move_clock, start }
+import ./scenes {
+  created, job, new_building, new_cylinder, new_machine, technician, with_server, workshop,
+}
+
+with scenarios
+
+test "a repair counts only the gas that had leaked, whichever cylinders it uses" {
+  with_server(() => {
+    (ann, machine) =
+      (technician("ann"), new_machine(new_building("Gym"), "Roof", starts_empty: true))
+    (supply, spare) = (new_cylinder("C-1", 28_000), new_cylinder("C-2", 8_000))
+    _ = created(job(ann, "add", supply, machine, 28_000, 18_000))
+    _ = created(job(ann, "recover", spare, machine, 8_000, 17_400))
+    _ = created(job(ann, "add", spare, machine, 17_400, 8_100))
+    expect ann.get("/machines/{machine}").int_at("lost_g") == 0
+
+    _ = created(job(ann, "add", supply, machine, 18_000, 17_300))
+    kill()
+    start([])
+    expect ann.get("/machines/{machine}").int_at("lost_g") == 600
+    history = ann.get("/machines/{machine}/history")
+    expect history.int_at("jobs.0.split.first_fill_g") == 10_000
+    expect history.json_at("jobs.3.split") == `{"returned_g":100,"first_fill_g":0,"lost_g":600}`
+  })
+}
+
+test "a loss drops out after 365 days, but recovered gas can be returned at any time" {
+  with_server(() => {
+    (ann, cylinder, machine) = workshop()
+    _ = created(job(ann, "add", cylinder, machine, 20_000, 19_700, "2026-03-01T10:00:00Z"))
+    _ = created(job(ann, "recover", cylinder, machine, 19_700, 24_700, "2026-03-01T11:00:00Z"))
+    expect ann.get("/machines/{machine}").int_at("lost_g") == 300
+
+    move_clock(3h)
+    _ = created(job(ann, "add", cylinder, machine, 24_700, 19_700))
+    expect ann.get("/machines").int_at("items.0.lost_g") == 0
+  })
+}
+
+test "a recovery that's recorded late explains both the machine and the cylinder" {
+  with_server(() => {
+    (ann, cylinder, machine) = workshop()
+    _ = created(job(ann, "add", cylinder, machine, 20_500, 20_000))
+    expect ann.get("/machines/{machine}").int_at("lost_g") == 500
+    expect ann.get("/cylinders/{cylinder}/history").int_at("balance.appeared_g") == 500
+
+    _ = created(job(ann, "recover", cylinder, machine, 20_000, 20_500, "2027-02-27T12:00:00Z"))
+    expect ann.get("/machines/{machine}").int_at("lost_g") == 0
+    expect ann.get("/cylinders/{cylinder}/history").int_at("balance.appeared_g") == 0
+  })
+}
+
+test "a job whose weights contradict its kind is refused" {
+  with_server(() => {
+    (ann, cylinder, machine) = workshop()
+    expect job(ann, "add", cylinder, machine, 20_000, 20_001).text_at("code") == "wrong_direction"
+    expect job(ann, "recover", cylinder, machine, 20_000, 19_999).text_at("code")
+      == "wrong_direction"
+    expect job(ann, "reclaim", cylinder, machine, 20_000, 19_000).status() == 400
+    expect job(ann, "add", cylinder, machine + 1, 20_000, 19_000).status() == 404
+    expect ann.get("/cylinders/{cylinder}").int_at("weight_g") == 20_000
+  })
+}
+
+test "a retry doesn't record a job twice, even if a reply is lost" {
+  with_server(() => {
+    (ann, cylinder, machine) = workshop()
+    retrying = ann.with_header("idempotency-key", "k")
+    _ = simulate(only: [:lost_reply], () => job(retrying, "add", cylinder, machine, 20_000, 19_700))
+    _ = created(job(retrying, "add", cylinder, machine, 20_000, 19_700))
+    expect ann.get("/machines/{machine}").int_at("lost_g") == 300
+  })
+}
