@@ -1,0 +1,35 @@
+expect limit_in_grams(10_000, 10) == 1_000 and limit_in_grams(999, 10) == 99
+
+fn on_day(number: Int) -> Moment { Moment.epoch() + 24h * number }
+
+// Each leak is a day and its grams.
+fn standing(leaks: [(Int, Grams)], limit_g: Grams = 100) -> Standing {
+  Standing { leaks: leaks.map(((day, grams)) => Leak { at: on_day(day), grams }), limit_g }
+}
+
+test "reaching the limit isn't passing it" {
+  expect find_breach(standing([]), standing([(9, 100)]), on_day(9), on_day(9)) is none
+  expect find_breach(standing([]), standing([(9, 101)]), on_day(9), on_day(9))
+    == Breach { passed_at: on_day(9), lost_g: 101, limit_g: 100 }
+}
+
+test "a machine that's already over the limit is only news if it loses more" {
+  before = standing([(1, 150)])
+  expect find_breach(before, standing([(1, 150), (9, 0)]), on_day(9), on_day(9)) is none
+  expect find_breach(before, standing([(1, 150), (9, 1)]), on_day(9), on_day(9))?.lost_g == 151
+}
+
+test "a late job can show that a later one passed the limit" {
+  (before, after) = (standing([(0, 50), (360, 30)]), standing([(0, 50), (350, 30), (360, 30)]))
+  expect find_breach(before, after, on_day(350), on_day(370))?.passed_at == on_day(360)
+}
+
+test "old records don't open a case for a breach that's over a year old" {
+  expect find_breach(standing([]), standing([(0, 500)]), on_day(0), on_day(365)) is none
+}
+
+test "a lower limit only applies from when it's set" {
+  leaks: List<(Int, Grams)> = [(0, 40), (300, 40)]
+  expect find_breach(standing(leaks), standing(leaks, 50), on_day(364), on_day(364))?.lost_g == 80
+  expect find_breach(standing(leaks), standing(leaks, 50), on_day(365), on_day(365)) is none
+}
