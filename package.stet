@@ -8,4 +8,5 @@ limits src/main.stet
   // One file says which rows a statement can reach. Plain SQL can reach any (stet doc POSTGRES).
   only src/access may use server/tables
   only src/entries may use src/access.entries_to_add
+  only src/cases may use src/access.cases_to_open
   nobody may use db.unchecked

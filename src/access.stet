@@ -42,6 +42,10 @@ pub fn account_id(caller: SignedIn<Text>) -> Int {
   caller.id.to_int() else panic("sign_in only returns the ids of accounts")
 }
 
+pub fn supervisor_id(supervisor: Staff<Text>) -> Int {
+  account_id(http.caller_of_staff(supervisor))
+}
+
 // ## Tables
 
 pub type Accounts {}
@@ -106,3 +110,22 @@ Entries is tables.Shared { name = "entry" }
 pub fn entries() -> sql.Rows<Entries> { Entries.rows().read_only() }
 
 pub fn entries_to_add() -> sql.Writable<Entries, sql.Everyone> { Entries.rows() }
+
+pub type Cases {}
+Cases is tables.Shared { name = "repair_case" }
+
+pub Cases is row_ids.Table {
+  Key = Int
+  fn column() -> row_ids.Column { Cases.whole().ids_in("id") }
+}
+
+pub fn cases() -> sql.Rows<Cases> { Cases.rows().read_only() }
+
+pub fn cases_to_open() -> sql.Writable<Cases, sql.Everyone> { Cases.rows() }
+
+pub fn cases_for(_: Staff<Text>) -> sql.Writable<Cases, sql.Everyone> { Cases.rows() }
+
+pub type Policy {}
+Policy is tables.Shared { name = "policy" }
+
+pub fn policy() -> sql.Rows<Policy> { Policy.rows().read_only() }

@@ -84,5 +84,32 @@ pub Migrations is db.Schema {
       "cylinder",
       "new.opening_g = old.opening_g and new.opened_at = old.opened_at",
     ),
+    db.step(
+      "create_policy",
+      """
+        create table policy (
+          is_only_row boolean primary key default true check (is_only_row),
+          limit_percent bigint not null check (limit_percent between 0 and 100));
+        insert into policy (limit_percent) values (10)
+        """,
+    ),
+    db.step(
+      "create_repair_case",
+      """
+        create table repair_case (
+          id bigserial primary key,
+          machine_id bigint not null references machine,
+          opened_at timestamptz not null,
+          passed_at timestamptz not null,
+          lost_g bigint not null,
+          limit_g bigint not null check (limit_g < lost_g),
+          closed_at timestamptz,
+          closed_by bigint references account,
+          resolution text,
+          check (num_nulls(closed_at, closed_by, resolution) in (0, 3)));
+        create unique index one_open_case on repair_case (machine_id) where closed_at is null;
+        create index case_by_machine on repair_case (machine_id, id)
+        """,
+    ),
   ]
 }

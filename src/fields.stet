@@ -12,6 +12,8 @@ pub type Name = Text
   where 1 <= it.char_count() <= 200 and not it.is_blank() and it == it.trim(),
     "must be 1 to 200 characters, with no space at either end"
 
+pub type Note = Text where not it.is_blank(), "can't be blank"
+
 // Reads a list's `after` and `limit` from the query string.
 pub type Paging = owned.Wanted<100>
 

@@ -1,8 +1,10 @@
 // Technicians record their jobs, by what the cylinder weighed before and after.
+import format { Flat }
 import json { Json }
 import server/db { Tx }
 import server/http { Created, SignedIn }
 import server/verbs { Verbs }
+import ./cases
 import ./cylinders
 import ./entries { NewEntry }
 import ./fields { Grams }
@@ -25,9 +27,12 @@ data NewJob is Json {
   done_at: Moment? = none,
 }
 
-fn record_job(caller: SignedIn<Text>, edit tx: Tx, new: NewJob) -> Created<Entry> {
+data RecordedJob is Json { job: Flat<Entry>, open_case_id: Int? }
+
+fn record_job(caller: SignedIn<Text>, edit tx: Tx, new: NewJob) -> Created<RecordedJob> {
   cylinder = cylinders.find(edit tx, new.cylinder_id)
   machine = machines.find(edit tx, new.machine_id)
+  before = machines.standing(edit tx, machine)
   job = entries.record(edit tx, caller, cylinder, NewEntry {
     kind: new.kind.in_ledger,
     machine_id: machine.id.value,
@@ -36,5 +41,7 @@ fn record_job(caller: SignedIn<Text>, edit tx: Tx, new: NewJob) -> Created<Entry
     done_at: new.done_at,
   })
 
-  Created(job)
+  after = machines.standing(edit tx, machine)
+  cases.review(edit tx, new.machine_id, before, after, since: job.done_at)
+  Created(RecordedJob { job: Flat(job), open_case_id: cases.open_case_id(edit tx, new.machine_id) })
 }

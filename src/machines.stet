@@ -9,11 +9,14 @@ import server/row_ids { Id }
 import server/verbs { Verbs }
 import ./access { Machines }
 import ./buildings
+import ./cases
 import ./entries
 import ./fields { Grams, Name, Paging, PositiveGrams }
 import ./gases { GasName }
 import ./ledger { Entry }
-import ./loss { Leak, Split }
+import ./limits { Standing }
+import ./loss { Split }
+import ./policy
 
 pub fn add_routes(edit router: http.Router<Text>) {
   router.query("GET /machines", list_machines)
@@ -39,16 +42,29 @@ fn Machine.first_charge_g(self) -> Grams {
   if @starts_empty { @full_charge_g } else { 0 }
 }
 
-pub fn find_leaks(edit tx: Tx, machine: Machine) -> List<Leak> {
-  loss.find_leaks(machine.first_charge_g(), entries.of_machine(edit tx, machine))
+pub fn standing(edit tx: Tx, machine: Machine) -> Standing {
+  Standing {
+    leaks: loss.find_leaks(machine.first_charge_g(), entries.of_machine(edit tx, machine)),
+    limit_g: limits.limit_in_grams(machine.full_charge_g, policy.limit_percent(edit tx)),
+  }
 }
 
 // `lost_g` is its loss over the last year.
-pub data MachineView is Json { machine: Flat<Machine>, lost_g: Int }
+pub data MachineView is Json {
+  machine: Flat<Machine>,
+  lost_g: Int,
+  limit_g: Grams,
+  open_case_id: Int?,
+}
 
 fn view(edit tx: Tx, machine: Machine) -> MachineView {
-  lost_g = loss.yearly_loss(find_leaks(edit tx, machine), fields.now())
-  MachineView { machine: Flat(machine), lost_g }
+  Standing { leaks, limit_g } = standing(edit tx, machine)
+  MachineView {
+    machine: Flat(machine),
+    lost_g: loss.yearly_loss(leaks, fields.now()),
+    limit_g,
+    open_case_id: cases.open_case_id(edit tx, machine.id.value),
+  }
 }
 
 data Filter is http.Query { building_id: Int? = none }

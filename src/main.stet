@@ -12,10 +12,12 @@ import server/http
 import ./access { Role }
 import ./accounts
 import ./buildings
+import ./cases
 import ./cylinders
 import ./database
 import ./jobs
 import ./machines
+import ./policy
 import ./stock
 
 fn add_routes(edit router: http.Router<Text>) {
@@ -25,6 +27,8 @@ fn add_routes(edit router: http.Router<Text>) {
   cylinders.add_routes(edit router)
   stock.add_routes(edit router)
   jobs.add_routes(edit router)
+  cases.add_routes(edit router)
+  policy.add_routes(edit router)
   router.health("/healthz", () => true)
 }
 

@@ -119,3 +119,9 @@ pub fn job(
   if done_at is some(at) { body = body.put("done_at", at) }
   client.post("/jobs", body.finish())
 }
+
+pub fn open_cases() -> Int { supervisor().get("/cases?status=open").int_at("items.size") }
+
+pub fn close(case_id: Int) -> Reply {
+  supervisor().post("/cases/{case_id}/close", `{"resolution":"Brazed the suction line."}`)
+}

@@ -1,0 +1,81 @@
+// Repair cases. The service opens them, and a supervisor closes them.
+import error
+import json { Json }
+import sql { Row }
+import server/db { Page, Tx }
+import server/http { SignedIn, Staff }
+import server/row
+import server/row_ids { Id }
+import server/verbs { Verbs }
+import ./access { Cases }
+import ./fields { Note, Paging }
+import ./limits { Standing }
+
+pub fn add_routes(edit router: http.Router<Text>) {
+  router.read("GET /cases", list_cases)
+  router.query("GET /cases/:id", show_case)
+  router.change("POST /cases/:id/close", close_case)
+}
+
+// `lost_g` and `limit_g` are as they were known when it opened, for the year up to `passed_at`.
+data Case is Json, Row {
+  id: Id<Cases>,
+  machine_id: Int,
+  opened_at: Moment,
+  passed_at: Moment,
+  lost_g: Int,
+  limit_g: Int,
+  closed_at: Moment?,
+  closed_by: Int?,
+  resolution: Text?,
+}
+
+// Opens a case if a change calls for one, unless the machine has one open. Call this in the same
+// transaction as any change to a machine's loss or its limit. `since` is when that took effect.
+pub fn review(edit tx: Tx, machine_id: Int, before: Standing, after: Standing, since: Moment) {
+  now = fields.now()
+  breach = limits.find_breach(before, after, since, now) else return
+  tx.execute("""
+    insert into {access.cases_to_open()} (machine_id, opened_at, passed_at, lost_g, limit_g)
+    values ({machine_id}, {now}, {breach.passed_at}, {breach.lost_g}, {breach.limit_g})
+    on conflict (machine_id) where closed_at is null do nothing
+    """)
+}
+
+pub fn open_case_id(edit tx: Tx, machine_id: Int) -> Int? {
+  tx.one<Int>(
+    "select id from {access.cases()} where machine_id = {machine_id} and closed_at is null"
+  )
+}
+
+type Status = open | closed
+data Filter is http.Query { status: Status? = none, machine_id: Int? = none }
+
+fn list_cases(_: SignedIn<Text>, filter: Filter, paging: Paging) -> Page<Case> {
+  var rows = access.cases()
+  if filter.status == :open { rows = rows.where("closed_at is null") }
+  if filter.status == :closed { rows = rows.where("closed_at is not null") }
+  if filter.machine_id is some(id) { rows = rows.where("machine_id = {id}") }
+  db.page<Case>(rows, "id", paging.page())
+}
+
+fn find(edit tx: Tx, id: Int) -> Case {
+  tx.find<Case>(access.cases(), id) else fail error.not_found("there's no such case")
+}
+
+fn show_case(_: SignedIn<Text>, edit tx: Tx, id: Int) -> Case { find(edit tx, id) }
+
+data Closing is Json { resolution: Note }
+
+fn close_case(supervisor: Staff<Text>, edit tx: Tx, id: Int, closing: Closing) -> Case {
+  if find(edit tx, id).closed_at is not none {
+    fail error.conflict("that case is already closed", code: "already_closed")
+  }
+
+  row.required(tx.execute_one<Case>("""
+    update {access.cases_for(supervisor)}
+    set closed_at = {fields.now()}, closed_by = {access.supervisor_id(supervisor)},
+      resolution = {closing.resolution}
+    where id = {id} returning *
+    """))
+}
