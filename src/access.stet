@@ -129,3 +129,5 @@ pub type Policy {}
 Policy is tables.Shared { name = "policy" }
 
 pub fn policy() -> sql.Rows<Policy> { Policy.rows().read_only() }
+
+pub fn policy_for(_: Staff<Text>) -> sql.Writable<Policy, sql.Everyone> { Policy.rows() }

@@ -38,6 +38,10 @@ pub fn find(edit tx: Tx, id: Int) -> Machine {
   tx.find<Machine>(access.machines(), id) else fail error.not_found("there's no such machine")
 }
 
+pub fn all(edit tx: Tx) -> List<Machine> {
+  tx.all<Machine>("select * from {access.machines()} order by id")
+}
+
 fn Machine.first_charge_g(self) -> Grams {
   if @starts_empty { @full_charge_g } else { 0 }
 }

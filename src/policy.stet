@@ -1,13 +1,19 @@
 // The department's limit on a machine's yearly loss, as a percentage of its full charge.
 import json { Json }
 import server/db { Tx }
-import server/http { SignedIn }
+import server/http { SignedIn, Staff }
 import server/row
 import server/verbs { Verbs }
 import ./access
-import ./limits { Percent }
+import ./cases
+import ./fields
+import ./limits { Percent, Standing }
+import ./machines
 
-pub fn add_routes(edit router: http.Router<Text>) { router.query("GET /limit", show_limit) }
+pub fn add_routes(edit router: http.Router<Text>) {
+  router.query("GET /limit", show_limit)
+  router.change("PUT /limit", set_limit)
+}
 
 pub fn limit_percent(edit tx: Tx) -> Percent {
   row.required(tx.one<Percent>("select limit_percent from {access.policy()}"))
@@ -16,3 +22,20 @@ pub fn limit_percent(edit tx: Tx) -> Percent {
 data Limit is Json { percent: Percent }
 
 fn show_limit(_: SignedIn<Text>, edit tx: Tx) -> Limit { Limit { percent: limit_percent(edit tx) } }
+
+// A machine that's over the new limit, and wasn't over the old one, gets its case at once.
+fn set_limit(supervisor: Staff<Text>, edit tx: Tx, new: Limit) -> Limit {
+  now = fields.now()
+  for machine in machines.all(edit tx) {
+    before = machines.standing(edit tx, machine)
+    after = Standing {
+      ..before,
+      limit_g: limits.limit_in_grams(machine.full_charge_g, new.percent),
+    }
+
+    cases.review(edit tx, machine.id.value, before, after, since: now)
+  }
+
+  tx.must_change("update {access.policy_for(supervisor)} set limit_percent = {new.percent}")
+  new
+}

@@ -1,0 +1,35 @@
+import tasks
+import server/scenarios { Reply }
+import ./scenes { close, created, job, open_cases, supervisor, with_server, workshop }
+
+with scenarios
+
+fn put_limit(percent: Int) -> Reply { supervisor().put("/limit", "\{\"percent\":{percent}}") }
+
+test "a lower limit opens cases at once, but not again for a machine that was repaired" {
+  with_server(() => {
+    (ann, cylinder, machine) = workshop()
+    _ = created(job(ann, "add", cylinder, machine, 20_000, 19_200, "2027-01-01T00:00:00Z"))
+    expect put_limit(8).status() == 200 and open_cases() == 0
+    expect put_limit(7).status() == 200 and open_cases() == 1
+    expect ann.get("/cases/1").int_at("limit_g") == 700
+
+    expect close(1).status() == 200
+    expect put_limit(5).status() == 200 and open_cases() == 0
+    expect put_limit(101).status() == 400 and ann.get("/limit").int_at("percent") == 5
+  })
+}
+
+test "a job that's recorded while the limit is lowered still gets its case" {
+  with_server(() => {
+    (ann, cylinder, machine) = workshop()
+    statuses = simulate(only: [], () => {
+      tasks.all(
+        () => put_limit(5).status(),
+        () => job(ann, "add", cylinder, machine, 20_000, 19_200).status(),
+      )
+    })
+
+    expect statuses == (200, 201) and open_cases() == 1
+  })
+}
