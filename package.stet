@@ -9,4 +9,5 @@ limits src/main.stet
   only src/access may use server/tables
   only src/entries may use src/access.entries_to_add
   only src/cases may use src/access.cases_to_open
+  only src/plans may use src/access.plans_to_finish
   nobody may use db.unchecked

@@ -131,3 +131,23 @@ Policy is tables.Shared { name = "policy" }
 pub fn policy() -> sql.Rows<Policy> { Policy.rows().read_only() }
 
 pub fn policy_for(_: Staff<Text>) -> sql.Writable<Policy, sql.Everyone> { Policy.rows() }
+
+pub type Plans {}
+
+Plans is tables.Shared {
+  name = "plan"
+  fixed = ["planned_by", "expected_g"]
+}
+
+pub fn plans() -> sql.Rows<Plans> { Plans.rows().read_only() }
+
+pub fn own_plans(caller: SignedIn<Text>) -> sql.Writable<Plans, sql.Everyone> {
+  Plans.rows().where("planned_by = {account_id(caller)}")
+}
+
+pub fn plans_to_cancel(user: MaybeStaff<Text>) -> sql.Writable<Plans, sql.Everyone> {
+  if user.staff is none { own_plans(user.caller) } else { Plans.rows() }
+}
+
+// Anyone may do a recovery that someone else planned.
+pub fn plans_to_finish() -> sql.Writable<Plans, sql.Everyone> { Plans.rows() }

@@ -13,6 +13,8 @@ import ./entries
 import ./fields { Grams, Name, Paging, PositiveGrams }
 import ./gases { GasName }
 import ./ledger { Balance, Entry, Gap }
+import ./plans
+import ./recovery { Contents, Space }
 
 pub fn add_routes(edit router: http.Router<Text>) {
   router.query("GET /cylinders", list_cylinders)
@@ -35,6 +37,17 @@ pub fn find(edit tx: Tx, id: Int) -> Cylinder {
   tx.find<Cylinder>(access.cylinders(), id) else fail error.not_found("there's no such cylinder")
 }
 
+pub fn Cylinder.contents(self) -> Contents { Contents { gas: @gas, is_mixed: false } }
+
+pub fn space(edit tx: Tx, cylinder: Cylinder) -> Space {
+  Space {
+    weight_g: entries.latest_weight(edit tx, cylinder),
+    tare_g: cylinder.tare_g,
+    fill_limit_g: cylinder.fill_limit_g,
+    reserved_g: plans.reserved_in(edit tx, cylinder.id.value),
+  }
+}
+
 // A weight under the tare can only be a mistake, such as kilograms typed for grams.
 pub fn check_not_under_tare(weight_g: Grams, tare_g: Grams) {
   if weight_g < tare_g {
@@ -45,11 +58,23 @@ pub fn check_not_under_tare(weight_g: Grams, tare_g: Grams) {
   }
 }
 
-data CylinderView is Json { cylinder: Flat<Cylinder>, weight_g: Grams, contents_g: Int }
+data CylinderView is Json {
+  cylinder: Flat<Cylinder>,
+  weight_g: Grams,
+  contents_g: Int,
+  reserved_g: Int,
+  room_g: Int,
+}
 
 fn view(edit tx: Tx, cylinder: Cylinder) -> CylinderView {
-  weight_g = entries.latest_weight(edit tx, cylinder)
-  CylinderView { cylinder: Flat(cylinder), weight_g, contents_g: weight_g - cylinder.tare_g }
+  now = space(edit tx, cylinder)
+  CylinderView {
+    cylinder: Flat(cylinder),
+    weight_g: now.weight_g,
+    contents_g: now.weight_g - now.tare_g,
+    reserved_g: now.reserved_g,
+    room_g: now.room_g(),
+  }
 }
 
 fn list_cylinders(_: SignedIn<Text>, edit tx: Tx, paging: Paging) -> Page<CylinderView> {

@@ -111,5 +111,22 @@ pub Migrations is db.Schema {
         create index case_by_machine on repair_case (machine_id, id)
         """,
     ),
+    db.step(
+      "create_plan",
+      """
+        create table plan (
+          id bigserial primary key,
+          machine_id bigint not null references machine,
+          cylinder_id bigint not null references cylinder,
+          expected_g bigint not null check (expected_g > 0),
+          status text not null default 'open' check (status in ('open', 'done', 'canceled')),
+          planned_by bigint not null references account,
+          planned_at timestamptz not null,
+          job_id bigint references entry,
+          check ((status = 'done') = (job_id is not null)));
+        create unique index one_open_plan on plan (cylinder_id, machine_id) where status = 'open';
+        create index plan_by_cylinder on plan (cylinder_id, id)
+        """,
+    ),
   ]
 }

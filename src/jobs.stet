@@ -10,6 +10,7 @@ import ./entries { NewEntry }
 import ./fields { Grams }
 import ./ledger { Entry, Kind }
 import ./machines
+import ./plans
 
 pub fn add_routes(edit router: http.Router<Text>) { router.change("POST /jobs", record_job) }
 
@@ -43,5 +44,6 @@ fn record_job(caller: SignedIn<Text>, edit tx: Tx, new: NewJob) -> Created<Recor
 
   after = machines.standing(edit tx, machine)
   cases.review(edit tx, new.machine_id, before, after, since: job.done_at)
+  plans.finish(edit tx, job)
   Created(RecordedJob { job: Flat(job), open_case_id: cases.open_case_id(edit tx, new.machine_id) })
 }

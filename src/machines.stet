@@ -17,6 +17,7 @@ import ./ledger { Entry }
 import ./limits { Standing }
 import ./loss { Split }
 import ./policy
+import ./recovery { Contents }
 
 pub fn add_routes(edit router: http.Router<Text>) {
   router.query("GET /machines", list_machines)
@@ -41,6 +42,8 @@ pub fn find(edit tx: Tx, id: Int) -> Machine {
 pub fn all(edit tx: Tx) -> List<Machine> {
   tx.all<Machine>("select * from {access.machines()} order by id")
 }
+
+pub fn Machine.contents(self) -> Contents { Contents { gas: @gas, is_mixed: false } }
 
 fn Machine.first_charge_g(self) -> Grams {
   if @starts_empty { @full_charge_g } else { 0 }

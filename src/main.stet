@@ -17,6 +17,7 @@ import ./cylinders
 import ./database
 import ./jobs
 import ./machines
+import ./plans
 import ./policy
 import ./stock
 
@@ -29,6 +30,7 @@ fn add_routes(edit router: http.Router<Text>) {
   jobs.add_routes(edit router)
   cases.add_routes(edit router)
   policy.add_routes(edit router)
+  plans.add_routes(edit router)
   router.health("/healthz", () => true)
 }
 

@@ -125,3 +125,13 @@ pub fn open_cases() -> Int { supervisor().get("/cases?status=open").int_at("item
 pub fn close(case_id: Int) -> Reply {
   supervisor().post("/cases/{case_id}/close", `{"resolution":"Brazed the suction line."}`)
 }
+
+pub fn plan_recovery(
+  client: TestClient,
+  cylinder_id: Int,
+  machine_id: Int,
+  expected_g: Int,
+) -> Reply {
+  body = json.object().put("cylinder_id", cylinder_id).put("machine_id", machine_id)
+  client.post("/plans", body.put("expected_g", expected_g).finish())
+}
