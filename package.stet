@@ -10,4 +10,6 @@ limits src/main.stet
   only src/entries may use src/access.entries_to_add
   only src/cases may use src/access.cases_to_open
   only src/plans may use src/access.plans_to_finish
+  only src/machines may use src/access.machines_to_mark
+  only src/cylinders may use src/access.cylinders_to_mark
   nobody may use db.unchecked

@@ -86,6 +86,9 @@ pub Machines is row_ids.Table {
 
 pub fn machines() -> sql.Rows<Machines> { Machines.rows().read_only() }
 
+// Anyone's job can mark one as mixed.
+pub fn machines_to_mark() -> sql.Writable<Machines, sql.Everyone> { Machines.rows() }
+
 pub fn machines_for(_: Staff<Text>) -> sql.Writable<Machines, sql.Everyone> { Machines.rows() }
 
 pub type Cylinders {}
@@ -101,6 +104,9 @@ pub Cylinders is row_ids.Table {
 }
 
 pub fn cylinders() -> sql.Rows<Cylinders> { Cylinders.rows().read_only() }
+
+// Anyone's job can mark one as mixed.
+pub fn cylinders_to_mark() -> sql.Writable<Cylinders, sql.Everyone> { Cylinders.rows() }
 
 pub fn cylinders_for(_: Staff<Text>) -> sql.Writable<Cylinders, sql.Everyone> { Cylinders.rows() }
 

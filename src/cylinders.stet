@@ -27,6 +27,7 @@ pub data Cylinder is Json, Row {
   id: Id<Cylinders>,
   serial: Text,
   gas: Text,
+  is_mixed: Bool,  // Some other gas has gone into it.
   tare_g: Grams,
   fill_limit_g: PositiveGrams,
   opening_g: Grams,  // Its history starts with this weight, at `opened_at`.
@@ -37,7 +38,11 @@ pub fn find(edit tx: Tx, id: Int) -> Cylinder {
   tx.find<Cylinder>(access.cylinders(), id) else fail error.not_found("there's no such cylinder")
 }
 
-pub fn Cylinder.contents(self) -> Contents { Contents { gas: @gas, is_mixed: false } }
+pub fn mark_mixed(edit tx: Tx, cylinder: Cylinder) {
+  tx.must_change("update {access.cylinders_to_mark()} set is_mixed = true where id = {cylinder.id}")
+}
+
+pub fn Cylinder.contents(self) -> Contents { Contents { gas: @gas, is_mixed: @is_mixed } }
 
 pub fn space(edit tx: Tx, cylinder: Cylinder) -> Space {
   Space {

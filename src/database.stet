@@ -128,5 +128,12 @@ pub Migrations is db.Schema {
         create index plan_by_cylinder on plan (cylinder_id, id)
         """,
     ),
+    db.step(
+      "mark_mixtures",
+      """
+        alter table machine add is_mixed boolean not null default false;
+        alter table cylinder add is_mixed boolean not null default false
+        """,
+    ),
   ]
 }

@@ -5,12 +5,13 @@ import server/db { Tx }
 import server/http { Created, SignedIn }
 import server/verbs { Verbs }
 import ./cases
-import ./cylinders
+import ./cylinders { Cylinder }
 import ./entries { NewEntry }
 import ./fields { Grams }
 import ./ledger { Entry, Kind }
-import ./machines
+import ./machines { Machine }
 import ./plans
+import ./recovery { Hazard }
 
 pub fn add_routes(edit router: http.Router<Text>) { router.change("POST /jobs", record_job) }
 
@@ -28,7 +29,7 @@ data NewJob is Json {
   done_at: Moment? = none,
 }
 
-data RecordedJob is Json { job: Flat<Entry>, open_case_id: Int? }
+data RecordedJob is Json { job: Flat<Entry>, warnings: List<Hazard>, open_case_id: Int? }
 
 fn record_job(caller: SignedIn<Text>, edit tx: Tx, new: NewJob) -> Created<RecordedJob> {
   cylinder = cylinders.find(edit tx, new.cylinder_id)
@@ -45,5 +46,27 @@ fn record_job(caller: SignedIn<Text>, edit tx: Tx, new: NewJob) -> Created<Recor
   after = machines.standing(edit tx, machine)
   cases.review(edit tx, new.machine_id, before, after, since: job.done_at)
   plans.finish(edit tx, job)
-  Created(RecordedJob { job: Flat(job), open_case_id: cases.open_case_id(edit tx, new.machine_id) })
+  warnings = note_hazards(edit tx, job, cylinder, machine)
+  Created(RecordedJob {
+    job: Flat(job),
+    warnings,
+    open_case_id: cases.open_case_id(edit tx, new.machine_id),
+  })
+}
+
+// A job has already happened, so one that no plan would have allowed is still recorded. If it mixed
+// gases, whichever side took them in is marked, and no recovery can be planned with it.
+fn note_hazards(edit tx: Tx, job: Entry, cylinder: Cylinder, machine: Machine) -> List<Hazard> {
+  var hazards = List<Hazard>()
+  if job.moved_g() > 0 and recovery.would_mix(machine.contents(), cylinder.contents()) {
+    hazards.push(:mixed_gases)
+    if job.kind == :add {
+      machines.mark_mixed(edit tx, machine)
+    } else {
+      cylinders.mark_mixed(edit tx, cylinder)
+    }
+  }
+
+  if job.after_g - cylinder.tare_g > cylinder.fill_limit_g { hazards.push(:over_fill_limit) }
+  hazards
 }

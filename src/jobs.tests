@@ -1,6 +1,7 @@
 import server/scenarios { kill, move_clock, start }
 import ./scenes {
-  created, job, new_building, new_cylinder, new_machine, technician, with_server, workshop,
+  conflict, plan_recovery, created, job, new_building, new_cylinder, new_machine, technician,
+  with_server, workshop,
 }
 
 with scenarios
@@ -70,5 +71,33 @@ test "a retry doesn't record a job twice, even if a reply is lost" {
     _ = simulate(only: [:lost_reply], () => job(retrying, "add", cylinder, machine, 20_000, 19_700))
     _ = created(job(retrying, "add", cylinder, machine, 20_000, 19_700))
     expect ann.get("/machines/{machine}").int_at("lost_g") == 300
+  })
+}
+
+test "a job that overfilled a cylinder is recorded, with a warning" {
+  with_server(() => {
+    (ann, cylinder, machine) = workshop()
+    expect job(ann, "recover", cylinder, machine, 20_000, 28_000).json_at("warnings") == "[]"
+    overfilled = job(ann, "recover", cylinder, machine, 28_000, 28_001)
+    expect overfilled.json_at("warnings") == `["over_fill_limit"]`
+    expect ann.get("/cylinders/{cylinder}").int_at("room_g") == -1
+  })
+}
+
+test "a mixture is followed wherever it goes, and no recovery can be planned with it" {
+  with_server(() => {
+    (ann, cylinder, machine) = workshop()
+    (old_unit, clean) = (new_machine(1, "Old unit", "R-22"), new_cylinder("C-2", 8_000))
+    expect job(ann, "recover", clean, old_unit, 8_000, 8_000).json_at("warnings") == "[]"
+
+    mixed = job(ann, "recover", cylinder, old_unit, 20_000, 20_500)
+    expect mixed.json_at("warnings") == `["mixed_gases"]`
+    expect ann.get("/machines/{old_unit}").json_at("is_mixed") == "false"
+    expect conflict(plan_recovery(ann, cylinder, machine, 100)) == "mixed_gases"
+
+    spread = job(ann, "add", cylinder, machine, 20_500, 20_400)
+    expect spread.json_at("warnings") == `["mixed_gases"]`
+    expect conflict(plan_recovery(ann, clean, machine, 100)) == "mixed_gases"
+    _ = created(plan_recovery(ann, clean, new_machine(1, "Attic"), 100))
   })
 }

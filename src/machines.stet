@@ -31,6 +31,7 @@ pub data Machine is Json, Row {
   building_id: Int,
   name: Text,
   gas: Text,
+  is_mixed: Bool,  // Some other gas has gone into it.
   full_charge_g: PositiveGrams,
   starts_empty: Bool,  // It still needed its first fill when its records began.
 }
@@ -43,7 +44,11 @@ pub fn all(edit tx: Tx) -> List<Machine> {
   tx.all<Machine>("select * from {access.machines()} order by id")
 }
 
-pub fn Machine.contents(self) -> Contents { Contents { gas: @gas, is_mixed: false } }
+pub fn mark_mixed(edit tx: Tx, machine: Machine) {
+  tx.must_change("update {access.machines_to_mark()} set is_mixed = true where id = {machine.id}")
+}
+
+pub fn Machine.contents(self) -> Contents { Contents { gas: @gas, is_mixed: @is_mixed } }
 
 fn Machine.first_charge_g(self) -> Grams {
   if @starts_empty { @full_charge_g } else { 0 }
