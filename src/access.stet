@@ -113,7 +113,19 @@ pub fn cylinders_for(_: Staff<Text>) -> sql.Writable<Cylinders, sql.Everyone> { 
 pub type Entries {}
 Entries is tables.Shared { name = "entry" }
 
-pub fn entries() -> sql.Rows<Entries> { Entries.rows().read_only() }
+pub type Voids {}
+Voids is tables.Shared { name = "entry_void" }
+
+pub fn voids_for(_: Staff<Text>) -> sql.Writable<Voids, sql.Everyone> { Voids.rows() }
+
+// The entries that count, which leaves out those that were voided.
+pub fn entries() -> sql.Rows<Entries> {
+  Entries.rows()
+    .read_only()
+    .where("not exists (select 1 from {Voids.rows()} where entry_void.entry_id = entry.id)")
+}
+
+pub fn entries_ever_made(_: Staff<Text>) -> sql.Rows<Entries> { Entries.rows().read_only() }
 
 pub fn entries_to_add() -> sql.Writable<Entries, sql.Everyone> { Entries.rows() }
 

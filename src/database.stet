@@ -135,5 +135,15 @@ pub Migrations is db.Schema {
         alter table cylinder add is_mixed boolean not null default false
         """,
     ),
+    db.step(
+      "create_entry_void",
+      """
+        create table entry_void (
+          entry_id bigint primary key references entry,
+          reason text not null,
+          voided_by bigint not null references account,
+          voided_at timestamptz not null)
+        """,
+    ),
   ]
 }

@@ -20,6 +20,7 @@ import ./machines
 import ./plans
 import ./policy
 import ./stock
+import ./voids
 
 fn add_routes(edit router: http.Router<Text>) {
   accounts.add_routes(edit router)
@@ -31,6 +32,7 @@ fn add_routes(edit router: http.Router<Text>) {
   cases.add_routes(edit router)
   policy.add_routes(edit router)
   plans.add_routes(edit router)
+  voids.add_routes(edit router)
   router.health("/healthz", () => true)
 }
 
