@@ -20,6 +20,10 @@ pub fn find(edit tx: Tx, id: Int) -> Building {
   tx.find<Building>(access.buildings(), id) else fail error.not_found("there's no such building")
 }
 
+pub fn all(edit tx: Tx) -> List<Building> {
+  tx.all<Building>("select * from {access.buildings()} order by id")
+}
+
 fn list_buildings(_: SignedIn<Text>, paging: Paging) -> Page<Building> {
   db.page<Building>(access.buildings(), "id", paging.page())
 }

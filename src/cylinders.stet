@@ -38,6 +38,10 @@ pub fn find(edit tx: Tx, id: Int) -> Cylinder {
   tx.find<Cylinder>(access.cylinders(), id) else fail error.not_found("there's no such cylinder")
 }
 
+pub fn all(edit tx: Tx) -> List<Cylinder> {
+  tx.all<Cylinder>("select * from {access.cylinders()} order by id")
+}
+
 pub fn mark_mixed(edit tx: Tx, cylinder: Cylinder) {
   tx.must_change("update {access.cylinders_to_mark()} set is_mixed = true where id = {cylinder.id}")
 }

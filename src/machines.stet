@@ -8,7 +8,7 @@ import server/http { Created, SignedIn, Staff }
 import server/row_ids { Id }
 import server/verbs { Verbs }
 import ./access { Machines }
-import ./buildings
+import ./buildings { Building }
 import ./cases
 import ./entries
 import ./fields { Grams, Name, Paging, PositiveGrams }
@@ -44,6 +44,10 @@ pub fn all(edit tx: Tx) -> List<Machine> {
   tx.all<Machine>("select * from {access.machines()} order by id")
 }
 
+pub fn in_building(edit tx: Tx, building: Building) -> List<Machine> {
+  tx.all<Machine>("select * from {access.machines()} where building_id = {building.id} order by id")
+}
+
 pub fn mark_mixed(edit tx: Tx, machine: Machine) {
   tx.must_change("update {access.machines_to_mark()} set is_mixed = true where id = {machine.id}")
 }
@@ -69,11 +73,11 @@ pub data MachineView is Json {
   open_case_id: Int?,
 }
 
-fn view(edit tx: Tx, machine: Machine) -> MachineView {
+pub fn view(edit tx: Tx, machine: Machine, now: Moment) -> MachineView {
   Standing { leaks, limit_g } = standing(edit tx, machine)
   MachineView {
     machine: Flat(machine),
-    lost_g: loss.yearly_loss(leaks, fields.now()),
+    lost_g: loss.yearly_loss(leaks, now),
     limit_g,
     open_case_id: cases.open_case_id(edit tx, machine.id.value),
   }
@@ -90,12 +94,12 @@ fn list_machines(
   var rows = access.machines()
   if filter.building_id is some(id) { rows = rows.where("building_id = {id}") }
   page = tx.page<Machine>(rows, "id", paging.page())
-  Page { items: page.items.map(machine => view(edit tx, machine)), next: page.next }
+  Page { items: page.items.map(machine => view(edit tx, machine, fields.now())), next: page.next }
 }
 
 fn show_machine(_: SignedIn<Text>, edit tx: Tx, id: Int) -> MachineView {
   machine = find(edit tx, id)
-  view(edit tx, machine)
+  view(edit tx, machine, fields.now())
 }
 
 data HistoryLine is Json { job: Flat<Entry>, split: Split }

@@ -19,6 +19,7 @@ import ./jobs
 import ./machines
 import ./plans
 import ./policy
+import ./reports
 import ./stock
 import ./voids
 
@@ -33,6 +34,7 @@ fn add_routes(edit router: http.Router<Text>) {
   policy.add_routes(edit router)
   plans.add_routes(edit router)
   voids.add_routes(edit router)
+  reports.add_routes(edit router)
   router.health("/healthz", () => true)
 }
 
