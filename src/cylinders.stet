@@ -21,12 +21,13 @@ pub fn add_routes(edit router: http.Router<Text>) {
   router.query("GET /cylinders/:id", show_cylinder)
   router.query("GET /cylinders/:id/history", show_history)
   router.change("POST /cylinders", add_cylinder)
+  router.change("PATCH /cylinders/:id", correct_cylinder)
 }
 
 pub data Cylinder is Json, Row {
   id: Id<Cylinders>,
-  serial: Text,
-  gas: Text,
+  serial: Name,
+  gas: GasName,
   is_mixed: Bool,  // Some other gas has gone into it.
   tare_g: Grams,
   fill_limit_g: PositiveGrams,
@@ -132,6 +133,52 @@ fn add_cylinder(supervisor: Staff<Text>, edit tx: Tx, new: NewCylinder) -> Creat
     on conflict (serial) do nothing returning *
     """)
   Created(added else fail serial_taken())
+}
+
+// The opening weight isn't here, since changing it could hide a gap.
+data Details is Json {
+  serial: Name,
+  gas: GasName,
+  is_mixed: Bool,
+  tare_g: Grams,
+  fill_limit_g: PositiveGrams,
+}
+
+fn correct_cylinder(
+  supervisor: Staff<Text>,
+  edit tx: Tx,
+  id: Int,
+  patch: http.Patch<Details>,
+) -> Cylinder {
+  cylinder = find(edit tx, id)
+  new = patch.applied_to(Details {
+    serial: cylinder.serial,
+    gas: cylinder.gas,
+    is_mixed: cylinder.is_mixed,
+    tare_g: cylinder.tare_g,
+    fill_limit_g: cylinder.fill_limit_g,
+  })
+
+  namesake =
+    tx.one<Int>("select id from {access.cylinders()} where serial = {new.serial} and id <> {id}")
+  if namesake is not none { fail serial_taken() }
+
+  check_not_under_tare(cylinder.opening_g, new.tare_g)
+  for entry in entries.of_cylinder(edit tx, cylinder) {
+    check_not_under_tare(min(entry.before_g, entry.after_g), new.tare_g)
+  }
+
+  corrected = Cylinder {
+    ..cylinder,
+    serial: new.serial,
+    gas: gases.standard_spelling(new.gas),
+    is_mixed: new.is_mixed,
+    tare_g: new.tare_g,
+    fill_limit_g: new.fill_limit_g,
+  }
+
+  tx.save(access.cylinders_for(supervisor), cylinder, corrected)
+  corrected
 }
 
 fn serial_taken() -> error.Error {

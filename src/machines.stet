@@ -24,13 +24,14 @@ pub fn add_routes(edit router: http.Router<Text>) {
   router.query("GET /machines/:id", show_machine)
   router.query("GET /machines/:id/history", show_history)
   router.change("POST /machines", add_machine)
+  router.change("PATCH /machines/:id", correct_machine)
 }
 
 pub data Machine is Json, Row {
   id: Id<Machines>,
   building_id: Int,
-  name: Text,
-  gas: Text,
+  name: Name,
+  gas: GasName,
   is_mixed: Bool,  // Some other gas has gone into it.
   full_charge_g: PositiveGrams,
   starts_empty: Bool,  // It still needed its first fill when its records began.
@@ -121,18 +122,58 @@ data Details is Json {
   gas: GasName,
   full_charge_g: PositiveGrams,
   starts_empty: Bool,
+  is_mixed: Bool = false,
 }
 
 fn add_machine(supervisor: Staff<Text>, edit tx: Tx, new: Details) -> Created<Machine> {
   building = buildings.find(edit tx, new.building_id)
   added = tx.execute_one<Machine>("""
     insert into {access.machines_for(supervisor)}
-      (building_id, name, gas, full_charge_g, starts_empty)
+      (building_id, name, gas, full_charge_g, starts_empty, is_mixed)
     values ({building.id}, {new.name}, {gases.standard_spelling(new.gas)}, {new.full_charge_g},
-      {new.starts_empty})
+      {new.starts_empty}, {new.is_mixed})
     on conflict (building_id, name) do nothing returning *
     """)
   Created(added else fail name_taken())
+}
+
+// A correction applies to the machine's whole history, so it may call for a repair case.
+fn correct_machine(
+  supervisor: Staff<Text>,
+  edit tx: Tx,
+  id: Int,
+  patch: http.Patch<Details>,
+) -> Machine {
+  machine = find(edit tx, id)
+  new = patch.applied_to(Details {
+    building_id: machine.building_id,
+    name: machine.name,
+    gas: machine.gas,
+    full_charge_g: machine.full_charge_g,
+    starts_empty: machine.starts_empty,
+    is_mixed: machine.is_mixed,
+  })
+
+  building = buildings.find(edit tx, new.building_id)
+  if in_building(edit tx, building)
+      .any(other => other.id != machine.id and other.name == new.name) {
+    fail name_taken()
+  }
+
+  corrected = Machine {
+    id: machine.id,
+    building_id: new.building_id,
+    name: new.name,
+    gas: gases.standard_spelling(new.gas),
+    full_charge_g: new.full_charge_g,
+    starts_empty: new.starts_empty,
+    is_mixed: new.is_mixed,
+  }
+
+  tx.save(access.machines_for(supervisor), machine, corrected)
+  (before, after) = (standing(edit tx, machine), standing(edit tx, corrected))
+  cases.review(edit tx, id, before, after, since: Moment.epoch())
+  corrected
 }
 
 fn name_taken() -> error.Error {
