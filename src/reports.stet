@@ -14,8 +14,11 @@ import ./loss
 import ./machines { MachineView }
 
 pub fn add_routes(edit router: http.Router<Text>) {
-  router.query("GET /reports/losses", report_losses)
-  router.query("GET /reports/vanished", report_vanished)
+  // Writing out twenty years of gaps takes most of the usual 250 ms.
+  router.with(http.Options { cpu: 2s }, group => {
+    group.query("GET /reports/losses", report_losses)
+    group.query("GET /reports/vanished", report_vanished)
+  })
 }
 
 // ## Losses by building

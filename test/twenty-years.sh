@@ -1,0 +1,45 @@
+#!/bin/sh
+# Asks the built server its largest questions, with 1,000 machines and 200,000 jobs over twenty
+# years. One machine has 10,000 of those, and every job follows a gap of 1 g.
+set -e
+command -v psql > /dev/null || { echo "psql isn't installed" > "$SKIP_FILE"; exit 0; }
+
+export ADMIN_TOKEN="a token that is only for this test"
+"$PROGRAM" &
+server=$!
+trap 'kill $server' EXIT
+curl -sf --retry 60 --retry-delay 1 --retry-connrefused -o /dev/null "$URL/healthz"
+
+psql -q -v ON_ERROR_STOP=1 "$DATABASE_URL" <<'SQL'
+insert into building (name) select 'B' || n from generate_series(1, 50) n;
+insert into machine (building_id, name, gas, full_charge_g, starts_empty)
+  select n % 50 + 1, 'M' || n, 'R410A', 10000, false from generate_series(1, 1000) n;
+insert into cylinder (serial, gas, tare_g, fill_limit_g, opening_g, opened_at)
+  select 'C' || n, 'R410A', 8000, 900000, 500000, '2000-01-01Z' from generate_series(1, 100) n;
+insert into entry (kind, cylinder_id, machine_id, before_g, after_g, done_at, recorded_by)
+  select 'add', n % 100 + 1, case when n % 20 = 0 then 1 else n % 999 + 2 end,
+    499999 - n / 100 * 51, 499949 - n / 100 * 51, now() - (200000 - n) * interval '53 minutes', 1
+  from generate_series(0, 199999) n;
+analyze
+SQL
+
+# Fails unless the reply is a success that contains the first argument.
+ask() {
+  expected=$1 method=$2 path=$3
+  curl -s --fail-with-body -X "$method" "$URL$path" -H "Authorization: Bearer $ADMIN_TOKEN" \
+    ${4:+--json "$4"} -o reply -w "$method $path: %{size_download} bytes in %{time_total} s\n"
+  grep -qF "$expected" reply || { head -c 500 reply; exit 1; }
+}
+
+# The last 365 days hold 9,916 jobs of 50 g, and that stays so for 52 minutes.
+ask '"lost_g":495800,"buildings"' GET /reports/losses
+ask '"vanished_g":9916,' GET /reports/vanished
+ask '"vanished_g":200000,' GET "/reports/vanished?since=2000-01-01T00:00:00Z"
+ask '"next"' GET /machines
+ask '"weight_g":398000' GET /cylinders
+ask '"lost_g":50' GET /machines/1/history
+ask '"vanished_g":2000,' GET /cylinders/1/history
+ask '"open_case_id"' POST /jobs \
+  '{"kind":"add","cylinder_id":1,"machine_id":1,"before_g":398000,"after_g":397950}'
+ask '"name":"Busy"' PATCH /machines/1 '{"name":"Busy"}'
+ask '"percent":1' PUT /limit '{"percent":1}'
