@@ -14,6 +14,8 @@
   cylinders goes past the full charge, the excess counts as loss.
 - **May an empty cylinder take another gas?** Not until a supervisor relabels it, since it still
   holds some of the last one.
+- **Is gas that's never replaced a loss?** No. A leak is only known by the gas that's added to make
+  up for it, so a machine that's scrapped half empty shows nothing.
 
 ## Rules that must always hold
 
@@ -25,4 +27,31 @@
 5. A planned recovery is refused if it would mix gases or pass the cylinder's fill limit, even when
    several people plan at once.
 6. A recorded weight is never changed or erased.
-7. Only supervisors see the reports, or do anything that could explain away a loss.
+7. Only supervisors see the reports, void an entry, record a refill or a reclaim, close a case, or
+   change the limit, a machine or a cylinder.
+
+## Other rules
+
+- A year is 365 days. A loss is dated by the job that replaced it, and drops out exactly a year later.
+- Recovered gas is credited to its machine by weight. It may come back from any cylinder, at any
+  later time. It never cancels an earlier top-up.
+- Entries count in the order of `done_at`, and then in the order in which they were recorded. None
+  can be in the future, before its cylinder's `opened_at`, or under its tare. Times are kept to the
+  millisecond.
+- A job may move 0 g. That mixes nothing, and doesn't use up a first fill.
+- Every gram between two weighings is a gap. There's no allowance for the scale.
+- A loss that's exactly at the limit opens no case, and a plan may exactly reach the fill limit.
+- A job, a void, a correction or a new limit opens a case if it takes a machine over the limit, or
+  adds to the loss of one that's over. So a repaired machine only gets another if it loses more.
+- A late job also opens a case if the machine passed the limit on any day since then, going back at
+  most a year. A new limit only applies from when it's set.
+- Only a supervisor closes a case. That's so even if a void or a late recovery shows that it was a
+  false alarm.
+- A plan has no expiry. A machine and a cylinder have at most one open plan, which ends with the
+  next recovery between them that was done after it was made. Voiding that job doesn't reopen it.
+- Mixtures are followed in the order in which jobs are recorded, so a late job doesn't mark what
+  was filled from its cylinder in the meantime. Voiding a job doesn't clear its mark.
+- A gas's name is compared without its case, hyphens and spaces, and shown as `R410A`.
+- A correction to a machine applies to its whole history. A cylinder's opening weight can't be
+  corrected, so a wrong one shows once as a gap.
+- No weight may be over 1,000 tonnes, no name over 200 characters, and no request over 64 KiB.

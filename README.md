@@ -1,4 +1,101 @@
 # Where the Refrigerant Goes
 
 An HTTP service, on Postgres, that follows refrigerant between cylinders and campus cooling
-equipment. SPEC.md is the brief, and NOTES.md has the rules.
+equipment. Technicians record what a cylinder weighed before and after each job. The service works
+out each machine's true loss over a rolling year, opens a repair case when that passes the
+department's limit, and shows supervisors the losses by building and the weight that vanished
+between jobs. SPEC.md is the brief. NOTES.md has the rules, and the questions that the brief left open.
+
+## Running it
+
+`stet release` builds it into out/. It needs Postgres 14 or later, and creates its own tables.
+
+    export ADMIN_TOKEN=$(openssl rand -hex 16)
+    DATABASE_URL=postgres://localhost/refrigerant out/main
+
+It listens on 127.0.0.1:8080, unless you set HOST or PORT. Set HOSTS to the names that it's called
+by. Several copies can share a database. ADMIN_TOKEN signs in the first supervisor:
+
+    api() { curl -s "127.0.0.1:8080$1" -H "Authorization: Bearer $ADMIN_TOKEN" ${2:+--json "$2"}; echo; }
+
+    api /buildings '{"name": "Library"}'
+    api /machines '{"building_id": 1, "name": "Roof", "gas": "R-410A", "full_charge_g": 10000, "starts_empty": false}'
+    api /cylinders '{"serial": "C-1", "gas": "R-410A", "tare_g": 8000, "fill_limit_g": 20000, "opening_g": 15000}'
+
+    # A repair takes out 8.5 kg and puts back 10 kg. In between, the cylinder loses 200 g.
+    api /plans '{"machine_id": 1, "cylinder_id": 1, "expected_g": 10000}'
+    api /jobs '{"kind": "recover", "machine_id": 1, "cylinder_id": 1, "before_g": 15000, "after_g": 23500}'
+    api /jobs '{"kind": "add", "machine_id": 1, "cylinder_id": 1, "before_g": 23300, "after_g": 13300}'
+
+    api /reports/losses      # The Library lost 1500 g, and has an open case.
+    api /reports/vanished    # 200 g vanished from C-1.
+
+## Routes
+
+Weights are whole grams. A cylinder's are what the scale reads, except that `fill_limit_g` is gas
+alone. Times are RFC 3339, and one that's left out is now. A `?` marks an optional field.
+
+| Anyone who's signed in | Body or query |
+|-|-|
+| `POST /jobs` | `kind` (`add` or `recover`), `cylinder_id`, `machine_id`, `before_g`, `after_g`, `done_at?` |
+| `POST /cylinders/:id/checks` | `weight_g`, `done_at?`, for a weighing with no job |
+| `POST /plans` | `machine_id`, `cylinder_id`, `expected_g` |
+| `POST /plans/:id/cancel` | For its maker or a supervisor |
+| `GET /plans`, `/plans/:id` | `status?` (`open`, `done` or `canceled`), `cylinder_id?` |
+| `GET /machines`, `/machines/:id` | `building_id?`. Each has its last year's `lost_g`, and its `limit_g` |
+| `GET /machines/:id/history` | Each job, split into returned gas, first fill and loss |
+| `GET /cylinders`, `/cylinders/:id` | Each has its `weight_g`, `contents_g`, `reserved_g` and `room_g` |
+| `GET /cylinders/:id/history` | Its balance, and each entry with the gap before it |
+| `GET /cases`, `/cases/:id` | `status?` (`open` or `closed`), `machine_id?` |
+| `GET /buildings`, `/limit` | |
+
+| Supervisors | Body or query |
+|-|-|
+| `GET /reports/losses` | The last year's losses, by building and machine |
+| `GET /reports/vanished` | `since?`, which is a year ago by default. Each gap, and who weighed on each side of it |
+| `POST /cases/:id/close` | `resolution` |
+| `PUT /limit` | `percent` of a machine's full charge |
+| `POST /buildings` | `name` |
+| `POST /machines` | `building_id`, `name`, `gas`, `full_charge_g`, `starts_empty`, `is_mixed?` |
+| `PATCH /machines/:id` | Any of those |
+| `POST /cylinders` | `serial`, `gas`, `tare_g`, `fill_limit_g`, `opening_g`, `opened_at?`. To enter past jobs, open it before them |
+| `PATCH /cylinders/:id` | Any of `serial`, `gas`, `tare_g`, `fill_limit_g` and `is_mixed` |
+| `POST /cylinders/:id/refills`, `/cylinders/:id/reclaims` | `before_g`, `after_g`, `done_at?`, for gas from a supplier or gas that's sent away |
+| `POST /entries/:id/void` | `reason`, for a mistaken job, check, refill or reclaim |
+| `GET /entries/voided` | |
+| `POST /accounts`, `GET /accounts` | `name`, `role` (`technician` or `supervisor`) |
+| `POST /accounts/:id/token`, `DELETE /accounts/:id/token` | Issues a bearer token in place of the last, or revokes it |
+
+- A plan that isn't safe gets 409, with the `code` `mixed_gases` or `over_fill_limit`. One that's
+  accepted holds its room in the cylinder, and shows a `hazard` if a later job spoils it.
+- A finished job is recorded even if it did either of those, and its reply has them in `warnings`.
+  Whatever took in another gas is marked `is_mixed`, until a supervisor clears that.
+- Lists have up to 100 `items`. Pass a reply's `next` as `after` for the following page.
+- Send an `Idempotency-Key` header with a write, so that a retry doesn't record it twice.
+- `GET /healthz` needs no token.
+
+## What's proved, and what isn't
+
+Proved, for any list of weighings:
+
+- Gas that's added counts first as returned, up to what's still out of the machine, then as its
+  first fill, and the rest as loss. A machine that never got more than its own gas back and its
+  first charge has lost nothing. The yearly loss is the sum of the last 365 days (src/loss.stet).
+- A change calls for a case if it takes the last year's loss over the limit, or adds to one that's
+  over. It only calls for one if some year's loss is over the limit (src/limits.stet).
+- A cylinder's opening weight, its entries and its gaps add up to its last weight, and each gap is
+  exactly the difference between two weighings in a row (src/ledger.stet).
+- A recovery passes its check exactly when both sides have the same unmixed gas, and it fits beside
+  what other plans hold (src/recovery.stet). The route saves a plan only after that check passes.
+
+The database refuses a second open case for a machine, a weight that moves the wrong way, and any
+change to an entry or an opening weight. Sums are checked for overflow as they run.
+
+Only tested:
+
+- Loading the right rows, in the right order, for those functions, and saving a case when they call
+  for one.
+- The reports' totals, the spelling of gases, marking mixtures, voids and corrections.
+- Who may call each route, requests that race, retries and crashes.
+- Size. test/campus.py sends 600 machines' jobs to two copies at once, out of order.
+  test/twenty-years.sh has 200,000 jobs, on which a report takes about a second.
