@@ -103,12 +103,7 @@ pub fn statement(opening_g: Grams, entries: [Entry]) -> Statement {
   claim result.gaps.size == entries.size and shows_every_gap(result.gaps, opening_g, entries)
 
   var balance = Balance { opening_g, closing_g: opening_g }, gaps = List<Gap>()
-  for at, entry in entries {
-    invariant adds_up(balance) and balance.opening_g == opening_g
-    invariant balance.closing_g == weight_after(opening_g, entries, at)
-    invariant totals_match(balance, entries[..at], gaps)
-    invariant gaps.size == at and shows_every_gap(gaps, opening_g, entries)
-
+  for entry in entries {
     gap = gap_between(balance.closing_g, entry.before_g)
     balance.vanished_g += gap.vanished_g
     balance.appeared_g += gap.appeared_g

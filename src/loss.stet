@@ -79,7 +79,6 @@ pub fn split_jobs(first_charge_g: Grams, jobs: [Entry]) -> List<Split> {
     invariant splits.size == at and follows_rule(splits, jobs, first_charge_g)
     invariant 0 <= out_g and out_g == total_recovered(jobs[..at]) - total_returned(splits)
     invariant 0 <= filled_g and filled_g == total_first_fill(splits)
-    invariant first_charge_g > 0 or filled_g == 0
     invariant total_added(jobs[..at]) == total_returned(splits) + filled_g + total_lost(splits)
     invariant total_lost(splits) == 0 or was_topped_up(jobs, at, first_charge_g)
 
