@@ -36,8 +36,8 @@
 - Recovered gas is credited to its machine by weight. It may come back from any cylinder, at any
   later time. It never cancels an earlier top-up.
 - Entries count in the order of `done_at`, and then in the order in which they were recorded. None
-  can be in the future, before its cylinder's `opened_at`, or under its tare. Times are kept to the
-  millisecond.
+  can be in the future, before its cylinder's `opened_at`, or under its tare. Those two times are
+  kept to the millisecond.
 - A job may move 0 g. That mixes nothing, and doesn't use up a first fill.
 - Every gram between two weighings is a gap. There's no allowance for the scale.
 - A loss that's exactly at the limit opens no case, and a plan may exactly reach the fill limit.

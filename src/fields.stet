@@ -17,7 +17,7 @@ pub type Note = Text where not it.is_blank(), "can't be blank"
 // Reads a list's `after` and `limit` from the query string.
 pub type Paging = owned.Wanted<100>
 
-// Replies show milliseconds, so no time is kept more finely. A client can then send one back.
+// Many clients keep only milliseconds, so the times that order entries are kept no more finely.
 pub fn now() -> Moment { Clock.now().round_down(1ms) }
 
 // The time of something that has already happened, which is now unless the caller says otherwise.
