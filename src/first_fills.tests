@@ -1,0 +1,94 @@
+// Where a first fill ends. Each machine starts empty, holds 10,000 g and may lose 1,000 g a year.
+import server/scenarios { Reply }
+import ./scenes {
+  created, job, new_building, new_cylinder, new_machine, open_cases, supervisor, with_server,
+}
+
+with scenarios
+
+const day = 24h
+
+// Returns a new machine, and the time 100 days ago.
+fn empty_machine() -> (Int, Moment) {
+  (new_machine(new_building("Gym"), "Roof", starts_empty: true), Clock.now() - day * 100)
+}
+
+// Each job has a cylinder of its own.
+fn add(machine: Int, grams: Int, at: Moment) -> Int {
+  cylinder = new_cylinder("C-{at}", 28_000)
+  created(job(supervisor(), "add", cylinder, machine, 28_000, 28_000 - grams, "{at}"))
+}
+
+// Each job's returned gas, first fill and loss.
+fn splits(machine: Int) -> List<(Int, Int, Int)> {
+  history = supervisor().get("/machines/{machine}/history")
+  List.filled_by(
+    history.int_at("jobs.size"),
+    at => (
+      history.int_at("jobs.{at}.split.returned_g"),
+      history.int_at("jobs.{at}.split.first_fill_g"),
+      history.int_at("jobs.{at}.split.lost_g"),
+    ),
+  )
+}
+
+fn lost_g(machine: Int) -> Int { supervisor().get("/machines/{machine}").int_at("lost_g") }
+
+fn void(id: Int) -> Reply {
+  supervisor().post("/entries/{id}/void", `{"reason":"Mistyped."}`)
+}
+
+test "a top-up years after a short first fill is a leak" {
+  with_server(() => {
+    (machine, _) = empty_machine()
+    _ = add(machine, 8_500, Clock.now() - day * 900)
+    _ = add(machine, 1_500, Clock.now() - day * 2)
+    expect splits(machine) == [(0, 8_500, 0), (0, 0, 1_500)]
+    expect lost_g(machine) == 1_500 and open_cases() == 1
+
+    case = supervisor().get("/cases/1")
+    expect case.int_at("lost_g") == 1_500 and case.int_at("limit_g") == 1_000
+  })
+}
+
+test "a factory-charged unit's installation is its first fill, and its next top-up is a leak" {
+  with_server(() => {
+    (machine, start) = empty_machine()
+    _ = add(machine, 1_200, start)
+    expect open_cases() == 0
+
+    _ = add(machine, 3_000, start + day * 90)
+    expect splits(machine) == [(0, 1_200, 0), (0, 0, 3_000)]
+    report = supervisor().get("/reports/losses")
+    expect report.int_at("buildings.0.lost_g") == 3_000
+    expect report.int_at("buildings.0.open_cases") == 1
+  })
+}
+
+test "a first fill ends at exactly 30 days" {
+  with_server(() => {
+    (machine, start) = empty_machine()
+    _ = add(machine, 6_000, start)
+    _ = add(machine, 3_000, start + day * 10)
+    _ = add(machine, 400, start + day * 30 - 1ms)
+    _ = add(machine, 500, start + day * 30)
+    expect splits(machine) == [(0, 6_000, 0), (0, 3_000, 0), (0, 400, 0), (0, 0, 500)]
+    expect lost_g(machine) == 500 and open_cases() == 0
+  })
+}
+
+test "a late job moves the beginning, and voiding it moves it back but leaves the case open" {
+  with_server(() => {
+    (machine, start) = empty_machine()
+    _ = add(machine, 8_000, start)
+    _ = add(machine, 1_200, start + day * 25)
+    expect lost_g(machine) == 0 and open_cases() == 0
+
+    late = add(machine, 500, start - day * 10)
+    expect splits(machine) == [(0, 500, 0), (0, 8_000, 0), (0, 0, 1_200)]
+    expect lost_g(machine) == 1_200 and open_cases() == 1
+
+    expect void(late).status() == 204
+    expect lost_g(machine) == 0 and open_cases() == 1
+  })
+}
