@@ -21,6 +21,22 @@ spec fn total_returned(splits: [Split]) -> Int { splits.sum(split => split.retur
 spec fn total_first_fill(splits: [Split]) -> Int { splits.sum(split => split.first_fill_g) }
 spec fn total_lost(splits: [Split]) -> Int { splits.sum(split => split.lost_g) }
 
+const day_micros = 86_400_000_000
+
+// When the machine first got more than had been taken from it, if it did in its first `count` jobs.
+spec fn fill_began(jobs: [Entry], count: Int) -> Moment? {
+  if count <= 0 or count > jobs.size { return none }
+  if fill_began(jobs, count - 1) is some(began) { return began }
+  if total_added(jobs[..count]) <= total_recovered(jobs[..count]) { return none }
+  jobs[count - 1].done_at
+}
+
+// The microseconds from then until the job at `at`, which are 0 for a job that came before.
+spec fn fill_age(jobs: [Entry], at: Int) -> Int {
+  began = fill_began(jobs, at + 1) else return 0
+  jobs[at].done_at.micros() - began.micros()
+}
+
 // The rule for one job, given the gas that's out of the machine and its first fill so far.
 spec fn is_fair_split(
   split: Split,
@@ -73,6 +89,13 @@ pub fn split_jobs(first_charge_g: Grams, jobs: [Entry]) -> List<Split> {
   // No leak is hidden: no more is excused than was taken out, apart from an empty machine's fill.
   claim total_lost(result) >= total_added(jobs) - total_recovered(jobs) - total_first_fill(result)
   claim first_charge_g > 0 or total_first_fill(result) == 0
+
+  // From 30 days after a first fill began, every gram that's added is returned gas or loss.
+  claim every at in 0..jobs.size {
+    if fill_age(jobs, at) >= 30 * day_micros {
+      result[at].returned_g + result[at].lost_g == added(jobs[at])
+    }
+  }
 
   var splits = List<Split>(), out_g = 0, filled_g = 0
   for at, job in jobs {
