@@ -10,8 +10,8 @@
   the cylinder's history. So it's recorded, with a warning.
 - **Where does a first fill end?** Technicians only say "added" or "recovered". So a machine is
   registered as empty or as already charged. An empty machine's first fill is all of its first
-  addition, and as much of later ones as brings it to its full charge. If a fill from several
-  cylinders goes past the full charge, the excess counts as loss.
+  addition, and as much of later ones, within 30 days, as brings it to its full charge. If a fill
+  from several cylinders goes past the full charge, the excess counts as loss.
 - **May an empty cylinder take another gas?** Not until a supervisor relabels it, since it still
   holds some of the last one.
 - **Is gas that's never replaced a loss?** No. A leak is only known by the gas that's added to make
@@ -21,7 +21,8 @@
 
 1. Gas that's recovered from a machine and put back never counts as a leak, and neither does its
    first fill.
-2. No leak is hidden: all other gas that's added to a machine counts as its loss.
+2. No leak is hidden: all other gas that's added to a machine counts as its loss. From 30 days
+   after a first fill began, every gram that's added is either returned gas or loss.
 3. A machine whose loss over a year passes the limit gets a repair case, and never has two open.
 4. Every cylinder's history balances to the gram, and weight that vanished between jobs shows in it.
 5. A planned recovery is refused if it would mix gases or pass the cylinder's fill limit, even when
@@ -38,7 +39,7 @@
 - Entries count in the order of `done_at`, and then in the order in which they were recorded. None
   can be in the future, before its cylinder's `opened_at`, or under its tare. Those two times are
   kept to the millisecond.
-- A job may move 0 g. That mixes nothing, and doesn't use up a first fill.
+- A job may move 0 g. That mixes nothing, and doesn't begin a first fill.
 - Every gram between two weighings is a gap. There's no allowance for the scale.
 - A loss that's exactly at the limit opens no case, and a plan may exactly reach the fill limit.
 - A job, a void, a correction or a new limit opens a case if it takes a machine over the limit, or

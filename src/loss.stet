@@ -37,19 +37,23 @@ spec fn fill_age(jobs: [Entry], at: Int) -> Int {
   jobs[at].done_at.micros() - began.micros()
 }
 
-// The rule for one job, given the gas that's out of the machine and its first fill so far.
+// The rule for one job, given the gas that's out of the machine, and its first fill's total and
+// age.
 spec fn is_fair_split(
   split: Split,
   job: Entry,
   out_g: Int,
   filled_g: Int,
+  age: Int,
   first_charge_g: Int,
 ) -> Bool {
   new_g = added(job) - split.returned_g
   split.returned_g == min(added(job), out_g)
     and split.first_fill_g + split.lost_g == new_g
     and split.first_fill_g
-      == if first_charge_g > 0 and filled_g == 0 {
+      == if first_charge_g == 0 or age >= 30 * day_micros {
+        0
+      } else if filled_g == 0 {
         new_g
       } else {
         min(new_g, max(first_charge_g - filled_g, 0))
@@ -63,15 +67,23 @@ spec fn follows_rule(splits: [Split], jobs: [Entry], first_charge_g: Int) -> Boo
       jobs[at],
       total_recovered(jobs[..at]) - total_returned(splits[..at]),
       total_first_fill(splits[..at]),
+      fill_age(jobs, at),
       first_charge_g,
     )
   }
 }
 
-// Whether the machine was ever given more than had been taken from it, plus its first charge.
-spec fn was_topped_up(jobs: [Entry], count: Int, first_charge_g: Int) -> Bool {
-  any end in 0..=min(count, jobs.size) {
-    total_added(jobs[..end]) > total_recovered(jobs[..end]) + first_charge_g
+// Whether each job with a loss left the machine with more than had been taken from it, plus its
+// first charge. Once the 30 days are over, that charge is only as much as went in during them.
+spec fn only_top_ups_lose(splits: [Split], jobs: [Entry], first_charge_g: Int) -> Bool {
+  splits.size <= jobs.size and every at in 0..splits.size {
+    splits[at].lost_g == 0
+      or total_added(jobs[..at + 1]) - total_recovered(jobs[..at + 1])
+        > if fill_age(jobs, at) < 30 * day_micros {
+          first_charge_g
+        } else {
+          total_first_fill(splits[..at])
+        }
   }
 }
 
@@ -84,7 +96,7 @@ pub fn split_jobs(first_charge_g: Grams, jobs: [Entry]) -> List<Split> {
 
   // No leak is invented: a machine that only got its first charge and its own gas back lost
   // nothing.
-  claim total_lost(result) == 0 or was_topped_up(jobs, jobs.size, first_charge_g)
+  claim only_top_ups_lose(result, jobs, first_charge_g)
 
   // No leak is hidden: no more is excused than was taken out, apart from an empty machine's fill.
   claim total_lost(result) >= total_added(jobs) - total_recovered(jobs) - total_first_fill(result)
@@ -98,19 +110,25 @@ pub fn split_jobs(first_charge_g: Grams, jobs: [Entry]) -> List<Split> {
   }
 
   var splits = List<Split>(), out_g = 0, filled_g = 0
+  var began_at: Moment? = none
   for at, job in jobs {
     invariant splits.size == at and follows_rule(splits, jobs, first_charge_g)
     invariant 0 <= out_g and out_g == total_recovered(jobs[..at]) - total_returned(splits)
     invariant 0 <= filled_g and filled_g == total_first_fill(splits)
     invariant total_added(jobs[..at]) == total_returned(splits) + filled_g + total_lost(splits)
-    invariant total_lost(splits) == 0 or was_topped_up(jobs, at, first_charge_g)
+    invariant only_top_ups_lose(splits, jobs, first_charge_g)
+    invariant began_at == fill_began(jobs, at)
+    invariant if began_at is none { filled_g == 0 and total_lost(splits) == 0 }
 
     added_g = if job.kind == :add { job.moved_g() } else { 0 }
     if job.kind == :recover { out_g += job.moved_g() }
 
     returned_g = min(added_g, out_g)
     new_g = added_g - returned_g
-    first_fill_g = first_fill_part(new_g, filled_g, first_charge_g)
+    if began_at is none and new_g > 0 { began_at = job.done_at }
+
+    age = if began_at is some(began) { job.done_at - began } else { 0s }
+    first_fill_g = first_fill_part(new_g, filled_g, age, first_charge_g)
     splits.push(Split { returned_g, first_fill_g, lost_g: new_g - first_fill_g })
     out_g -= returned_g
     filled_g += first_fill_g
@@ -120,9 +138,11 @@ pub fn split_jobs(first_charge_g: Grams, jobs: [Entry]) -> List<Split> {
 }
 
 // The first addition is taken whole, since long pipes need more than the nameplate says. Later ones
-// count up to the full charge, since a chiller takes several cylinders.
-fn first_fill_part(new_g: Grams, filled_g: Int, first_charge_g: Grams) -> Grams {
-  if first_charge_g > 0 and filled_g == 0 { return new_g }
+// count up to the full charge, since a chiller takes several cylinders. The weights can't say where
+// a fill ends, so it's over 30 days after it began.
+fn first_fill_part(new_g: Grams, filled_g: Int, age: Duration, first_charge_g: Grams) -> Grams {
+  if first_charge_g == 0 or age >= 24h * 30 { return 0 }
+  if filled_g == 0 { return new_g }
   min(new_g, max(first_charge_g - filled_g, 0))
 }
 
