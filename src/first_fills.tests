@@ -92,3 +92,47 @@ test "a late job moves the beginning, and voiding it moves it back but leaves th
     expect lost_g(machine) == 0 and open_cases() == 1
   })
 }
+
+test "a first fill that passes the full charge isn't a leak when it takes two cylinders" {
+  with_server(() => {
+    (machine, start) = empty_machine()
+    _ = add(machine, 6_000, start)
+    _ = add(machine, 5_500, start + 15m)
+    expect splits(machine) == [(0, 6_000, 0), (0, 5_500, 0)]
+    expect lost_g(machine) == 0 and open_cases() == 0
+  })
+}
+
+test "a first fill can pass the full charge until exactly 24 hours" {
+  with_server(() => {
+    (machine, start) = empty_machine()
+    _ = add(machine, 10_000, start)
+    _ = add(machine, 300, start + day - 1ms)
+    _ = add(machine, 200, start + day)
+    expect splits(machine) == [(0, 10_000, 0), (0, 300, 0), (0, 0, 200)]
+    expect lost_g(machine) == 200 and open_cases() == 0
+  })
+}
+
+test "after its first day, a first fill only goes up to the full charge" {
+  with_server(() => {
+    (machine, start) = empty_machine()
+    _ = add(machine, 6_000, start)
+    _ = add(machine, 5_200, start + day * 3)
+    expect splits(machine) == [(0, 6_000, 0), (0, 4_000, 1_200)]
+    expect lost_g(machine) == 1_200 and open_cases() == 1
+  })
+}
+
+test "a job of 0 g doesn't begin a first fill, and gas that's put back isn't part of one" {
+  with_server(() => {
+    (machine, start) = empty_machine()
+    _ = add(machine, 0, start - day * 50)
+    _ = add(machine, 9_000, start)
+    spare = new_cylinder("Spare", 8_000)
+    _ = created(job(supervisor(), "recover", spare, machine, 8_000, 10_000, "{start + 2h}"))
+    _ = add(machine, 3_500, start + 3h)
+    expect splits(machine) == [(0, 0, 0), (0, 9_000, 0), (0, 0, 0), (2_000, 1_500, 0)]
+    expect lost_g(machine) == 0 and open_cases() == 0
+  })
+}
