@@ -102,6 +102,11 @@ pub fn split_jobs(first_charge_g: Grams, jobs: [Entry]) -> List<Split> {
   claim total_lost(result) >= total_added(jobs) - total_recovered(jobs) - total_first_fill(result)
   claim first_charge_g > 0 or total_first_fill(result) == 0
 
+  // Nothing that's added in the first 24 hours of a first fill is a leak.
+  claim every at in 0..jobs.size {
+    if first_charge_g > 0 and fill_age(jobs, at) < day_micros { result[at].lost_g == 0 }
+  }
+
   // From 30 days after a first fill began, every gram that's added is returned gas or loss.
   claim every at in 0..jobs.size {
     if fill_age(jobs, at) >= 30 * day_micros {
