@@ -8,10 +8,6 @@
 - **Is a finished job refused if it mixed gases or overfilled a cylinder?** The brief only refuses
   *planned* recoveries. A finished job has already happened, and refusing it would leave a hole in
   the cylinder's history. So it's recorded, with a warning.
-- **Where does a first fill end?** Technicians only say "added" or "recovered". So a machine is
-  registered as empty or as already charged. An empty machine's first fill is all of its first
-  addition, and as much of later ones, within 30 days, as brings it to its full charge. If a fill
-  from several cylinders goes past the full charge, the excess counts as loss.
 - **May an empty cylinder take another gas?** Not until a supervisor relabels it, since it still
   holds some of the last one.
 - **Is gas that's never replaced a loss?** No. A leak is only known by the gas that's added to make
@@ -20,7 +16,7 @@
 ## Rules that must always hold
 
 1. Gas that's recovered from a machine and put back never counts as a leak, and neither does its
-   first fill.
+   first fill. Nothing that's added in the first 24 hours of a first fill counts as a leak.
 2. No leak is hidden: all other gas that's added to a machine counts as its loss. From 30 days
    after a first fill began, every gram that's added is either returned gas or loss.
 3. A machine whose loss over a year passes the limit gets a repair case, and never has two open.

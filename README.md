@@ -74,13 +74,34 @@ alone. Times are RFC 3339, and one that's left out is now. A `?` marks an option
 - Send an `Idempotency-Key` header with a write, so that a retry doesn't record it twice.
 - `GET /healthz` needs no token.
 
+## First fills
+
+Gas that's added counts first as returned, up to what's still out of the machine. The rest is new
+gas. For a machine that's registered as already charged, all new gas is loss. For one that
+`starts_empty`, its first fill begins at the `done_at` of the earliest job that adds any new gas.
+
+| Time since it began | New gas is |
+|-|-|
+| Less than 24 hours | First fill, however much it is and however many cylinders it comes from |
+| From 24 hours until less than 30 days (of 24 hours each) | First fill as far as it brings the first fill's total up to the full charge, and the rest is loss |
+| From 30 days on | Loss |
+
+So a leak that's made up inside those times may go unseen, and a fill that's finished after them
+counts as loss. A late job, a void or a correction can move the beginning, and the machine's history,
+its loss and the report follow.
+
+Register a factory-charged unit as starting empty if its installation will add gas. Otherwise
+register it as already charged, or its first top-up will be taken for its first fill.
+
 ## What's proved, and what isn't
 
 Proved, for any list of weighings:
 
 - Gas that's added counts first as returned, up to what's still out of the machine, then as its
-  first fill, and the rest as loss. A machine that never got more than its own gas back and its
-  first charge has lost nothing. The yearly loss is the sum of the last 365 days (src/loss.stet).
+  first fill, by the table above, and the rest as loss. Nothing in a first fill's first 24 hours is
+  a leak, and from 30 days on every gram is returned gas or loss. A machine that never got more than
+  its own gas back, and up to its full charge in those 30 days, has lost nothing. The yearly loss is
+  the sum of the last 365 days (src/loss.stet).
 - A change calls for a case if it takes the last year's loss over the limit, or adds to one that's
   over. It only calls for one if some year's loss is over the limit (src/limits.stet).
 - A cylinder's opening weight, its entries and its gaps add up to its last weight, and each gap is

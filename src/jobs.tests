@@ -11,7 +11,7 @@ test "a repair counts only the gas that had leaked, whichever cylinders it uses"
     (ann, machine) =
       (technician("ann"), new_machine(new_building("Gym"), "Roof", starts_empty: true))
     (supply, spare) = (new_cylinder("C-1", 28_000), new_cylinder("C-2", 8_000))
-    _ = created(job(ann, "add", supply, machine, 28_000, 18_000))
+    _ = created(job(ann, "add", supply, machine, 28_000, 18_000, "2027-02-27T12:00:00Z"))
     _ = created(job(ann, "recover", spare, machine, 8_000, 17_400))
     _ = created(job(ann, "add", spare, machine, 17_400, 8_100))
     expect ann.get("/machines/{machine}").int_at("lost_g") == 0

@@ -53,7 +53,7 @@ spec fn is_fair_split(
     and split.first_fill_g
       == if first_charge_g == 0 or age >= 30 * day_micros {
         0
-      } else if filled_g == 0 {
+      } else if age < day_micros {
         new_g
       } else {
         min(new_g, max(first_charge_g - filled_g, 0))
@@ -142,12 +142,12 @@ pub fn split_jobs(first_charge_g: Grams, jobs: [Entry]) -> List<Split> {
   splits
 }
 
-// The first addition is taken whole, since long pipes need more than the nameplate says. Later ones
-// count up to the full charge, since a chiller takes several cylinders. The weights can't say where
-// a fill ends, so it's over 30 days after it began.
+// The weights can't say where a first fill ends, so its age does. The first day's gas is taken
+// whole, since long pipes need more than the nameplate says. A fill that's finished on a later
+// visit counts up to the full charge.
 fn first_fill_part(new_g: Grams, filled_g: Int, age: Duration, first_charge_g: Grams) -> Grams {
   if first_charge_g == 0 or age >= 24h * 30 { return 0 }
-  if filled_g == 0 { return new_g }
+  if age < 24h { return new_g }
   min(new_g, max(first_charge_g - filled_g, 0))
 }
 

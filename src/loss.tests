@@ -1,13 +1,14 @@
-// Gas that goes into the machine is positive, and gas that comes out is negative.
+// Gas that goes into the machine is positive, and gas that comes out is negative. There's one job
+// a day.
 fn jobs_of(flows: [Int]) -> List<Entry> {
-  flows.map(grams => Entry {
+  List.filled_by(flows.size, day => Entry {
     id: 1,
-    kind: if grams < 0 { :recover } else { :add },
+    kind: if flows[day] < 0 { :recover } else { :add },
     cylinder_id: 1,
     machine_id: 1,
     before_g: 50_000,
-    after_g: 50_000 - grams,
-    done_at: Moment.epoch(),
+    after_g: 50_000 - flows[day],
+    done_at: Moment.epoch() + 24h * day,
     recorded_by: 1,
     recorded_at: Moment.epoch(),
   })
