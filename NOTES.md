@@ -20,6 +20,7 @@
 2. No leak is hidden: all other gas that's added to a machine counts as its loss. From 30 days
    after a first fill began, every gram that's added is either returned gas or loss.
 3. A machine whose loss over a year passes the limit gets a repair case, and never has two open.
+   If it's only over because an upgrade reads its saved jobs by a new rule, its next loss opens one.
 4. Every cylinder's history balances to the gram, and weight that vanished between jobs shows in it.
 5. A planned recovery is refused if it would mix gases or pass the cylinder's fill limit, even when
    several people plan at once.

@@ -1,7 +1,9 @@
 // Where a first fill ends. Each machine starts empty, holds 10,000 g and may lose 1,000 g a year.
+import sql { Sql }
 import server/scenarios { Reply }
 import ./scenes {
-  created, job, new_building, new_cylinder, new_machine, open_cases, supervisor, with_server,
+  created, job, new_building, new_cylinder, new_machine, open_cases, supervisor, with_saved_rows,
+  with_server,
 }
 
 with scenarios
@@ -134,5 +136,58 @@ test "a job of 0 g doesn't begin a first fill, and gas that's put back isn't par
     _ = add(machine, 3_500, start + 3h)
     expect splits(machine) == [(0, 0, 0), (0, 9_000, 0), (0, 0, 0), (2_000, 1_500, 0)]
     expect lost_g(machine) == 0 and open_cases() == 0
+  })
+}
+
+test "voiding a recovery can begin the first fill sooner, and open a case" {
+  with_server(() => {
+    (machine, start) = empty_machine()
+    spare = new_cylinder("Spare", 8_000)
+    recovery = created(job(supervisor(), "recover", spare, machine, 8_000, 8_500, "{start}"))
+    _ = add(machine, 500, start + 1h)
+    _ = add(machine, 1_200, start + day * 40)
+    expect splits(machine) == [(0, 0, 0), (500, 0, 0), (0, 1_200, 0)] and open_cases() == 0
+
+    expect void(recovery).status() == 204
+    expect splits(machine) == [(0, 500, 0), (0, 0, 1_200)] and open_cases() == 1
+  })
+}
+
+test "a unit that's corrected to start empty has its installation for a first fill" {
+  with_server(() => {
+    (machine, start) = (new_machine(new_building("Gym"), "Roof"), Clock.now() - day * 100)
+    _ = add(machine, 600, start)
+    _ = add(machine, 300, start + day * 90)
+    expect splits(machine) == [(0, 0, 600), (0, 0, 300)]
+
+    expect supervisor().patch("/machines/{machine}", `{"starts_empty":true}`).status() == 200
+    expect splits(machine) == [(0, 600, 0), (0, 0, 300)]
+    expect supervisor().get("/reports/losses").int_at("lost_g") == 300 and open_cases() == 0
+  })
+}
+
+test "a leak that was saved without a case is reported, and the next loss opens one" {
+  saved: List<Sql> = [
+    "insert into building (name) values ('Gym')",
+    """
+      insert into machine (building_id, name, gas, full_charge_g, starts_empty)
+      values (1, 'Roof', 'R410A', 10000, true)
+      """,
+    """
+      insert into cylinder (serial, gas, tare_g, fill_limit_g, opening_g, opened_at)
+      values ('C-1', 'R410A', 8000, 20000, 28000, '2024-01-01Z')
+      """,
+    """
+      insert into entry (kind, cylinder_id, machine_id, before_g, after_g, done_at, recorded_by)
+      values ('add', 1, 1, 28000, 19500, '2024-09-12Z', 1),
+        ('add', 1, 1, 19500, 18000, '2027-02-27Z', 1)
+      """,
+  ]
+
+  with_saved_rows(saved, () => {
+    expect supervisor().get("/reports/losses").int_at("lost_g") == 1_500 and open_cases() == 0
+
+    _ = add(1, 1, Clock.now() - 1h)
+    expect supervisor().get("/cases/1").int_at("lost_g") == 1_501
   })
 }

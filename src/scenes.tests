@@ -1,6 +1,7 @@
 // Steps for the tests that run the real server beside an empty database, on a simulated network
 // and clock. The clock starts on 2027-03-01, just after 09:00 UTC.
 import json
+import sql { Sql }
 import server/db { Schema }
 import server/scenarios { Reply, TestClient, as_user }
 import server/test_db
@@ -9,8 +10,11 @@ import ./main
 
 const admin_token: Str = "the admin's token for tests"
 
-pub fn with_server(scene: fn()) {
-  test_db.run(main.main, database.Migrations.steps, settings: ["ADMIN_TOKEN={admin_token}"], scene)
+pub fn with_server(scene: fn()) { with_saved_rows([], scene) }
+
+pub fn with_saved_rows(inserts: [Sql], scene: fn()) {
+  settings = ["ADMIN_TOKEN={admin_token}"]
+  test_db.run(main.main, database.Migrations.steps, settings: settings, inserts: inserts, scene)
 }
 
 fn with_token(name: Str, token: Str) -> TestClient {
