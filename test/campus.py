@@ -2,7 +2,8 @@
 """Runs two copies of the built server on one database, for a campus of 600 machines.
 
 It makes up three years of real gas: machines leak, and gas goes missing from cylinders. Eight
-technicians send in the jobs at once, out of order. The reports have to find exactly what was lost.
+technicians send in the jobs at once, out of order. The reports have to find exactly what was lost,
+apart from a leak that's made up during a first fill.
 """
 import json
 import os
@@ -79,6 +80,7 @@ class Campus:
         self.weight = dict.fromkeys(cylinders, OPENING_G)
         self.vanished = dict.fromkeys(cylinders, 0)
         self.leaked_last_year = dict.fromkeys(self.building_of, 0)
+        self.first_fills = {}  # When each began, and the grams that have counted toward it.
         self.jobs = []
 
     def do_job(self, kind, machine, grams, at):
@@ -94,8 +96,11 @@ class Campus:
         machine = self.rng.choice(list(self.building_of))
         if machine in self.empty:
             self.empty.remove(machine)
-            self.do_job("add", machine, 6_000, at)
-            self.do_job("add", machine, FULL_G - 6_000, at + timedelta(minutes=1))
+            # It may come charged from the factory, or need less or more than its nameplate says.
+            needed = self.rng.choice([1_200, FULL_G - 300, FULL_G, FULL_G + 1_500])
+            self.do_job("add", machine, needed // 2, at)
+            self.do_job("add", machine, needed - needed // 2, at + timedelta(minutes=1))
+            self.first_fills[machine] = (at, needed)
             return
 
         leaked = self.rng.randint(0, 700)
@@ -103,8 +108,20 @@ class Campus:
         if taken_out:
             self.do_job("recover", machine, taken_out, at)
         self.do_job("add", machine, taken_out + leaked, at + timedelta(minutes=1))
+        unseen = self.taken_for_first_fill(machine, leaked, at + timedelta(minutes=1))
         if NOW - at < timedelta(days=365):
-            self.leaked_last_year[machine] += leaked
+            self.leaked_last_year[machine] += leaked - unseen
+
+    def taken_for_first_fill(self, machine, leaked, at):
+        """A leak that's made up soon after a first fill began can't be told from it."""
+        if machine not in self.first_fills:
+            return 0
+        began, filled = self.first_fills[machine]
+        if at - began >= timedelta(days=30):
+            return 0
+        unseen = leaked if at - began < timedelta(hours=24) else min(leaked, max(FULL_G - filled, 0))
+        self.first_fills[machine] = (began, filled + unseen)
+        return unseen
 
 
 def check_reports(campus):

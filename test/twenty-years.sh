@@ -1,6 +1,6 @@
 #!/bin/sh
 # Asks the built server its largest questions, with 1,000 machines and 200,000 jobs over twenty
-# years. One machine has 10,000 of those, and every job follows a gap of 1 g.
+# years. One machine has 10,000 of those, half start empty, and every job follows a gap of 1 g.
 set -e
 command -v psql > /dev/null || { echo "psql isn't installed" > "$SKIP_FILE"; exit 0; }
 
@@ -13,7 +13,7 @@ curl -sf --retry 60 --retry-delay 1 --retry-connrefused -o /dev/null "$URL/healt
 psql -q -v ON_ERROR_STOP=1 "$DATABASE_URL" <<'SQL'
 insert into building (name) select 'B' || n from generate_series(1, 50) n;
 insert into machine (building_id, name, gas, full_charge_g, starts_empty)
-  select n % 50 + 1, 'M' || n, 'R410A', 10000, false from generate_series(1, 1000) n;
+  select n % 50 + 1, 'M' || n, 'R410A', 10000, n % 2 = 1 from generate_series(1, 1000) n;
 insert into cylinder (serial, gas, tare_g, fill_limit_g, opening_g, opened_at)
   select 'C' || n, 'R410A', 8000, 900000, 500000, '2000-01-01Z' from generate_series(1, 100) n;
 insert into entry (kind, cylinder_id, machine_id, before_g, after_g, done_at, recorded_by)
