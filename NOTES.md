@@ -2,16 +2,7 @@
 
 ## Open questions about the spec
 
-- **What is the department's limit?** The brief gives no number or unit. Here it's a whole
-  percentage of a machine's full charge, the same for every machine. It starts at 10%, and a
-  supervisor can change it.
-- **Is a finished job refused if it mixed gases or overfilled a cylinder?** The brief only refuses
-  *planned* recoveries. A finished job has already happened, and refusing it would leave a hole in
-  the cylinder's history. So it's recorded, with a warning.
-- **May an empty cylinder take another gas?** Not until a supervisor relabels it, since it still
-  holds some of the last one.
-- **Is gas that's never replaced a loss?** No. A leak is only known by the gas that's added to make
-  up for it, so a machine that's scrapped half empty shows nothing.
+None.
 
 ## Rules that must always hold
 
@@ -30,6 +21,10 @@
 
 ## Other rules
 
+- The department's limit is one whole percentage of a machine's full charge, the same for every
+  machine. It starts at 10%, and a supervisor can change it.
+- An empty cylinder keeps its gas until a supervisor relabels it.
+- Gas that's never replaced isn't counted as loss, so a machine that's scrapped half empty shows none.
 - A year is 365 days. A loss is dated by the job that replaced it, and drops out exactly a year later.
 - Recovered gas is credited to its machine by weight. It may come back from any cylinder, at any
   later time. It never cancels an earlier top-up.

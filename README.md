@@ -4,7 +4,7 @@ An HTTP service, on Postgres, that follows refrigerant between cylinders and cam
 equipment. Technicians record what a cylinder weighed before and after each job. The service works
 out each machine's true loss over a rolling year, opens a repair case when that passes the
 department's limit, and shows supervisors the losses by building and the weight that vanished
-between jobs. SPEC.md is the brief. NOTES.md has the rules, and the questions that the brief left open.
+between jobs. SPEC.md is the brief. NOTES.md has the rules.
 
 ## Running it
 

@@ -34,7 +34,7 @@ pub data Machine is Json, Row {
   gas: GasName,
   is_mixed: Bool,  // Some other gas has gone into it.
   full_charge_g: PositiveGrams,
-  starts_empty: Bool,  // It still needed its first fill when its records began.
+  starts_empty: Bool,  // It still needed gas for its installation when its records began.
 }
 
 pub fn find(edit tx: Tx, id: Int) -> Machine {
