@@ -15,7 +15,8 @@ None.
 4. Every cylinder's history balances to the gram, and weight that vanished between jobs shows in it.
 5. A planned recovery is refused if it would mix gases or pass the cylinder's fill limit, even when
    several people plan at once.
-6. A recorded weight is never changed or erased.
+6. A recorded weight or a void is never changed or erased. Nor is a case, except that an open one
+   can be closed.
 7. Only supervisors see the reports, void an entry, record a refill or a reclaim, close a case, or
    change the limit, a machine or a cylinder.
 

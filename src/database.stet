@@ -6,7 +6,7 @@ import server/idempotency_sql
 pub type Migrations {}
 
 // At startup the server runs any of these that it hasn't run before. To change a table, add a step
-// at the end, and never edit one that has run.
+// at the end, and never edit one that has run. A rule is `ignorable` if older builds keep it too.
 pub Migrations is db.Schema {
   steps = [
     // Another app has another id, so neither starts on the other's database. Only change it if you
@@ -145,5 +145,17 @@ pub Migrations is db.Schema {
           voided_at timestamptz not null)
         """,
     ),
+    db_rules.on_update("void_is_never_changed", "entry_void", "false").ignorable(),
+    db_rules.on_delete("void_is_never_erased", "entry_void", "false").ignorable(),
+    db_rules.on_update(
+      "case_only_changes_by_closing",
+      "repair_case",
+      """
+        old.closed_at is null
+          and (new.id, new.machine_id, new.opened_at, new.passed_at, new.lost_g, new.limit_g)
+            = (old.id, old.machine_id, old.opened_at, old.passed_at, old.lost_g, old.limit_g)
+        """,
+    ).ignorable(),
+    db_rules.on_delete("case_is_never_erased", "repair_case", "false").ignorable(),
   ]
 }

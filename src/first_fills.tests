@@ -1,9 +1,9 @@
 // Where a first fill ends. Each machine starts empty, holds 10,000 g and may lose 1,000 g a year.
 import sql { Sql }
-import server/scenarios { Reply }
+import server/scenarios
 import ./scenes {
-  created, job, new_building, new_cylinder, new_machine, open_cases, supervisor, with_saved_rows,
-  with_server,
+  created, job, new_building, new_cylinder, new_machine, open_cases, supervisor, void,
+  with_saved_rows, with_server,
 }
 
 with scenarios
@@ -35,10 +35,6 @@ fn splits(machine: Int) -> List<(Int, Int, Int)> {
 }
 
 fn lost_g(machine: Int) -> Int { supervisor().get("/machines/{machine}").int_at("lost_g") }
-
-fn void(id: Int) -> Reply {
-  supervisor().post("/entries/{id}/void", `{"reason":"Mistyped."}`)
-}
 
 test "a top-up years after a short first fill is a leak" {
   with_server(() => {

@@ -124,6 +124,10 @@ pub fn job(
   client.post("/jobs", body.finish())
 }
 
+pub fn void(id: Int) -> Reply {
+  supervisor().post("/entries/{id}/void", `{"reason":"Mistyped."}`)
+}
+
 pub fn open_cases() -> Int { supervisor().get("/cases?status=open").int_at("items.size") }
 
 pub fn close(case_id: Int) -> Reply {

@@ -1,11 +1,9 @@
-import server/scenarios { Reply }
-import ./scenes { conflict, created, job, open_cases, supervisor, weigh, with_server, workshop }
+import server/scenarios
+import ./scenes {
+  conflict, created, job, open_cases, supervisor, void, weigh, with_server, workshop,
+}
 
 with scenarios
-
-fn void(id: Int) -> Reply {
-  supervisor().post("/entries/{id}/void", `{"reason":"Mistyped."}`)
-}
 
 test "a voided job stays on record, and counts for neither its machine nor its cylinder" {
   with_server(() => {
