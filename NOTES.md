@@ -39,6 +39,8 @@ None.
   adds to the loss of one that's over. So a repaired machine only gets another if it loses more.
 - A late job also opens a case if the machine passed the limit on any day since then, going back at
   most a year. A new limit only applies from when it's set.
+- A case's `passed_at` is never after its `opened_at`, even if its job was recorded by a copy of the
+  server whose clock is ahead.
 - Only a supervisor closes a case. That's so even if a void or a late recovery shows that it was a
   false alarm.
 - A plan has no expiry. A machine and a cylinder have at most one open plan, which ends with the

@@ -38,9 +38,15 @@ spec fn is_bad_news(before: Standing, after: Standing, end: Moment) -> Bool {
 // year's leaks, from `since` on.
 pub fn find_breach(before: Standing, after: Standing, since: Moment, now: Moment) -> Breach? {
   claim if result is some(breach) {
-    is_bad_news(before, after, breach.passed_at)
-      and breach.lost_g == lost_in_year(after.leaks, breach.passed_at)
-      and breach.limit_g == after.limit_g
+    describes_year(breach, before, after, now, now) or any leak in after.leaks {
+      is_worth_a_look(leak, since, now) and describes_year(breach, before, after, leak.at, now)
+    }
+  }
+
+  // No case is dated in the future, a year or more ago, or before its cause took effect.
+  claim if result is some(breach) {
+    0 <= now.micros() - breach.passed_at.micros() < 365 * 86_400_000_000
+      and (since <= breach.passed_at or (now < since and breach.passed_at == now))
   }
 
   claim if is_bad_news(before, after, now) { result is not none }
@@ -55,10 +61,27 @@ pub fn find_breach(before: Standing, after: Standing, since: Moment, now: Moment
 
   for leak in after.leaks {
     if leak.grams == 0 or leak.at < since or now - leak.at >= loss.year { continue }
-    if breach_in_year(before, after, leak.at) is some(breach) { return breach }
+    breach = breach_in_year(before, after, leak.at) else continue
+
+    // A job is dated after `now` if it was recorded by a clock that's ahead of this one. It has
+    // been done all the same, and to skip it would lose its case.
+    return Breach { ..breach, passed_at: min(leak.at, now) }
   }
 
   breach_in_year(before, after, now)
+}
+
+spec fn describes_year(
+  breach: Breach,
+  before: Standing,
+  after: Standing,
+  end: Moment,
+  now: Moment,
+) -> Bool {
+  is_bad_news(before, after, end)
+    and breach.passed_at == min(end, now)
+    and breach.lost_g == lost_in_year(after.leaks, end)
+    and breach.limit_g == after.limit_g
 }
 
 spec fn is_worth_a_look(leak: Leak, since: Moment, now: Moment) -> Bool {
@@ -72,4 +95,19 @@ fn breach_in_year(before: Standing, after: Standing, end: Moment) -> Breach? {
   known_g = loss.yearly_loss(before.leaks, end)
   if known_g > before.limit_g and lost_g <= known_g { return none }
   Breach { passed_at: end, lost_g, limit_g: after.limit_g }
+}
+
+// Time alone never takes a machine over its limit, so it's enough to look when something changes.
+// If a change finds no breach, the machine is under its limit from then on, or was over already.
+pub proof fn never_passes_unnoticed(
+  before: Standing,
+  after: Standing,
+  since: Moment,
+  now: Moment,
+  later: Moment,
+) {
+  require now <= later, every leak in after.leaks { leak.at <= now }
+  claim if not is_over(before, now) and is_over(after, later) {
+    find_breach(before, after, since, now) is not none
+  }
 }

@@ -33,3 +33,21 @@ test "a lower limit only applies from when it's set" {
   expect find_breach(standing(leaks), standing(leaks, 50), on_day(364), on_day(364))?.lost_g == 80
   expect find_breach(standing(leaks), standing(leaks, 50), on_day(365), on_day(365)) is none
 }
+
+test "a year that ended before the change took effect isn't a breach" {
+  leaks: List<(Int, Grams)> = [(0, 60)]
+  expect find_breach(standing(leaks), standing(leaks, 50), on_day(9), on_day(9))?.passed_at
+    == on_day(9)
+}
+
+test "a breach is dated by the first job that passed the limit" {
+  after = standing([(1, 100), (2, 1), (3, 1)])
+  expect find_breach(standing([]), after, on_day(0), on_day(9))
+    == Breach { passed_at: on_day(2), lost_g: 101, limit_g: 100 }
+}
+
+test "a job from a clock that's ahead gets its case, which isn't dated in the future" {
+  leaks: List<(Int, Grams)> = [(10, 60)]
+  expect find_breach(standing(leaks), standing(leaks, 50), on_day(9), on_day(9))
+    == Breach { passed_at: on_day(9), lost_g: 60, limit_g: 50 }
+}

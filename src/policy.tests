@@ -1,5 +1,5 @@
 import tasks
-import server/scenarios { Reply }
+import server/scenarios { Reply, move_clock }
 import ./scenes { close, created, job, open_cases, supervisor, with_server, workshop }
 
 with scenarios
@@ -31,5 +31,16 @@ test "a job that's recorded while the limit is lowered still gets its case" {
     })
 
     expect statuses == (200, 201) and open_cases() == 1
+  })
+}
+
+test "a lower limit opens a case even if the clock has gone back since the job" {
+  with_server(() => {
+    (ann, cylinder, machine) = workshop()
+    _ = created(job(ann, "add", cylinder, machine, 20_000, 19_200))
+    move_clock(-1m)
+    expect put_limit(7).status() == 200 and open_cases() == 1
+    case = ann.get("/cases/1")
+    expect case.int_at("lost_g") == 800 and case.text_at("passed_at") == case.text_at("opened_at")
   })
 }
