@@ -116,6 +116,8 @@ Entries is tables.Shared { name = "entry" }
 pub type Voids {}
 Voids is tables.Shared { name = "entry_void" }
 
+pub fn voids(_: Staff<Text>) -> sql.Rows<Voids> { Voids.rows().read_only() }
+
 pub fn voids_for(_: Staff<Text>) -> sql.Writable<Voids, sql.Everyone> { Voids.rows() }
 
 // The entries that count, which leaves out those that were voided.

@@ -9,7 +9,8 @@ import server/row_ids { Id }
 import server/verbs { Verbs }
 import ./access { Cases }
 import ./fields { Note, Paging }
-import ./limits { Standing }
+import ./limits { Breach, Standing }
+import ./machines
 
 pub fn add_routes(edit router: http.Router<Text>) {
   router.read("GET /cases", list_cases)
@@ -33,8 +34,28 @@ data Case is Json, Row {
 // Opens a case if a change calls for one, unless the machine has one open. Call this in the same
 // transaction as any change to a machine's loss or its limit. `since` is when that took effect.
 pub fn review(edit tx: Tx, machine_id: Int, before: Standing, after: Standing, since: Moment) {
+  // A case is opened exactly when there's a breach, for that machine and with that breach.
+  claim before open(_, id, breach, now) {
+    id == machine_id and limits.find_breach(before, after, since, now) returned some(breach)
+  }
+
+  claim any fields.now() returned now {
+    limits.find_breach(before, after, since, now) returned none or open(now: now) returned _
+  }
+
   now = fields.now()
   breach = limits.find_breach(before, after, since, now) else return
+  open(edit tx, machine_id, breach, now)
+}
+
+// Whether a route has worked out just two standings, and these are they, in order.
+pub spec fn are_both_standings(before: Standing, after: Standing) -> Bool {
+  machines.standing.calls.size == 2
+    and machines.standing.calls[0].result == before
+    and machines.standing.calls[1].result == after
+}
+
+fn open(edit tx: Tx, machine_id: Int, breach: Breach, now: Moment) {
   tx.execute("""
     insert into {access.cases_to_open()} (machine_id, opened_at, passed_at, lost_g, limit_g)
     values ({machine_id}, {now}, {breach.passed_at}, {breach.lost_g}, {breach.limit_g})

@@ -32,12 +32,31 @@ data NewJob is Json {
 data RecordedJob is Json { job: Flat<Entry>, warnings: List<Hazard>, open_case_id: Int? }
 
 fn record_job(caller: SignedIn<Text>, edit tx: Tx, new: NewJob) -> Created<RecordedJob> {
+  // The machine's case is reviewed, by its standing before the job and after it.
+  claim before machines.standing(_, machine) { machines.find(id: new.machine_id) returned machine }
+  claim before entries.record(_, _, _, entry) {
+    not entries.record called
+      and machines.standing.calls.size == 1
+      and entry.machine_id == new.machine_id
+  }
+
+  claim before cases.review(_, machine_id, before, after, since) {
+    machine_id == new.machine_id
+      and cases.are_both_standings(before, after)
+      and last entries.record returned job
+      and since == job.done_at
+  }
+
+  claim if succeeds {
+    after entries.record returned _ { cases.review called }
+  }
+
   cylinder = cylinders.find(edit tx, new.cylinder_id)
   machine = machines.find(edit tx, new.machine_id)
   before = machines.standing(edit tx, machine)
   job = entries.record(edit tx, caller, cylinder, NewEntry {
     kind: new.kind.in_ledger,
-    machine_id: machine.id.value,
+    machine_id: new.machine_id,
     before_g: new.before_g,
     after_g: new.after_g,
     done_at: new.done_at,

@@ -60,6 +60,20 @@ fn Machine.first_charge_g(self) -> Grams {
 }
 
 pub fn standing(edit tx: Tx, machine: Machine) -> Standing {
+  claim if succeeds {
+    any entries.of_machine(_, whose) returned jobs {
+      whose == machine
+        and result.leaks
+          == loss.find_leaks(if machine.starts_empty { machine.full_charge_g } else { 0 }, jobs)
+    }
+  }
+
+  claim if succeeds {
+    any policy.limit_percent(_) returned percent {
+      result.limit_g == machine.full_charge_g * percent / 100
+    }
+  }
+
   Standing {
     leaks: loss.find_leaks(machine.first_charge_g(), entries.of_machine(edit tx, machine)),
     limit_g: limits.limit_in_grams(machine.full_charge_g, policy.limit_percent(edit tx)),
@@ -144,6 +158,16 @@ fn correct_machine(
   id: Int,
   patch: http.Patch<Details>,
 ) -> Machine {
+  // Its case is reviewed, by its standing as it was and as it's saved.
+  claim before save(_, _, machine, _) { find(id: id) returned machine and not save called }
+  claim before cases.review(_, machine_id, before, after, since) {
+    machine_id == id and since == Moment.epoch() and any save(_, _, machine, corrected) returned _ {
+      standing(machine: machine) returned before and standing(machine: corrected) returned after
+    }
+  }
+
+  claim if succeeds { cases.review called }
+
   machine = find(edit tx, id)
   new = patch.applied_to(Details {
     building_id: machine.building_id,
@@ -170,10 +194,14 @@ fn correct_machine(
     is_mixed: new.is_mixed,
   }
 
-  tx.save(access.machines_for(supervisor), machine, corrected)
+  save(edit tx, supervisor, machine, corrected)
   (before, after) = (standing(edit tx, machine), standing(edit tx, corrected))
   cases.review(edit tx, id, before, after, since: Moment.epoch())
   corrected
+}
+
+fn save(edit tx: Tx, supervisor: Staff<Text>, machine: Machine, corrected: Machine) {
+  tx.save(access.machines_for(supervisor), machine, corrected)
 }
 
 fn name_taken() -> error.Error {

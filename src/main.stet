@@ -15,6 +15,7 @@ import ./buildings
 import ./cases
 import ./cylinders
 import ./database
+import ./entries
 import ./jobs
 import ./machines
 import ./plans
@@ -22,6 +23,22 @@ import ./policy
 import ./reports
 import ./stock
 import ./voids
+
+// Only these functions can change a machine's loss or its limit. Each has claims that it reviews
+// the machine's case, except `add_machine`, whose machine has no jobs yet. Give a new one such
+// claims before you list it here.
+claim never uses access.entries_to_add except [entries.record]
+claim never uses entries.record except [jobs.record_job, stock.record]
+claim never uses access.voids_for except [voids.save]
+claim never uses voids.save except [voids.void_entry]
+claim never uses access.machines_to_mark except [machines.mark_mixed]
+claim never uses access.machines_for except [machines.save, machines.add_machine]
+claim never uses machines.save except [machines.correct_machine]
+claim never uses access.policy_for except [policy.save]
+claim never uses policy.save except [policy.set_limit]
+
+// Only a review opens a case.
+claim never uses access.cases_to_open except [cases.review]
 
 fn add_routes(edit router: http.Router<Text>) {
   accounts.add_routes(edit router)

@@ -25,6 +25,25 @@ fn show_limit(_: SignedIn<Text>, edit tx: Tx) -> Limit { Limit { percent: limit_
 
 // A machine that's over the new limit, and wasn't over the old one, gets its case at once.
 fn set_limit(supervisor: Staff<Text>, edit tx: Tx, new: Limit) -> Limit {
+  // Every machine's case is reviewed, by its standing under the old limit and under the new one.
+  claim before machines.standing(_, machine) {
+    not save called and last machines.all returned all and all.has(machine)
+  }
+
+  claim before save(_, _, percent) { percent == new.percent }
+  claim before cases.review(_, machine_id, before, after, since) {
+    last machines.standing(_, machine) returned before
+      and machine_id == machine.id.value
+      and after.leaks == before.leaks
+      and after.limit_g == machine.full_charge_g * new.percent / 100
+      and fields.now returned since
+  }
+
+  claim if succeeds {
+    last machines.all returned all
+      and every machine in all { cases.review(machine_id: machine.id.value) called }
+  }
+
   now = fields.now()
   for machine in machines.all(edit tx) {
     before = machines.standing(edit tx, machine)
@@ -36,6 +55,10 @@ fn set_limit(supervisor: Staff<Text>, edit tx: Tx, new: Limit) -> Limit {
     cases.review(edit tx, machine.id.value, before, after, since: now)
   }
 
-  tx.must_change("update {access.policy_for(supervisor)} set limit_percent = {new.percent}")
+  save(edit tx, supervisor, new.percent)
   new
+}
+
+fn save(edit tx: Tx, supervisor: Staff<Text>, percent: Percent) {
+  tx.must_change("update {access.policy_for(supervisor)} set limit_percent = {percent}")
 }

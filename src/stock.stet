@@ -39,6 +39,9 @@ fn record(
   kind: Kind,
   weights: Weights,
 ) -> Created<Entry> {
+  // It's no machine's job, so no case needs a review.
+  claim before entries.record(_, _, _, entry) { entry.machine_id is none }
+
   cylinder = cylinders.find(edit tx, cylinder_id)
   Weights { before_g, after_g, done_at } = weights
   Created(entries.record(edit tx, by, cylinder, NewEntry { kind, before_g, after_g, done_at }))

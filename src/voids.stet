@@ -19,7 +19,32 @@ pub fn add_routes(edit router: http.Router<Text>) {
 data NewVoid is Json { reason: Note }
 
 fn void_entry(supervisor: Staff<Text>, edit tx: Tx, id: Int, new: NewVoid) {
-  entry = error.found(tx.find<Entry>(access.entries_ever_made(supervisor), id))
+  // If it's a job, its machine's case is reviewed, by its standing before the void and after it.
+  claim before machines.standing(_, machine) {
+    last find(id: id) returned entry
+      and entry.machine_id is some(machine_id)
+      and machines.find(id: machine_id) returned machine
+  }
+
+  claim before save(_, _, entry_id, _) {
+    entry_id == id
+      and last find(id: id) returned entry
+      and (entry.machine_id is none or machines.standing.calls.size == 1)
+  }
+
+  claim before cases.review(_, machine_id, before, after, since) {
+    cases.are_both_standings(before, after)
+      and last find(id: id) returned entry
+      and entry.machine_id == machine_id
+      and since == entry.done_at
+  }
+
+  claim if succeeds {
+    last find(id: id) returned entry
+      and (entry.machine_id is none or after save returned _ { cases.review called })
+  }
+
+  entry = find(edit tx, supervisor, id)
   machine_id = entry.machine_id else return save(edit tx, supervisor, id, new.reason)
 
   // Without a recovery, the gas that went back in turns out to be a loss.
@@ -28,6 +53,10 @@ fn void_entry(supervisor: Staff<Text>, edit tx: Tx, id: Int, new: NewVoid) {
   save(edit tx, supervisor, id, new.reason)
   after = machines.standing(edit tx, machine)
   cases.review(edit tx, machine_id, before, after, since: entry.done_at)
+}
+
+fn find(edit tx: Tx, supervisor: Staff<Text>, id: Int) -> Entry {
+  error.found(tx.find<Entry>(access.entries_ever_made(supervisor), id))
 }
 
 fn save(edit tx: Tx, supervisor: Staff<Text>, entry_id: Int, reason: Note) {
@@ -47,7 +76,7 @@ fn list_voided(supervisor: Staff<Text>, paging: Paging) -> Page<Voided> {
   rows: sql.Rows<Voided> = """
     select entry.*, reason, voided_by, voided_at
     from {access.entries_ever_made(supervisor)}
-    join {access.voids_for(supervisor)} on entry_id = entry.id
+    join {access.voids(supervisor)} on entry_id = entry.id
     """
   db.page<Voided>(rows, "id", paging.page())
 }
