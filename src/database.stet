@@ -157,5 +157,47 @@ pub Migrations is db.Schema {
         """,
     ).ignorable(),
     db_rules.on_delete("case_is_never_erased", "repair_case", "false").ignorable(),
+
+    // A proof can't see what the route's queries return, so this reads the rows for itself. It's
+    // only for a new plan, since a job that spoils one later still has to be recorded.
+    //
+    // `db_rules.on_insert` would make jobs take turns, and test/campus.py take nearly twice as
+    // long. A plain trigger is enough, because every transaction is serializable.
+    db.step(
+      "new_plan_is_safe",
+      """
+        create function check_new_plan() returns trigger language plpgsql as $$
+        begin
+          if not exists (
+            select 1 from cylinder join machine on machine.id = new.machine_id
+            where cylinder.id = new.cylinder_id
+              and cylinder.gas = machine.gas and not cylinder.is_mixed and not machine.is_mixed
+              and cylinder.tare_g + cylinder.fill_limit_g
+                >= coalesce(
+                    (select after_g from entry
+                      where cylinder_id = new.cylinder_id
+                        and not exists (select 1 from entry_void where entry_id = entry.id)
+                      order by done_at desc, id desc limit 1),
+                    cylinder.opening_g)
+                  + (select coalesce(sum(expected_g), 0) from plan
+                      where cylinder_id = new.cylinder_id and status = 'open'))
+          then
+            raise 'that plan would mix gases or pass the fill limit';
+          end if;
+          return null;
+        end $$;
+        create trigger new_plan_is_safe after insert on plan
+          for each row execute function check_new_plan()
+        """,
+    ).ignorable(),
+    db_rules.on_update(
+      "plan_only_changes_by_ending",
+      "plan",
+      """
+        old.status = 'open'
+          and (new.machine_id, new.cylinder_id, new.expected_g, new.planned_by, new.planned_at)
+            = (old.machine_id, old.cylinder_id, old.expected_g, old.planned_by, old.planned_at)
+        """,
+    ).ignorable(),
   ]
 }

@@ -1,18 +1,26 @@
 // The rules that no route can break, tried with statements of the test's own.
+import error
 import sql { Statement }
 import server/db { Db }
 import server/scenarios
 import server/test_db
-import ./scenes { close, created, job, new_machine, void, weigh, with_server, workshop }
+import ./scenes {
+  close, created, job, new_cylinder, new_machine, plan_recovery, supervisor, void, weigh,
+  with_server, workshop,
+}
 
 with scenarios
 
-fn breaks(rule: Str, statement: Statement) -> Bool {
+fn refusal(statement: Statement) -> error.Error? {
   with db.Pool = db.new_pool(), Db = test_db.of_scene() {
-    db.transaction(tx => tx.execute(statement)) catch e { return "{e}".contains(rule) }
+    db.transaction(tx => tx.execute(statement)) catch e { return e }
   }
 
-  false
+  none
+}
+
+fn breaks(rule: Str, statement: Statement) -> Bool {
+  refusal(statement) is some(e) and "{e}".contains(rule)
 }
 
 test "the database refuses to change or erase a void" {
@@ -46,5 +54,59 @@ test "the database lets a case be closed once, and refuses any other change to i
       "update repair_case set closed_at = null, closed_by = null, resolution = null",
     )
     expect breaks("case_is_never_erased", "delete from repair_case")
+  })
+}
+
+// P0001 is the code of a trigger's `raise`.
+fn refuses_plan(cylinder_id: Int, machine_id: Int, expected_g: Int) -> Bool {
+  refused = refusal("""
+    insert into plan (cylinder_id, machine_id, expected_g, planned_by, planned_at)
+    values ({cylinder_id}, {machine_id}, {expected_g}, 1, now())
+    """)
+  refused is some(e) and e.code == "P0001"
+}
+
+test "the database refuses a plan that doesn't fit beside the latest weight and the open plans" {
+  with_server(() => {
+    (ann, cylinder, machine) = workshop()
+    other = new_machine(1, "Attic")
+    expect refuses_plan(cylinder, machine, 8_001)
+
+    _ = created(weigh(ann, cylinder, 22_000))
+    _ = created(weigh(ann, cylinder, 9_000, done_at: "2027-01-01T00:00:00Z"))
+    expect void(created(weigh(ann, cylinder, 10_000))).status() == 204
+    canceled = created(plan_recovery(ann, cylinder, other, 500))
+    expect ann.post("/plans/{canceled}/cancel", "").status() == 200
+    _ = created(plan_recovery(ann, cylinder, other, 1_000))
+
+    expect refuses_plan(cylinder, machine, 5_001) and not refuses_plan(cylinder, machine, 5_000)
+    expect ann.get("/cylinders/{cylinder}").int_at("room_g") == 0
+  })
+}
+
+test "the database refuses a plan that would mix gases" {
+  with_server(() => {
+    (_, cylinder, machine) = workshop()
+    expect refuses_plan(cylinder, new_machine(1, "Old unit", "R-22"), 1)
+
+    expect supervisor().patch("/cylinders/{cylinder}", `{"is_mixed":true}`).status() == 200
+    expect refuses_plan(cylinder, machine, 1)
+    expect supervisor().patch("/machines/{machine}", `{"is_mixed":true}`).status() == 200
+    expect refuses_plan(new_cylinder("C-2", 8_000), machine, 1)
+  })
+}
+
+test "the database refuses to enlarge, move or reopen a plan" {
+  with_server(() => {
+    (ann, cylinder, machine) = workshop()
+    (rule, id) =
+      ("plan_only_changes_by_ending", created(plan_recovery(ann, cylinder, machine, 500)))
+    (spare, other) = (new_cylinder("C-2", 8_000), new_machine(1, "Attic"))
+    expect breaks(rule, "update plan set expected_g = 9000")
+    expect breaks(rule, "update plan set cylinder_id = {spare}")
+    expect breaks(rule, "update plan set machine_id = {other}")
+
+    expect ann.post("/plans/{id}/cancel", "").status() == 200
+    expect breaks(rule, "update plan set status = 'open'")
   })
 }

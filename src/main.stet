@@ -40,6 +40,9 @@ claim never uses policy.save except [policy.set_limit]
 // Only a review opens a case.
 claim never uses access.cases_to_open except [cases.review]
 
+// Only `add_plan` saves a plan, and its claims say that the plan is safe.
+claim never uses plans.save except [plans.add_plan]
+
 fn add_routes(edit router: http.Router<Text>) {
   accounts.add_routes(edit router)
   buildings.add_routes(edit router)

@@ -9,6 +9,7 @@ import server/row
 import server/verbs { Verbs }
 import ./access
 import ./cylinders
+import ./entries
 import ./fields { Paging, PositiveGrams }
 import ./ledger { Entry }
 import ./machines
@@ -56,8 +57,25 @@ pub fn finish(edit tx: Tx, job: Entry) {
 
 data NewPlan is Json { machine_id: Int, cylinder_id: Int, expected_g: PositiveGrams }
 
+// Whether the plan's own machine, cylinder, weight and reserved room were read, and show that it's
+// safe.
+spec fn was_found_safe(plan: NewPlan) -> Bool {
+  last machines.find(id: plan.machine_id) returned machine
+    and last cylinders.find(id: plan.cylinder_id) returned cylinder
+    and last entries.latest_weight(cylinder: cylinder) returned weight_g
+    and last reserved_in(cylinder_id: cylinder.id.value) returned reserved_g
+    and machine.gas == cylinder.gas
+    and not machine.is_mixed
+    and not cylinder.is_mixed
+    and weight_g - cylinder.tare_g + reserved_g + plan.expected_g <= cylinder.fill_limit_g
+}
+
 fn add_plan(caller: SignedIn<Text>, edit tx: Tx, new: NewPlan) -> Created<Plan> {
-  claim before save(_, _, _) { last recovery.find_hazard(_, _, _, _) returned none }
+  claim before save(_, _, saved) { saved == new and was_found_safe(new) and not save called }
+  claim if succeeds { save returned _ }
+
+  // A safe plan isn't turned away.
+  claim not was_found_safe(new) or save called
 
   machine = machines.find(edit tx, new.machine_id)
   cylinder = cylinders.find(edit tx, new.cylinder_id)
