@@ -83,12 +83,18 @@ pub fn standing(edit tx: Tx, machine: Machine) -> Standing {
 // `lost_g` is its loss over the last year.
 pub data MachineView is Json {
   machine: Flat<Machine>,
-  lost_g: Int,
+  lost_g: Size,
   limit_g: Grams,
   open_case_id: Int?,
 }
 
 pub fn view(edit tx: Tx, machine: Machine, now: Moment) -> MachineView {
+  claim if succeeds {
+    last standing(machine: machine) returned found
+      and result.lost_g == loss.lost_in_year(found.leaks, now)
+      and result.limit_g == found.limit_g
+  }
+
   Standing { leaks, limit_g } = standing(edit tx, machine)
   MachineView {
     machine: Flat(machine),

@@ -36,7 +36,22 @@ data LossReport is Json { since: Moment, until: Moment, lost_g: Int, buildings: 
 // first.
 fn report_losses(_: Staff<Text>, edit tx: Tx) -> LossReport {
   now = fields.now()
-  var losses = buildings.all(edit tx).map(building => building_loss(edit tx, building, now))
+  losses = buildings.all(edit tx).map(building => {
+    views =
+      machines.in_building(edit tx, building).map(machine => machines.view(edit tx, machine, now))
+    building_loss(building, views)
+  })
+
+  loss_report(losses, now)
+}
+
+fn loss_report(take losses: List<BuildingLoss>, now: Moment) -> LossReport {
+  claim result.lost_g == (old losses).sum(each => each.lost_g)
+  claim is_permutation(result.buildings, old losses)
+  claim every at in 1..result.buildings.size {
+    result.buildings[at - 1].lost_g >= result.buildings[at].lost_g
+  }
+
   losses.sort_by(each => -each.lost_g)
   LossReport {
     since: now - loss.year,
@@ -46,9 +61,20 @@ fn report_losses(_: Staff<Text>, edit tx: Tx) -> LossReport {
   }
 }
 
-fn building_loss(edit tx: Tx, building: Building, now: Moment) -> BuildingLoss {
-  var views =
-    machines.in_building(edit tx, building).map(machine => machines.view(edit tx, machine, now))
+fn building_loss(building: Building, take views: List<MachineView>) -> BuildingLoss {
+  // The totals are those of all its machines, and the ones that are listed account for all the
+  // loss.
+  claim result.lost_g == (old views).sum(view => view.lost_g)
+  claim result.lost_g == result.machines.sum(view => view.lost_g)
+  claim result.open_cases == (old views).count(view => view.open_case_id is not none)
+  claim is_permutation(
+    result.machines,
+    (old views).filter(view => view.lost_g > 0 or view.open_case_id is not none),
+  )
+  claim every at in 1..result.machines.size {
+    result.machines[at - 1].lost_g >= result.machines[at].lost_g
+  }
+
   views.retain(view => view.lost_g > 0 or view.open_case_id is not none)
   views.sort_by(view => -view.lost_g)
   BuildingLoss {
@@ -88,8 +114,20 @@ data Period is http.Query { since: Moment? = none }
 // that lost the most is first.
 fn report_vanished(_: Staff<Text>, edit tx: Tx, period: Period) -> VanishedReport {
   since = period.since else (fields.now() - loss.year)
-  var found = cylinders.all(edit tx)
+  found = cylinders.all(edit tx)
     .map(cylinder => cylinder_gaps(cylinder, entries.of_cylinder(edit tx, cylinder), since))
+  vanished_report(found, since)
+}
+
+fn vanished_report(take found: List<CylinderGaps>, since: Moment) -> VanishedReport {
+  proved require every each in found { adds_up(each) }
+  claim result.vanished_g == (old found).sum(each => each.vanished_g)
+  claim result.appeared_g == (old found).sum(each => each.appeared_g)
+  claim is_permutation(result.cylinders, (old found).filter(each => not each.gaps.is_empty()))
+  claim every at in 1..result.cylinders.size {
+    result.cylinders[at - 1].vanished_g >= result.cylinders[at].vanished_g
+  }
+
   found.retain(each => not each.gaps.is_empty())
   found.sort_by(each => -each.vanished_g)
   VanishedReport {
@@ -100,11 +138,56 @@ fn report_vanished(_: Staff<Text>, edit tx: Tx, period: Period) -> VanishedRepor
   }
 }
 
+spec fn total_vanished(gaps: [Discrepancy]) -> Int { gaps.sum(each => each.gap.value.vanished_g) }
+spec fn total_appeared(gaps: [Discrepancy]) -> Int { gaps.sum(each => each.gap.value.appeared_g) }
+
+spec fn adds_up(cylinder: CylinderGaps) -> Bool {
+  cylinder.vanished_g == total_vanished(cylinder.gaps)
+    and cylinder.appeared_g == total_appeared(cylinder.gaps)
+}
+
+// How much lighter the entry at `at` found the cylinder than it was left, or 0 if that was before
+// `since`.
+spec fn drop_g(opening_g: Int, history: [Entry], since: Moment, at: Int) -> Int {
+  entry = history.get(at) else return 0
+  if entry.done_at < since { return 0 }
+  (if at == 0 { opening_g } else { history[at - 1].after_g }) - entry.before_g
+}
+
+// Whether every gram up to the first `count` entries is counted, with no gain offsetting a loss.
+spec fn has_every_gram(
+  gaps: [Discrepancy],
+  opening_g: Int,
+  history: [Entry],
+  since: Moment,
+  count: Int,
+) -> Bool {
+  total_vanished(gaps)
+      == range_list(0, count).sum(at => max(drop_g(opening_g, history, since, at), 0))
+    and total_appeared(gaps)
+      == range_list(0, count).sum(at => max(-drop_g(opening_g, history, since, at), 0))
+}
+
+spec fn agrees_with_weighings(each: Discrepancy, since: Moment) -> Bool {
+  each.found.at >= since
+    and each.left.weight_g != each.found.weight_g
+    and each.gap.value.vanished_g == max(each.left.weight_g - each.found.weight_g, 0)
+    and each.gap.value.appeared_g == max(each.found.weight_g - each.left.weight_g, 0)
+}
+
 fn cylinder_gaps(cylinder: Cylinder, history: [Entry], since: Moment) -> CylinderGaps {
+  claim adds_up(result)
+  claim has_every_gram(result.gaps, cylinder.opening_g, history, since, history.size)
+  claim every each in result.gaps { agrees_with_weighings(each, since) }
+
   statement = ledger.statement(cylinder.opening_g, history)
   var gaps = List<Discrepancy>()
   var left = Weighing { weight_g: cylinder.opening_g, at: cylinder.opened_at }
   for at, entry in history {
+    invariant has_every_gram(gaps, cylinder.opening_g, history, since, at)
+    invariant every each in gaps { agrees_with_weighings(each, since) }
+    invariant left.weight_g == if at == 0 { cylinder.opening_g } else { history[at - 1].after_g }
+
     gap = statement.gaps[at]
     found = Weighing {
       weight_g: entry.before_g,
