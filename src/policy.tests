@@ -1,10 +1,8 @@
 import tasks
-import server/scenarios { Reply, move_clock }
-import ./scenes { close, created, job, open_cases, supervisor, with_server, workshop }
+import server/scenarios { move_clock }
+import ./scenes { close, created, job, open_cases, put_limit, with_server, workshop }
 
 with scenarios
-
-fn put_limit(percent: Int) -> Reply { supervisor().put("/limit", "\{\"percent\":{percent}}") }
 
 test "a lower limit opens cases at once, but not again for a machine that was repaired" {
   with_server(() => {

@@ -128,6 +128,8 @@ pub fn void(id: Int) -> Reply {
   supervisor().post("/entries/{id}/void", `{"reason":"Mistyped."}`)
 }
 
+pub fn put_limit(percent: Int) -> Reply { supervisor().put("/limit", "\{\"percent\":{percent}}") }
+
 pub fn open_cases() -> Int { supervisor().get("/cases?status=open").int_at("items.size") }
 
 pub fn close(case_id: Int) -> Reply {

@@ -1,0 +1,131 @@
+// Requests that overlap. `simulate` only samples a few orders of a scene, so these tests slow the
+// database down, and start each request at every point between the other's round trips to it.
+import tasks
+import server/scenarios { Reply, set_peer, wait }
+import ./scenes {
+  close, created, job, new_cylinder, new_machine, open_cases, plan_recovery, put_limit, supervisor,
+  technician, void, with_server, workshop,
+}
+
+with scenarios
+
+const round_trip = 10ms
+const most_trips = 35
+
+// How many round trips go by before the second request starts. If it's negative, that starts first.
+fn each_lag() -> Int { each(-most_trips..=most_trips) }
+
+// Returns the requests' statuses.
+fn race(lag: Int, first: concurrent fn() -> Reply, second: concurrent fn() -> Reply) -> (Int, Int) {
+  set_peer("sql", :slow(round_trip))
+  (one, other) = tasks.all(
+    () => send_after(round_trip * max(-lag, 0), first),
+    () => send_after(round_trip * max(lag, 0) + round_trip / 2, second),
+  )
+  set_peer("sql", :ok)
+
+  // The lags have to reach from one order to the other. If a route has grown, raise `most_trips`.
+  overlaps = one.began_at < other.ended_at and other.began_at < one.ended_at
+  if lag.abs() == most_trips { expect not overlaps }
+  if lag.abs() <= 1 { expect overlaps }
+  (one.status, other.status)
+}
+
+data Sent { status: Int, began_at: Moment, ended_at: Moment }
+
+fn send_after(delay: Duration, request: fn() -> Reply) -> Sent {
+  if delay > 0s { wait(delay) }
+  began_at = Clock.now()
+  status = request().status()
+  Sent { status, began_at, ended_at: Clock.now() }
+}
+
+test "racing top-ups that only pass the limit together open one case" {
+  lag = each_lag()
+  with_server(() => {
+    (ann, cylinder, machine) = workshop()
+    (bo, other) = (technician("bo"), new_cylinder("C-2", 20_000))
+    statuses = race(
+      lag,
+      () => job(ann, "add", cylinder, machine, 20_000, 19_400),
+      () => job(bo, "add", other, machine, 20_000, 19_400),
+    )
+    expect statuses == (201, 201) and open_cases() == 1
+  })
+}
+
+test "a top-up that's racing a lower limit gets its case" {
+  lag = each_lag()
+  with_server(() => {
+    (ann, cylinder, machine) = workshop()
+    statuses =
+      race(lag, () => job(ann, "add", cylinder, machine, 20_000, 19_200), () => put_limit(5))
+    expect statuses == (201, 200) and open_cases() == 1
+  })
+}
+
+test "a top-up that's racing a correction to the machine's charge gets its case" {
+  lag = each_lag()
+  with_server(() => {
+    (ann, cylinder, machine) = workshop()
+    statuses = race(
+      lag,
+      () => job(ann, "add", cylinder, machine, 20_000, 19_200),
+      () => supervisor().patch("/machines/{machine}", `{"full_charge_g":5000}`),
+    )
+    expect statuses == (201, 200) and open_cases() == 1
+  })
+}
+
+test "a top-up that's racing the void of the recovery that would excuse it gets its case" {
+  lag = each_lag()
+  with_server(() => {
+    (ann, cylinder, machine) = workshop()
+    recovery = created(job(ann, "recover", cylinder, machine, 20_000, 22_000))
+    statuses =
+      race(lag, () => job(ann, "add", cylinder, machine, 22_000, 20_000), () => void(recovery))
+    expect statuses == (201, 204) and open_cases() == 1
+  })
+}
+
+test "of two plans that are racing for the last of the room, one is accepted" {
+  lag = each_lag()
+  with_server(() => {
+    (ann, cylinder, machine) = workshop()
+    (bo, other) = (technician("bo"), new_machine(1, "Attic"))
+    _ = created(plan_recovery(ann, cylinder, new_machine(1, "Cellar"), 3_000))
+    statuses = race(
+      lag,
+      () => plan_recovery(ann, cylinder, machine, 3_000),
+      () => plan_recovery(bo, cylinder, other, 3_000),
+    )
+    expect statuses == (201, 409) or statuses == (409, 201)
+    expect ann.get("/cylinders/{cylinder}").int_at("reserved_g") == 6_000
+  })
+}
+
+test "of two closings that are racing, one closes the case and the other is refused" {
+  lag = each_lag()
+  with_server(() => {
+    (ann, cylinder, machine) = workshop()
+    id = job(ann, "add", cylinder, machine, 20_000, 18_000).int_at("open_case_id")
+    statuses = race(lag, () => close(id), () => close(id))
+    expect (statuses == (200, 409) or statuses == (409, 200)) and open_cases() == 0
+  })
+}
+
+test "a plan whose recovery is racing its cancellation ends just one way" {
+  lag = each_lag()
+  with_server(() => {
+    (ann, cylinder, machine) = workshop()
+    id = created(plan_recovery(ann, cylinder, machine, 3_000))
+    statuses = race(
+      lag,
+      () => job(ann, "recover", cylinder, machine, 20_000, 23_000),
+      () => supervisor().post("/plans/{id}/cancel", ""),
+    )
+    outcome = (statuses, ann.get("/plans/{id}").text_at("status"))
+    expect outcome == ((201, 409), "done") or outcome == ((201, 200), "canceled")
+    expect ann.get("/cylinders/{cylinder}").int_at("room_g") == 5_000
+  })
+}
