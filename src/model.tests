@@ -1,0 +1,279 @@
+// The whole server against a plain model of NOTES.md. The proofs can't see what a statement reads
+// or writes, so this is what checks the SQL. The model shares no code with the server.
+import json
+import random
+import server/scenarios { move_clock }
+import ./scenes {
+  close, conflict, created, job, new_building, new_cylinder, new_machine, plan_recovery, put_limit,
+  supervisor, void, weigh, with_server,
+}
+
+with scenarios
+
+// ## The model
+// Its times are whole days. Anything's id is its position plus one.
+
+data Unit { building: Int, starts_empty: Bool, charge_g: Int = 10_000 }
+
+data Record {
+  day: Int,
+  cylinder: Int,
+  machine: Int?,
+  before_g: Int,
+  after_g: Int,
+  is_void: Bool = false,
+}
+
+data Plan { id: Int, day: Int, cylinder: Int, machine: Int, grams: Int }
+data Case { machine: Int, day: Int, lost_g: Int, limit_g: Int, is_open: Bool = true }
+
+data Model {
+  units: List<Unit>,
+  today: Int = 0,
+  percent: Int = 10,
+  records: List<Record> = [],
+  open_plans: List<Plan> = [],
+  cases: List<Case> = [],
+}
+
+const opening_g = 20_000
+const heaviest_g = 28_000  // a cylinder's tare and its fill limit
+
+fn Model.in_order(self) -> List<Record> {
+  @records.filter(each => not each.is_void).sorted_by(each => each.day)
+}
+
+// Each loss, as its day and its grams.
+fn Model.losses(self, machine: Int) -> List<(Int, Int)> {
+  unit = @units[machine - 1]
+  var losses = List<(Int, Int)>(), out_g = 0, filled_g = 0
+  var began: Int? = none
+  for record in @in_order().filter(each => each.machine == machine) {
+    out_g += record.after_g - record.before_g
+    if out_g >= 0 { continue }
+
+    new_g = -replace(edit out_g, 0)
+    first_day = began else record.day
+    began = first_day
+    fill_g = if not unit.starts_empty or record.day >= first_day + 30 {
+      0
+    } else if record.day == first_day {
+      new_g
+    } else {
+      (unit.charge_g - filled_g).clamp(0, new_g)
+    }
+
+    filled_g += fill_g
+    if new_g > fill_g { losses.push((record.day, new_g - fill_g)) }
+  }
+
+  losses
+}
+
+fn Model.lost_g(self, machine: Int, until: Int) -> Int {
+  @losses(machine).sum(((day, grams)) => if until - 365 < day <= until { grams } else { 0 })
+}
+
+fn Model.limit_g(self, machine: Int) -> Int { @units[machine - 1].charge_g * @percent / 100 }
+
+fn Model.has_case(self, machine: Int) -> Bool {
+  @cases.any(case => case.is_open and case.machine == machine)
+}
+
+// Opens the cases that the change from `was` calls for. It took effect on the day `since`.
+fn Model.open_cases(edit self, was: Model, since: Int) {
+  for machine in 1..=@units.size {
+    days = @losses(machine).map(loss => loss.0).filter(day => day >= since and day > @today - 365)
+    for day in days + [@today] {
+      (lost_g, known_g, limit_g) =
+        (@lost_g(machine, day), was.lost_g(machine, day), @limit_g(machine))
+      is_news = known_g <= was.limit_g(machine) or lost_g > known_g
+      if lost_g > limit_g and is_news and not @has_case(machine) {
+        @cases.push(Case { machine, day, lost_g, limit_g })
+      }
+    }
+  }
+}
+
+fn Model.weight_g(self, cylinder: Int) -> Int {
+  @in_order().last_where(each => each.cylinder == cylinder)?.after_g else opening_g
+}
+
+fn Model.room_g(self, cylinder: Int) -> Int {
+  held_g = @open_plans.filter(plan => plan.cylinder == cylinder).sum(plan => plan.grams)
+  heaviest_g - @weight_g(cylinder) - held_g
+}
+
+// The grams that vanished, and that appeared, after the day `since`.
+fn Model.gaps(self, cylinder: Int, since: Int) -> (Int, Int) {
+  var left_g = opening_g, vanished_g = 0, appeared_g = 0
+  for record in @in_order().filter(each => each.cylinder == cylinder) {
+    if record.day > since {
+      vanished_g += max(left_g - record.before_g, 0)
+      appeared_g += max(record.before_g - left_g, 0)
+    }
+
+    left_g = record.after_g
+  }
+
+  (vanished_g, appeared_g)
+}
+
+// ## Steps, each taken on both the server and the model
+// They choose among few values, so that ties and exact limits are common.
+
+fn Model.time_of(self, day: Int) -> Moment { Clock.now().round_down(24h) + 24h * (day - @today) }
+
+fn pick(edit rng: random.Rng, choices: [Int]) -> Int { choices[rng.below(choices.size)] }
+
+fn Model.step(edit self, edit rng: random.Rng) {
+  days = if rng.below(15) == 0 { pick(edit rng, [29, 180]) } else { 1 }
+  move_clock(24h * days)
+  @today += days
+
+  was = copy self
+  (cylinder, machine) = (pick(edit rng, [1, 2]), pick(edit rng, [1, 2, 3]))
+  var since = @today
+  match rng.below(16) {
+    0..=5 => since = @record(edit rng, cylinder, machine)
+    6 => since = @record(edit rng, cylinder, none)
+    7 | 8 => if not @records.is_empty() { since = @void(rng.below(@records.size)) }
+    9 => {
+      @correct(machine, pick(edit rng, [2_000, 5_000, 10_000]), starts_empty: rng.below(2) == 0)
+      since = Int.min_value()
+    }
+    10 => {
+      @percent = pick(edit rng, [5, 10, 50])
+      expect put_limit(@percent).status() == 200
+    }
+    11 | 12 => @close(machine)
+    13 | 14 => {
+      room_g = max(@room_g(cylinder), 1)
+      @plan(cylinder, machine, pick(edit rng, [1_000, 2_000, room_g, room_g + 1]))
+    }
+    else => if @open_plans.pop() is some(plan) {
+      expect supervisor().post("/plans/{plan.id}/cancel", "").status() == 200
+    }
+  }
+
+  @open_cases(was, since)
+}
+
+// Records a job, or a check if there's no machine, and returns its day.
+fn Model.record(edit self, edit rng: random.Rng, cylinder: Int, machine: Int?) -> Int {
+  day = @today - pick(edit rng, [0, 0, 0, 1, 1, 2, 30, 200, 364, 365])
+  (at, before_g) = ("{@time_of(day)}", pick(edit rng, [19_000, 20_000, 24_000]))
+  var after_g = before_g
+  if machine is some(id) {
+    after_g += pick(edit rng, [-2_000, -1_000, -500, -500, -1, 0, 500, 2_000])
+    kind = if after_g < before_g { "add" } else { "recover" }
+    _ = created(job(supervisor(), kind, cylinder, id, before_g, after_g, at))
+    if kind == "recover" {
+      @open_plans.retain(plan => plan.cylinder != cylinder or plan.machine != id or plan.day >= day)
+    }
+  } else {
+    _ = created(weigh(supervisor(), cylinder, before_g, at))
+  }
+
+  @records.push(Record { day, cylinder, machine, before_g, after_g })
+  day
+}
+
+// Returns the record's day.
+fn Model.void(edit self, at: Int) -> Int {
+  edit record = @records[at]
+  expect void(at + 1).status() == if record.is_void { 409 } else { 204 }
+  record.is_void = true
+  record.day
+}
+
+fn Model.correct(edit self, machine: Int, charge_g: Int, starts_empty: Bool) {
+  body = json.object().put("full_charge_g", charge_g).put("starts_empty", starts_empty).finish()
+  expect supervisor().patch("/machines/{machine}", body).status() == 200
+  @units[machine - 1] = Unit { ..@units[machine - 1], charge_g, starts_empty }
+}
+
+fn Model.close(edit self, machine: Int) {
+  edit case = @cases.first_where(each => each.is_open and each.machine == machine) else return
+  expect close(supervisor().get("/machines/{machine}").int_at("open_case_id")).status() == 200
+  case.is_open = false
+}
+
+fn Model.plan(edit self, cylinder: Int, machine: Int, grams: Int) {
+  reply = plan_recovery(supervisor(), cylinder, machine, grams)
+  if grams > @room_g(cylinder) {
+    expect conflict(reply) == "over_fill_limit"
+  } else if @open_plans.any(plan => plan.cylinder == cylinder and plan.machine == machine) {
+    expect conflict(reply) == "already_planned"
+  } else {
+    @open_plans.push(Plan { id: created(reply), day: @today, cylinder, machine, grams })
+  }
+}
+
+// ## Comparing them
+
+fn Model.check_cases(self) {
+  listed = supervisor().get("/cases")
+  expect listed.int_at("items.size") == @cases.size
+  for at, case in @cases {
+    expect listed.int_at("items.{at}.machine_id") == case.machine
+    passed_at = json.decode<Moment>(listed.json_at("items.{at}.passed_at"))
+    expect passed_at.round_down(24h) == @time_of(case.day)
+    expect listed.int_at("items.{at}.lost_g") == case.lost_g
+    expect listed.int_at("items.{at}.limit_g") == case.limit_g
+    expect listed.json_at("items.{at}").contains("closed_at") != case.is_open
+  }
+}
+
+fn Model.check_losses(self) {
+  (report, all) = (supervisor().get("/reports/losses"), [1, 2, 3])
+  expect report.int_at("lost_g") == all.sum(machine => @lost_g(machine, @today))
+  for at in 0..2 {
+    building = report.int_at("buildings.{at}.id")
+    inside = all.filter(machine => @units[machine - 1].building == building)
+    expect report.int_at("buildings.{at}.lost_g") == inside.sum(machine => @lost_g(machine, @today))
+    expect report.int_at("buildings.{at}.open_cases") == inside.count(machine => @has_case(machine))
+  }
+}
+
+fn Model.check_cylinders(self) {
+  (listed, report) = (supervisor().get("/cylinders"), supervisor().get("/reports/vanished"))
+  last_year = [1, 2].map(cylinder => @gaps(cylinder, since: @today - 365))
+  expect report.int_at("vanished_g") == last_year.sum(gaps => gaps.0)
+  expect report.int_at("appeared_g") == last_year.sum(gaps => gaps.1)
+  for cylinder in [1, 2] {
+    expect listed.int_at("items.{cylinder - 1}.room_g") == @room_g(cylinder)
+    history = supervisor().get("/cylinders/{cylinder}/history")
+    expect history.int_at("balance.closing_g") == @weight_g(cylinder)
+    expect (history.int_at("balance.vanished_g"), history.int_at("balance.appeared_g"))
+      == @gaps(cylinder, since: Int.min_value())
+  }
+}
+
+test "the server agrees with a plain model after each of 80 steps" {
+  var rng = random.new(each(0..8))
+  set_time_limit(5m)
+  with_server(() => {
+    (library, gym) = (new_building("Library"), new_building("Gym"))
+    var model = Model {
+      units: [
+        Unit { building: library, starts_empty: false },
+        Unit { building: gym, starts_empty: false },
+        Unit { building: gym, starts_empty: true },
+      ],
+    }
+
+    for at, unit in model.units {
+      _ = new_machine(unit.building, "Unit {at}", starts_empty: unit.starts_empty)
+    }
+
+    for serial in ["C-1", "C-2"] { _ = new_cylinder(serial, opening_g) }
+
+    for _ in 0..80 {
+      model.step(edit rng)
+      model.check_cases()
+      model.check_losses()
+      model.check_cylinders()
+    }
+  })
+}
