@@ -44,6 +44,17 @@ claim never uses access.cases_to_open except [cases.review]
 claim never uses plans.save except [plans.add_plan]
 
 fn add_routes(edit router: http.Router<Text>) {
+  // Any write but a technician's own work is for supervisors, and so are the reports.
+  claim before http.Router.adds(_, route, _) {
+    route.entry is :staff
+      or if route.writes {
+        route.text is "POST /jobs" | "POST /cylinders/:id/checks" | "POST /plans"
+          | "POST /plans/:id/cancel"
+      } else {
+        not route.text.starts_with("GET /reports/")
+      }
+  }
+
   accounts.add_routes(edit router)
   buildings.add_routes(edit router)
   machines.add_routes(edit router)
