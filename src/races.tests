@@ -1,7 +1,7 @@
 // Requests that overlap. `simulate` only samples a few orders of a scene, so these tests slow the
 // database down, and start each request at every point between the other's round trips to it.
 import tasks
-import server/scenarios { Reply, set_peer, wait }
+import server/scenarios { Reply, kill, set_peer, start, wait }
 import ./scenes {
   close, created, job, new_cylinder, new_machine, open_cases, plan_recovery, put_limit, supervisor,
   technician, void, with_server, workshop,
@@ -10,13 +10,18 @@ import ./scenes {
 with scenarios
 
 const round_trip = 10ms
-const most_trips = 35
+const most_trips = 45
 
 // How many round trips go by before the second request starts. If it's negative, that starts first.
 fn each_lag() -> Int { each(-most_trips..=most_trips) }
 
 // Returns the requests' statuses.
 fn race(lag: Int, first: concurrent fn() -> Reply, second: concurrent fn() -> Reply) -> (Int, Int) {
+  // Without a restart, the request that starts first gets the connection whose statements are
+  // already prepared, and the other never catches up with it.
+  kill()
+  start([])
+
   set_peer("sql", :slow(round_trip))
   (one, other) = tasks.all(
     () => send_after(round_trip * max(-lag, 0), first),
