@@ -43,3 +43,18 @@ test "a mistyped check can be voided, with a reason" {
     expect ann.get("/cylinders/{cylinder}/history").int_at("balance.vanished_g") == 0
   })
 }
+
+test "a void opens a case for a year that has ended since the voided job" {
+  with_server(() => {
+    (ann, cylinder, machine) = workshop()
+    _ = created(job(ann, "add", cylinder, machine, 20_000, 19_400, "2026-01-01T00:00:00Z"))
+    id = created(job(ann, "recover", cylinder, machine, 19_400, 20_000, "2026-06-01T00:00:00Z"))
+    _ = created(job(ann, "add", cylinder, machine, 20_000, 19_400, "2026-06-02T00:00:00Z"))
+    expect open_cases() == 0
+
+    expect void(id).status() == 204 and ann.get("/machines/{machine}").int_at("lost_g") == 600
+    case = ann.get("/cases/1")
+    expect case.int_at("lost_g") == 1_200
+      and case.text_at("passed_at") == "2026-06-02T00:00:00.000Z"
+  })
+}
