@@ -37,8 +37,9 @@ claim never uses machines.save except [machines.correct_machine]
 claim never uses access.policy_for except [policy.save]
 claim never uses policy.save except [policy.set_limit]
 
-// Only a review opens a case.
+// A case is only written by a review, or by closing it.
 claim never uses access.cases_to_open except [cases.review]
+claim never uses access.cases_for except [cases.close_case]
 
 // Only `add_plan` saves a plan, and its claims say that the plan is safe.
 claim never uses plans.save except [plans.add_plan]
