@@ -107,6 +107,7 @@ pub proof fn never_passes_unnoticed(
   later: Moment,
 ) {
   require now <= later, every leak in after.leaks { leak.at <= now }
+  claim if is_over(after, later) { is_over(after, now) }
   claim if not is_over(before, now) and is_over(after, later) {
     find_breach(before, after, since, now) is not none
   }
