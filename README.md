@@ -103,20 +103,56 @@ Proved, for any list of weighings:
   its own gas back, and up to its full charge in those 30 days, has lost nothing. The yearly loss is
   the sum of the last 365 days (src/loss.stet).
 - A change calls for a case if it takes the last year's loss over the limit, or adds to one that's
-  over. It only calls for one if some year's loss is over the limit (src/limits.stet).
+  over. It only calls for one if it does that to the year up to now, or to the year up to a loss
+  that's less than a year old and no earlier than the change took effect. The case's `passed_at` is
+  that year's end, and never in the future. If no job is dated after a change, a machine that the
+  change leaves under its limit can't pass it just as time goes by (src/limits.stet).
 - A cylinder's opening weight, its entries and its gaps add up to its last weight, and each gap is
   exactly the difference between two weighings in a row (src/ledger.stet).
 - A recovery passes its check exactly when both sides have the same unmixed gas, and it fits beside
-  what other plans hold (src/recovery.stet). The route saves a plan only after that check passes.
+  what other plans hold (src/recovery.stet).
+- A building's loss and open cases are the totals of the machines that it's given, and the campus's
+  loss is the total of its buildings'. A cylinder's vanished and appeared grams are all those
+  between its weighings in the period, with neither offsetting the other, and the report's are the
+  totals of its cylinders'. Nothing with a loss, an open case or a gap is dropped from a list, and
+  the worst come first (src/reports.stet).
 
-The database refuses a second open case for a machine, a weight that moves the wrong way, and any
-change to an entry or an opening weight. Sums are checked for overflow as they run.
+Proved of the routes:
+
+- A job, a void of a job, a correction to a machine and a new limit each succeed only after reviewing
+  the machine's case, or for a limit, that of every machine that was loaded. The review compares the
+  machine's loss and limit before the change with those after it, and sends the statement that opens
+  a case exactly when they call for one. Other code can't write an entry, a void, a machine, the
+  limit or a case without being listed in src/main.stet.
+- `POST /plans` only saves a plan that's safe by the machine, the cylinder, the latest weight and the
+  reserved room that it read for that plan. If those show that it's safe, it does try to save it.
+- The reports, and every write but a job, a check, a plan or its cancellation, are routes that ask
+  for a supervisor.
+
+The proofs stop at the SQL. They don't know which rows a statement reads or writes, or that
+transactions are kept apart. Nor do they cover writing a reply as JSON, or a request that panics.
+
+Checked as it runs:
+
+- The database refuses a weight that moves the wrong way, any change to an opening weight, and
+  changing or erasing an entry or a void.
+- It refuses a second open case for a machine, erasing a case, and any change to one but closing it.
+- It refuses a new plan that would mix gases or pass the fill limit, by its own reading of the rows,
+  and a plan can't be enlarged, moved or reopened.
+- Sums are checked for overflow.
 
 Only tested:
 
-- Loading the right rows, in the right order, for those functions, and saving a case when they call
-  for one.
-- The reports' totals, the spelling of gases, marking mixtures, voids and corrections.
-- Who may call each route, requests that race, retries and crashes.
+- That the statements load the right rows in the right order, and save what they're given, and that
+  the reports are given every machine and cylinder. src/model.tests compares the cases, the room in
+  cylinders and both reports' totals with a plain model, after each of 640 random steps.
+- The spelling of gases, marking mixtures, a job's warnings and a plan's `hazard`.
+- Signing in, who may cancel a plan or list accounts and voids, retries and crashes.
+- Requests that race. src/races.tests tries seven pairs at 91 offsets each, a round trip to the
+  database apart, from one request wholly first to the other. Three simulations also sample some
+  orders, one of them with three plans at once. That isn't every possible order.
 - Size. test/campus.py sends 600 machines' jobs to two copies at once, out of order.
-  test/twenty-years.sh has 200,000 jobs, on which a report takes about a second.
+  test/twenty-years.sh has 1,000 machines and 200,000 jobs. With those, on four idle cores, either
+  report or a new limit took 0.6 to 1.2 s in an optimized build. The losses report has taken 2 to 3 s
+  in test runs, which use a development build beside other tests. Each of the three reads the whole
+  history, so it slows as that grows. The script prints the times, and doesn't check them.
