@@ -153,6 +153,6 @@ Only tested:
   orders, one of them with three plans at once. That isn't every possible order.
 - Size. test/campus.py sends 600 machines' jobs to two copies at once, out of order.
   test/twenty-years.sh has 1,000 machines and 200,000 jobs. With those, on four idle cores, either
-  report or a new limit took 0.6 to 1.2 s in an optimized build. The losses report has taken 2 to 3 s
-  in test runs, which use a development build beside other tests. Each of the three reads the whole
-  history, so it slows as that grows. The script prints the times, and doesn't check them.
+  report or a new limit took 0.6 to 1.2 s in an optimized build. The losses report took 1.9 s in a
+  development build beside the other script, and about 3 s in one earlier run. All three read the
+  whole history, so they slow as it grows. The script prints the times, and doesn't check them.
