@@ -1,5 +1,5 @@
 import server/scenarios { anonymous }
-import ./scenes { supervisor, technician, with_server }
+import ./scenes { conflict, supervisor, technician, with_server }
 
 with scenarios
 
@@ -20,5 +20,12 @@ test "someone who has left loses their token, and keeps their name" {
     expect ann.get("/buildings").status() == 401
     expect supervisor().get("/accounts").json_at("items.1")
       == `{"id":2,"name":"ann","role":"technician"}`
+  })
+}
+
+test "the admin's token is a setting, so nobody is told that it was revoked or replaced" {
+  with_server(() => {
+    expect conflict(supervisor().delete("/accounts/1/token")) == "token_is_a_setting"
+    expect conflict(supervisor().post("/accounts/1/token", "")) == "token_is_a_setting"
   })
 }
