@@ -1,5 +1,5 @@
-import server/scenarios { anonymous }
-import ./scenes { conflict, supervisor, technician, with_server }
+import server/scenarios { TestClient, anonymous }
+import ./scenes { conflict, created, supervisor, technician, with_server, with_token }
 
 with scenarios
 
@@ -28,4 +28,27 @@ test "the admin's token is a setting, so nobody is told that it was revoked or r
     expect conflict(supervisor().delete("/accounts/1/token")) == "token_is_a_setting"
     expect conflict(supervisor().post("/accounts/1/token", "")) == "token_is_a_setting"
   })
+}
+
+test "on any account, a change of token that succeeds signs out whoever had the last one" {
+  (holder, is_revoked) = (each(0..3), each(false, true))
+  with_server(() => {
+    // An account's id is its position plus one.
+    clients = [supervisor(), technician("ann"), new_supervisor()]
+    (boss, path) = (new_supervisor(), "/accounts/{holder + 1}/token")
+    reply = if is_revoked { boss.delete(path) } else { boss.post(path, "") }
+    for at, client in clients {
+      is_signed_out = at == holder and reply.status() < 300
+      expect client.get("/buildings").status() == if is_signed_out { 401 } else { 200 }
+    }
+
+    if holder > 0 {
+      expect reply.status() == if is_revoked { 204 } else { 201 }
+    }
+  })
+}
+
+fn new_supervisor() -> TestClient {
+  id = created(supervisor().post("/accounts", `{"name":"bo","role":"supervisor"}`))
+  with_token("supervisor {id}", supervisor().post("/accounts/{id}/token", "").text_at("token"))
 }
