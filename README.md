@@ -64,7 +64,7 @@ alone. Times are RFC 3339, and one that's left out is now. A `?` marks an option
 | `POST /entries/:id/void` | `reason`, for a mistaken job, check, refill or reclaim |
 | `GET /entries/voided` | |
 | `POST /accounts`, `GET /accounts` | `name`, `role` (`technician` or `supervisor`) |
-| `POST /accounts/:id/token`, `DELETE /accounts/:id/token` | Issues a bearer token in place of the last, or revokes it |
+| `POST /accounts/:id/token`, `DELETE /accounts/:id/token` | Issues a bearer token in place of the last, or revokes it. The admin's gets 409: restart with another ADMIN_TOKEN |
 
 - A plan that isn't safe gets 409, with the `code` `mixed_gases` or `over_fill_limit`. One that's
   accepted holds its room in the cylinder, and shows a `hazard` if a later job spoils it.

@@ -1,4 +1,5 @@
 // Supervisors add accounts, and hand out their tokens.
+import error
 import json { Json }
 import sql { Row }
 import server/auth
@@ -36,6 +37,7 @@ fn add_account(supervisor: Staff<Text>, edit tx: Tx, new: NewAccount) -> Created
 
 // The account's last token stops working. `must_change` fails with 404 if no row matches.
 fn replace_token(supervisor: Staff<Text>, edit tx: Tx, id: Int) -> http.Response {
+  check_token_is_stored(id)
   token = auth.new_token()
   tx.must_change(
     "update {access.accounts_for(supervisor)} set token_hash = {token.hash} where id = {id}"
@@ -45,5 +47,15 @@ fn replace_token(supervisor: Staff<Text>, edit tx: Tx, id: Int) -> http.Response
 
 // The account stays, since records name it.
 fn revoke_token(supervisor: Staff<Text>, edit tx: Tx, id: Int) {
+  check_token_is_stored(id)
   tx.must_change("update {access.accounts_for(supervisor)} set token_hash = null where id = {id}")
+}
+
+fn check_token_is_stored(id: Int) {
+  if id == access.admin_id {
+    fail error.conflict(
+      "the admin's token can only be changed by restarting with another ADMIN_TOKEN",
+      code: "token_is_a_setting",
+    )
+  }
 }

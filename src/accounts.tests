@@ -1,5 +1,7 @@
+import sql { Sql }
 import server/scenarios { TestClient, anonymous }
-import ./scenes { conflict, created, supervisor, technician, with_server, with_token }
+import server/test_db
+import ./scenes { with_upgrade, conflict, created, supervisor, technician, with_server, with_token }
 
 with scenarios
 
@@ -27,6 +29,17 @@ test "the admin's token is a setting, so nobody is told that it was revoked or r
   with_server(() => {
     expect conflict(supervisor().delete("/accounts/1/token")) == "token_is_a_setting"
     expect conflict(supervisor().post("/accounts/1/token", "")) == "token_is_a_setting"
+  })
+}
+
+test "an upgrade ends a second token that the admin was issued, and nobody else's" {
+  saved: List<Sql> = [
+    "update account set token_hash = 'one'",
+    "insert into account (name, role, token_hash) values ('ann', 'technician', 'other')",
+  ]
+
+  with_upgrade(from_step: 21, saved, () => {
+    expect test_db.rows("select name from account where token_hash is not null") == [["ann"]]
   })
 }
 

@@ -199,5 +199,15 @@ pub Migrations is db.Schema {
             = (old.machine_id, old.cylinder_id, old.expected_g, old.planned_by, old.planned_at)
         """,
     ).ignorable(),
+
+    // ADMIN_TOKEN is the admin's only token. No route could revoke another.
+    db.step(
+      "admin_has_no_stored_token",
+      """
+        update account set token_hash = null where id = 1;
+        alter table account
+          add constraint admin_has_no_stored_token check (id <> 1 or token_hash is null)
+        """,
+    ).ignorable(),
   ]
 }

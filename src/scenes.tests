@@ -13,8 +13,13 @@ const admin_token: Str = "the admin's token for tests"
 pub fn with_server(scene: fn()) { with_saved_rows([], scene) }
 
 pub fn with_saved_rows(inserts: [Sql], scene: fn()) {
-  settings = ["ADMIN_TOKEN={admin_token}"]
-  test_db.run(main.main, database.Migrations.steps, settings: settings, inserts: inserts, scene)
+  with_upgrade(from_step: database.Migrations.steps.size, inserts, scene)
+}
+
+// The rows are saved before that migration, and the server runs the rest as it starts.
+pub fn with_upgrade(from_step: Size, inserts: [Sql], scene: fn()) {
+  (settings, steps) = (["ADMIN_TOKEN={admin_token}"], database.Migrations.steps)
+  test_db.run(main.main, steps[..from_step], settings: settings, inserts: inserts, scene)
 }
 
 pub fn with_token(name: Str, token: Str) -> TestClient {
