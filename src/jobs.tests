@@ -101,3 +101,13 @@ test "a mixture is followed wherever it goes, and no recovery can be planned wit
     _ = created(plan_recovery(ann, clean, new_machine(1, "Attic"), 100))
   })
 }
+
+test "no recovery can be planned from a machine that a late job shows to hold a mixture" {
+  with_server(() => {
+    (ann, cylinder, machine) = workshop()
+    (old_unit, clean) = (new_machine(1, "Old unit", "R-22"), new_cylinder("C-2", 8_000))
+    _ = created(job(ann, "add", cylinder, machine, 20_500, 20_000, "2027-02-23T12:00:00Z"))
+    _ = created(job(ann, "recover", cylinder, old_unit, 20_000, 20_500, "2027-02-22T12:00:00Z"))
+    expect conflict(plan_recovery(ann, clean, machine, 100)) == "mixed_gases"
+  })
+}
