@@ -1,0 +1,78 @@
+// Where a mixture goes, whatever the order in which the jobs are recorded.
+import random
+import server/scenarios
+import ./scenes { created, job, new_building, new_cylinder, new_machine, supervisor, with_server }
+
+with scenarios
+
+// Machines and cylinders 1 to 4 hold R-410A, and number 5 of each holds R-22.
+const other_gas = 5
+
+data Move { is_add: Bool, cylinder: Int, machine: Int, grams: Int, day: Int }
+
+fn draw_move(edit rng: random.Rng) -> Move {
+  Move {
+    is_add: rng.below(2) == 0,
+    cylinder: 1 + rng.below(4),
+    machine: 1 + rng.below(4),
+    grams: if rng.below(6) == 0 { 0 } else { 10 },
+    day: 1 + rng.below(5),
+  }
+}
+
+fn draw_mistake(edit rng: random.Rng) -> Move {
+  move = Move { ..draw_move(edit rng), grams: 10, day: 1 + rng.below(3) }
+  if move.is_add {
+    Move { ..move, cylinder: other_gas }
+  } else {
+    Move { ..move, machine: other_gas }
+  }
+}
+
+// The paths of whatever really holds some R-22, once all the jobs are done.
+fn reached_by_other_gas(moves: [Move]) -> Set<Text> {
+  var reached = Set.of(["/machines/{other_gas}", "/cylinders/{other_gas}"])
+  for move in moves.sorted_by(each => each.day) {
+    (cylinder, machine) = ("/cylinders/{move.cylinder}", "/machines/{move.machine}")
+    (from, to) = if move.is_add { (cylinder, machine) } else { (machine, cylinder) }
+    if move.grams > 0 and reached.has(from) { reached.add(to) }
+  }
+
+  reached
+}
+
+test "whatever another gas has reached is marked, in whatever order the jobs are recorded" {
+  (seed, is_mistake_last) = (each(0..24), each(false, true))
+  var rng = random.new(seed)
+  var moves = List.filled_by(16, _ => draw_move(edit rng))
+  moves.push(draw_mistake(edit rng))
+  if not is_mistake_last {
+    moves.push(draw_mistake(edit rng))
+    rng.shuffle(edit moves)
+  }
+
+  with_server(() => {
+    building = new_building("Library")
+    for id in 1..=other_gas {
+      gas = if id == other_gas { "R-22" } else { "R-410A" }
+      _ = (new_machine(building, "M-{id}", gas), new_cylinder("C-{id}", 20_000, gas))
+    }
+
+    for move in moves {
+      (kind, gain_g) = if move.is_add { ("add", -move.grams) } else { ("recover", move.grams) }
+      at = "2027-02-0{move.day}T12:00:00Z"
+      _ = created(job(supervisor(), kind, move.cylinder, move.machine, 20_000, 20_000 + gain_g, at))
+    }
+
+    reached = reached_by_other_gas(moves)
+    for id in 1..other_gas {
+      for path in ["/machines/{id}", "/cylinders/{id}"] {
+        is_marked = supervisor().get(path).json_at("is_mixed") == "true"
+        if reached.has(path) { expect is_marked }
+
+        // A mark has no date, so a job that's recorded after one may pass it on too soon.
+        if is_mistake_last { expect is_marked == reached.has(path) }
+      }
+    }
+  })
+}
