@@ -45,8 +45,9 @@ None.
   false alarm.
 - A plan has no expiry. A machine and a cylinder have at most one open plan, which ends with the
   next recovery between them that was done after it was made. Voiding that job doesn't reopen it.
-- Mixtures are followed in the order in which jobs are recorded, so a late job doesn't mark what
-  was filled from its cylinder in the meantime. Voiding a job doesn't clear its mark.
+- A job is judged by the gases and the marks that its machine and cylinder have when it's recorded.
+  If it's late and brings in another gas, it also marks whatever that has reached since, even if a
+  supervisor has cleared it in the meantime. Voiding a job doesn't clear its marks.
 - A gas's name is compared without its case, hyphens and spaces, and shown as `R410A`.
 - A correction to a machine applies to its whole history. A cylinder's opening weight can't be
   corrected, so a wrong one shows once as a gap.

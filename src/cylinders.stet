@@ -43,8 +43,8 @@ pub fn all(edit tx: Tx) -> List<Cylinder> {
   tx.all<Cylinder>("select * from {access.cylinders()} order by id")
 }
 
-pub fn mark_mixed(edit tx: Tx, cylinder: Cylinder) {
-  tx.must_change("update {access.cylinders_to_mark()} set is_mixed = true where id = {cylinder.id}")
+pub fn mark_mixed(edit tx: Tx, id: Int) {
+  tx.must_change("update {access.cylinders_to_mark()} set is_mixed = true where id = {id}")
 }
 
 pub fn Cylinder.contents(self) -> Contents { Contents { gas: @gas, is_mixed: @is_mixed } }

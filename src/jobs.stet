@@ -10,6 +10,7 @@ import ./entries { NewEntry }
 import ./fields { Grams }
 import ./ledger { Entry, Kind }
 import ./machines { Machine }
+import ./mixtures
 import ./plans
 import ./recovery { Hazard }
 
@@ -79,11 +80,10 @@ fn note_hazards(edit tx: Tx, job: Entry, cylinder: Cylinder, machine: Machine) -
   var hazards = List<Hazard>()
   if job.moved_g() > 0 and recovery.would_mix(machine.contents(), cylinder.contents()) {
     hazards.push(:mixed_gases)
-    if job.kind == :add {
-      machines.mark_mixed(edit tx, machine)
-    } else {
-      cylinders.mark_mixed(edit tx, cylinder)
-    }
+
+    // Pure gas that goes into a mixture starts no new one.
+    is_from_mixture = if job.kind == :add { cylinder.is_mixed } else { machine.is_mixed }
+    if is_from_mixture or machine.gas != cylinder.gas { mixtures.mark_from(edit tx, job) }
   }
 
   if job.after_g - cylinder.tare_g > cylinder.fill_limit_g { hazards.push(:over_fill_limit) }

@@ -102,6 +102,17 @@ test "a mixture is followed wherever it goes, and no recovery can be planned wit
   })
 }
 
+test "pure gas that's recorded late into a mixed cylinder doesn't spread its mark" {
+  with_server(() => {
+    (ann, cylinder, machine) = workshop()
+    (old_unit, other) = (new_machine(1, "Old unit", "R-22"), new_machine(1, "Attic"))
+    _ = created(job(ann, "add", cylinder, machine, 20_500, 20_000, "2027-02-23T12:00:00Z"))
+    _ = created(job(ann, "recover", cylinder, old_unit, 20_000, 20_500))
+    _ = created(job(ann, "recover", cylinder, other, 20_000, 20_500, "2027-02-22T12:00:00Z"))
+    expect ann.get("/machines/{machine}").json_at("is_mixed") == "false"
+  })
+}
+
 test "no recovery can be planned from a machine that a late job shows to hold a mixture" {
   with_server(() => {
     (ann, cylinder, machine) = workshop()

@@ -49,8 +49,8 @@ pub fn in_building(edit tx: Tx, building: Building) -> List<Machine> {
   tx.all<Machine>("select * from {access.machines()} where building_id = {building.id} order by id")
 }
 
-pub fn mark_mixed(edit tx: Tx, machine: Machine) {
-  tx.must_change("update {access.machines_to_mark()} set is_mixed = true where id = {machine.id}")
+pub fn mark_mixed(edit tx: Tx, id: Int) {
+  tx.must_change("update {access.machines_to_mark()} set is_mixed = true where id = {id}")
 }
 
 pub fn Machine.contents(self) -> Contents { Contents { gas: @gas, is_mixed: @is_mixed } }

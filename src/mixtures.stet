@@ -1,0 +1,51 @@
+// Marks the machines and cylinders that another gas has gone into.
+import server/db { Tx }
+import ./cylinders
+import ./entries
+import ./ledger { Entry }
+import ./machines
+
+type Vessel = machine(Int) | cylinder(Int)
+
+fn receiver(job: Entry) -> Vessel {
+  if job.kind == :recover { return :cylinder(job.cylinder_id) }
+  :machine(job.machine_id else panic("every job has a machine"))
+}
+
+fn is_before(one: Entry, other: Entry) -> Bool { (one.done_at, one.id) < (other.done_at, other.id) }
+
+// Marks whichever side of `first` took in another gas. If that job was recorded late, the mixture
+// may have been passed on since, so this also marks all that it has reached.
+pub fn mark_from(edit tx: Tx, first: Entry) {
+  // Jobs are taken earliest first, so each vessel is followed from when the mixture first came.
+  var arrivals = Heap.of([first], is_before), marked = Set<Vessel>()
+  while arrivals.pop(is_before) is some(arrival) {
+    vessel = receiver(arrival)
+    if not marked.add(vessel) { continue }
+
+    mark(edit tx, vessel)
+    for job in jobs_drawing_from(edit tx, vessel) {
+      if job.moved_g() > 0 and is_before(arrival, job) { arrivals.push(job, is_before) }
+    }
+  }
+}
+
+fn mark(edit tx: Tx, vessel: Vessel) {
+  match vessel {
+    :machine(id) => machines.mark_mixed(edit tx, id)
+    :cylinder(id) => cylinders.mark_mixed(edit tx, id)
+  }
+}
+
+fn jobs_drawing_from(edit tx: Tx, vessel: Vessel) -> List<Entry> {
+  match vessel {
+    :machine(id) => {
+      machine = machines.find(edit tx, id)
+      entries.of_machine(edit tx, machine).filter(each => each.kind == :recover)
+    }
+    :cylinder(id) => {
+      cylinder = cylinders.find(edit tx, id)
+      entries.of_cylinder(edit tx, cylinder).filter(each => each.kind == :add)
+    }
+  }
+}
