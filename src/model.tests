@@ -11,7 +11,8 @@ import ./scenes {
 with scenarios
 
 // ## The model
-// Its times are whole days. Anything's id is its position plus one.
+// Its times are whole days. Jobs are done at the start of a day, and all else later in it.
+// Anything's id is its position plus one.
 
 data Unit { building: Int, starts_empty: Bool, charge_g: Int = 10_000 }
 
@@ -30,7 +31,7 @@ data Case { machine: Int, day: Int, lost_g: Int, limit_g: Int, is_open: Bool = t
 data Model {
   units: List<Unit>,
   today: Int = 0,
-  percent: Int = 10,
+  percents: List<(Int, Int)> = [],  // Each new limit's day and percentage.
   records: List<Record> = [],
   open_plans: List<Plan> = [],
   cases: List<Case> = [],
@@ -74,7 +75,11 @@ fn Model.lost_g(self, machine: Int, until: Int) -> Int {
   @losses(machine).sum(((day, grams)) => if until - 365 < day <= until { grams } else { 0 })
 }
 
-fn Model.limit_g(self, machine: Int) -> Int { @units[machine - 1].charge_g * @percent / 100 }
+// The limit at the end of that day.
+fn Model.limit_g(self, machine: Int, day: Int) -> Int {
+  percent = @percents.last_where(each => each.0 <= day)?.1 else 10
+  @units[machine - 1].charge_g * percent / 100
+}
 
 fn Model.has_case(self, machine: Int) -> Bool {
   @cases.any(case => case.is_open and case.machine == machine)
@@ -83,11 +88,14 @@ fn Model.has_case(self, machine: Int) -> Bool {
 // Opens the cases that the change from `was` calls for. It took effect on the day `since`.
 fn Model.open_cases(edit self, was: Model, since: Int) {
   for machine in 1..=@units.size {
-    days = @losses(machine).map(loss => loss.0).filter(day => day >= since and day > @today - 365)
-    for day in days + [@today] {
+    // Each is a day, and the day whose limit applies.
+    times =
+      @losses(machine).map(loss => (loss.0, loss.0 - 1)) + @percents.map(each => (each.0, each.0))
+    recent = times.filter(time => time.0 >= since and time.0 > @today - 365).sorted()
+    for (day, limit_day) in recent + [(@today, @today)] {
       (lost_g, known_g, limit_g) =
-        (@lost_g(machine, day), was.lost_g(machine, day), @limit_g(machine))
-      is_news = known_g <= was.limit_g(machine) or lost_g > known_g
+        (@lost_g(machine, day), was.lost_g(machine, day), @limit_g(machine, limit_day))
+      is_news = known_g <= was.limit_g(machine, limit_day) or lost_g > known_g
       if lost_g > limit_g and is_news and not @has_case(machine) {
         @cases.push(Case { machine, day, lost_g, limit_g })
       }
@@ -142,10 +150,7 @@ fn Model.step(edit self, edit rng: random.Rng) {
       @correct(machine, pick(edit rng, [2_000, 5_000, 10_000]), starts_empty: rng.below(2) == 0)
       since = Int.min_value()
     }
-    10 => {
-      @percent = pick(edit rng, [5, 10, 50])
-      expect put_limit(@percent).status() == 200
-    }
+    10 => @set_limit(pick(edit rng, [5, 10, 50]))
     11 | 12 => @close(machine)
     13 | 14 => {
       room_g = max(@room_g(cylinder), 1)
@@ -191,6 +196,13 @@ fn Model.correct(edit self, machine: Int, charge_g: Int, starts_empty: Bool) {
   body = json.object().put("full_charge_g", charge_g).put("starts_empty", starts_empty).finish()
   expect supervisor().patch("/machines/{machine}", body).status() == 200
   @units[machine - 1] = Unit { ..@units[machine - 1], charge_g, starts_empty }
+}
+
+// Until there's a job, the department is still setting up, and its limit goes back to the start.
+fn Model.set_limit(edit self, percent: Int) {
+  expect put_limit(percent).status() == 200
+  has_jobs = @records.any(each => each.machine is not none)
+  @percents.push((if has_jobs { @today } else { Int.min_value() }, percent))
 }
 
 fn Model.close(edit self, machine: Int) {
