@@ -38,7 +38,9 @@ None.
 - A job, a void, a correction or a new limit opens a case if it takes a machine over the limit, or
   adds to the loss of one that's over. So a repaired machine only gets another if it loses more.
 - A late job also opens a case if the machine passed the limit on any day since then, going back at
-  most a year. A new limit only applies from when it's set.
+  most a year. A new limit only applies from when it's set, so each day is judged by the limit that
+  it had. But a limit that's set before any job is recorded applies to all the past, and so does the
+  one that was in force when the service began to keep past limits.
 - A case's `passed_at` is never after its `opened_at`, even if its job was recorded by a copy of the
   server whose clock is ahead.
 - Only a supervisor closes a case. That's so even if a void or a late recovery shows that it was a

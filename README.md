@@ -103,10 +103,11 @@ Proved, for any list of weighings:
   its own gas back, and up to its full charge in those 30 days, has lost nothing. The yearly loss is
   the sum of the last 365 days (src/loss.stet).
 - A change calls for a case if it takes the last year's loss over the limit, or adds to one that's
-  over. It only calls for one if it does that to the year up to now, or to the year up to a loss
-  that's less than a year old and no earlier than the change took effect. The case's `passed_at` is
-  that year's end, and never in the future. If no job is dated after a change, a machine that the
-  change leaves under its limit can't pass it just as time goes by (src/limits.stet).
+  over. So does one that does that to the year up to a loss or a new limit that's less than a year
+  old and no earlier than the change took effect, and no other does. Each year is judged by the
+  limit that applied at its end. The case's `passed_at` is that year's end, and never in the future.
+  If no job is dated after a change, a machine that the change leaves under its limit can't pass it
+  just as time goes by (src/limits.stet).
 - A cylinder's opening weight, its entries and its gaps add up to its last weight, and each gap is
   exactly the difference between two weighings in a row (src/ledger.stet).
 - A recovery passes its check exactly when both sides have the same unmixed gas, and it fits beside

@@ -152,6 +152,15 @@ pub fn policy() -> sql.Rows<Policy> { Policy.rows().read_only() }
 
 pub fn policy_for(_: Staff<Text>) -> sql.Writable<Policy, sql.Everyone> { Policy.rows() }
 
+pub type PastLimits {}
+PastLimits is tables.Shared { name = "past_limit" }
+
+pub fn past_limits() -> sql.Rows<PastLimits> { PastLimits.rows().read_only() }
+
+pub fn past_limits_for(_: Staff<Text>) -> sql.Writable<PastLimits, sql.Everyone> {
+  PastLimits.rows()
+}
+
 pub type Plans {}
 
 Plans is tables.Shared {

@@ -209,5 +209,14 @@ pub Migrations is db.Schema {
           add constraint admin_has_no_stored_token check (id <> 1 or token_hash is null)
         """,
     ).ignorable(),
+    db.step(
+      "create_past_limit",
+      """
+        create table past_limit (
+          id bigserial primary key,
+          percent bigint not null check (percent between 0 and 100),
+          until timestamptz not null)
+        """,
+    ).ignorable(),
   ]
 }

@@ -13,33 +13,51 @@ pub fn limit_in_grams(full_charge_g: Grams, percent: Percent) -> Grams {
   full_charge_g * percent / 100
 }
 
-// What a machine has lost, and what it may lose.
-pub data Standing { leaks: List<Leak>, limit_g: Grams }
+// A limit that has since been replaced.
+pub data PastLimit { until: Moment, limit_g: Grams }
+
+// What a machine has lost, and what it may lose. The oldest of `past_limits` is first.
+pub data Standing { leaks: List<Leak>, limit_g: Grams, past_limits: List<PastLimit> }
 
 // A year in which a machine lost too much.
 pub data Breach { passed_at: Moment, lost_g: Int, limit_g: Grams }
 
-spec fn is_over(standing: Standing, end: Moment) -> Bool {
-  lost_in_year(standing.leaks, end) > standing.limit_g
+// Today's limit applies from `now` at the latest, even if it was set by a clock that's ahead.
+fn Standing.limit_at(self, end: Moment, now: Moment) -> Grams {
+  claim if end >= now or every past in @past_limits { past.until <= end } { result == @limit_g }
+  claim every at in 0..@past_limits.size {
+    if end < now
+        and end < @past_limits[at].until
+        and every earlier in 0..at { @past_limits[earlier].until <= end } {
+      result == @past_limits[at].limit_g
+    }
+  }
+
+  if end >= now { return @limit_g }
+  @past_limits.first_where(past => end < past.until)?.limit_g else @limit_g
 }
 
-spec fn is_bad_news(before: Standing, after: Standing, end: Moment) -> Bool {
-  is_over(after, end)
-    and (not is_over(before, end)
+spec fn is_over(standing: Standing, end: Moment, now: Moment) -> Bool {
+  lost_in_year(standing.leaks, end) > standing.limit_at(end, now)
+}
+
+spec fn is_bad_news(before: Standing, after: Standing, end: Moment, now: Moment) -> Bool {
+  is_over(after, end, now)
+    and (not is_over(before, end, now)
       or lost_in_year(after.leaks, end) > lost_in_year(before.leaks, end))
 }
 
 // Compares a machine's standing before and after a change to its records. A year is a breach if
-// the change took it over the limit, or further over. So a repaired machine, whose old leak stays
-// in its total for a year, only gets another case if it loses more.
+// the change took it over the limit that applied at its end, or further over. So a repaired
+// machine, whose old leak stays in its total for a year, only gets another case if it loses more.
 //
 // A job that's recorded late may have passed the limit together with a leak that has since dropped
-// out. So besides the year that ends now, this looks at those that ended with one of the last
-// year's leaks, from `since` on.
+// out, or passed a limit that has since been raised. So besides the year that ends now, this looks
+// at those that ended with one of the last year's leaks or new limits, from `since` on.
 pub fn find_breach(before: Standing, after: Standing, since: Moment, now: Moment) -> Breach? {
   claim if result is some(breach) {
-    describes_year(breach, before, after, now, now) or any leak in after.leaks {
-      is_worth_a_look(leak, since, now) and describes_year(breach, before, after, leak.at, now)
+    describes_year(breach, before, after, now, now) or any end: Moment {
+      is_worth_a_look(after, end, since, now) and describes_year(breach, before, after, end, now)
     }
   }
 
@@ -49,26 +67,28 @@ pub fn find_breach(before: Standing, after: Standing, since: Moment, now: Moment
       and (since <= breach.passed_at or (now < since and breach.passed_at == now))
   }
 
-  claim if is_bad_news(before, after, now) { result is not none }
-  claim every leak in after.leaks {
-    if is_worth_a_look(leak, since, now) and is_bad_news(before, after, leak.at) {
+  claim if is_bad_news(before, after, now, now) { result is not none }
+  claim every end: Moment {
+    if is_worth_a_look(after, end, since, now) and is_bad_news(before, after, end, now) {
       result is not none
     }
   }
 
   // Nobody is sent to a machine that has never been over its limit.
-  claim if result is not none { after.leaks.sum(leak => leak.grams) > after.limit_g }
+  claim if result is some(breach) {
+    after.leaks.sum(leak => leak.grams) > breach.limit_g
+      and breach.limit_g == after.limit_at(breach.passed_at, now)
+  }
 
-  for leak in after.leaks {
-    if leak.grams == 0 or leak.at < since or now - leak.at >= loss.year { continue }
-    breach = breach_in_year(before, after, leak.at) else continue
+  for end in after.times_to_look(since, now) {
+    breach = breach_in_year(before, after, end, now) else continue
 
     // A job is dated after `now` if it was recorded by a clock that's ahead of this one. It has
     // been done all the same, and to skip it would lose its case.
-    return Breach { ..breach, passed_at: min(leak.at, now) }
+    return Breach { ..breach, passed_at: min(end, now) }
   }
 
-  breach_in_year(before, after, now)
+  breach_in_year(before, after, now, now)
 }
 
 spec fn describes_year(
@@ -78,23 +98,35 @@ spec fn describes_year(
   end: Moment,
   now: Moment,
 ) -> Bool {
-  is_bad_news(before, after, end)
+  is_bad_news(before, after, end, now)
     and breach.passed_at == min(end, now)
     and breach.lost_g == lost_in_year(after.leaks, end)
-    and breach.limit_g == after.limit_g
+    and breach.limit_g == after.limit_at(end, now)
 }
 
-spec fn is_worth_a_look(leak: Leak, since: Moment, now: Moment) -> Bool {
-  leak.grams > 0 and leak.at >= since and now.micros() - leak.at.micros() < 365 * 86_400_000_000
+spec fn is_worth_a_look(standing: Standing, end: Moment, since: Moment, now: Moment) -> Bool {
+  end >= since
+    and now.micros() - end.micros() < 365 * 86_400_000_000
+    and (standing.leaks.any(leak => leak.grams > 0 and leak.at == end)
+      or standing.past_limits.any(past => past.until == end))
 }
 
-fn breach_in_year(before: Standing, after: Standing, end: Moment) -> Breach? {
-  lost_g = loss.yearly_loss(after.leaks, end)
-  if lost_g <= after.limit_g { return none }
+// The earliest is first.
+fn Standing.times_to_look(self, since: Moment, now: Moment) -> List<Moment> {
+  claim every end: Moment { result.has(end) == is_worth_a_look(self, end, since, now) }
+
+  times = @leaks.filter(leak => leak.grams > 0).map(leak => leak.at)
+    + @past_limits.map(past => past.until)
+  times.filter(end => end >= since and now - end < loss.year).sorted()
+}
+
+fn breach_in_year(before: Standing, after: Standing, end: Moment, now: Moment) -> Breach? {
+  (lost_g, limit_g) = (loss.yearly_loss(after.leaks, end), after.limit_at(end, now))
+  if lost_g <= limit_g { return none }
 
   known_g = loss.yearly_loss(before.leaks, end)
-  if known_g > before.limit_g and lost_g <= known_g { return none }
-  Breach { passed_at: end, lost_g, limit_g: after.limit_g }
+  if known_g > before.limit_at(end, now) and lost_g <= known_g { return none }
+  Breach { passed_at: end, lost_g, limit_g }
 }
 
 // Time alone never takes a machine over its limit, so it's enough to look when something changes.
@@ -107,8 +139,8 @@ pub proof fn never_passes_unnoticed(
   later: Moment,
 ) {
   require now <= later, every leak in after.leaks { leak.at <= now }
-  claim if is_over(after, later) { is_over(after, now) }
-  claim if not is_over(before, now) and is_over(after, later) {
+  claim if is_over(after, later, now) { is_over(after, now, now) }
+  claim if not is_over(before, now, now) and is_over(after, later, now) {
     find_breach(before, after, since, now) is not none
   }
 }

@@ -2,9 +2,13 @@ expect limit_in_grams(10_000, 10) == 1_000 and limit_in_grams(999, 10) == 99
 
 fn on_day(number: Int) -> Moment { Moment.epoch() + 24h * number }
 
-// Each leak is a day and its grams.
-fn standing(leaks: [(Int, Grams)], limit_g: Grams = 100) -> Standing {
-  Standing { leaks: leaks.map(((day, grams)) => Leak { at: on_day(day), grams }), limit_g }
+// Each leak is a day and its grams, and each past limit is the day that it ended and its grams.
+fn standing(leaks: [(Int, Grams)], limit_g: Grams = 100, past: [(Int, Grams)] = []) -> Standing {
+  Standing {
+    leaks: leaks.map(((day, grams)) => Leak { at: on_day(day), grams }),
+    limit_g,
+    past_limits: past.map(((day, grams)) => PastLimit { until: on_day(day), limit_g: grams }),
+  }
 }
 
 test "reaching the limit isn't passing it" {
@@ -49,5 +53,18 @@ test "a breach is dated by the first job that passed the limit" {
 test "a job from a clock that's ahead gets its case, which isn't dated in the future" {
   leaks: List<(Int, Grams)> = [(10, 60)]
   expect find_breach(standing(leaks), standing(leaks, 50), on_day(9), on_day(9))
+    == Breach { passed_at: on_day(9), lost_g: 60, limit_g: 50 }
+}
+
+test "a late job can show that a machine was over a limit when that was set" {
+  past: List<(Int, Grams)> = [(5, 100), (7, 50)]
+  (before, after) = (standing([], 100, past), standing([(1, 60)], 100, past))
+  expect find_breach(before, after, on_day(1), on_day(9))
+    == Breach { passed_at: on_day(5), lost_g: 60, limit_g: 50 }
+}
+
+test "a limit that was set by a clock that's ahead already applies" {
+  past: List<(Int, Grams)> = [(10, 100)]
+  expect find_breach(standing([], 50, past), standing([(8, 60)], 50, past), on_day(8), on_day(9))
     == Breach { passed_at: on_day(9), lost_g: 60, limit_g: 50 }
 }

@@ -14,7 +14,7 @@ import ./entries
 import ./fields { Grams, Name, Paging, PositiveGrams }
 import ./gases { GasName }
 import ./ledger { Entry }
-import ./limits { Standing }
+import ./limits { PastLimit, Standing }
 import ./loss { Split }
 import ./policy
 import ./recovery { Contents }
@@ -74,9 +74,22 @@ pub fn standing(edit tx: Tx, machine: Machine) -> Standing {
     }
   }
 
+  claim if succeeds {
+    any policy.past_percents(_) returned past {
+      result.past_limits.size == past.size and every at in 0..past.size {
+        result.past_limits[at].until == past[at].until
+          and result.past_limits[at].limit_g == machine.full_charge_g * past[at].percent / 100
+      }
+    }
+  }
+
   Standing {
     leaks: loss.find_leaks(machine.first_charge_g(), entries.of_machine(edit tx, machine)),
     limit_g: limits.limit_in_grams(machine.full_charge_g, policy.limit_percent(edit tx)),
+    past_limits: policy.past_percents(edit tx).map(past => PastLimit {
+      until: past.until,
+      limit_g: limits.limit_in_grams(machine.full_charge_g, past.percent),
+    }),
   }
 }
 
@@ -95,7 +108,7 @@ pub fn view(edit tx: Tx, machine: Machine, now: Moment) -> MachineView {
       and result.limit_g == found.limit_g
   }
 
-  Standing { leaks, limit_g } = standing(edit tx, machine)
+  Standing { leaks, limit_g, .. } = standing(edit tx, machine)
   MachineView {
     machine: Flat(machine),
     lost_g: loss.yearly_loss(leaks, now),

@@ -35,6 +35,7 @@ claim never uses access.machines_to_mark except [machines.mark_mixed]
 claim never uses access.machines_for except [machines.save, machines.add_machine]
 claim never uses machines.save except [machines.correct_machine]
 claim never uses access.policy_for except [policy.save]
+claim never uses access.past_limits_for except [policy.save]
 claim never uses policy.save except [policy.set_limit]
 
 // A case is only written by a review, or by closing it.

@@ -68,3 +68,12 @@ test "a lower limit isn't held against a year that ended before it was set" {
     expect ann.get("/machines/{machine}").int_at("lost_g") == 400 and open_cases() == 0
   })
 }
+
+test "past jobs are judged by the limit that the department set before it recorded any" {
+  with_server(() => {
+    (ann, cylinder, machine) = workshop()
+    expect put_limit(20).status() == 200
+    _ = created(job(ann, "add", cylinder, machine, 20_000, 18_000, before_the_change))
+    expect open_cases() == 0
+  })
+}
