@@ -43,3 +43,20 @@ ask '"open_case_id"' POST /jobs \
   '{"kind":"add","cylinder_id":1,"machine_id":1,"before_g":398000,"after_g":397950}'
 ask '"name":"Busy"' PATCH /machines/1 '{"name":"Busy"}'
 ask '"percent":1' PUT /limit '{"percent":1}'
+
+# A faulty client sends a small top-up every ten minutes. A late job, a correction and a void each
+# have to look at the year up to every one of those.
+psql -q -v ON_ERROR_STOP=1 "$DATABASE_URL" <<'SQL'
+insert into machine (id, building_id, name, gas, full_charge_g, starts_empty)
+  values (2000, 1, 'Flooded', 'R410A', 10000000, false);
+insert into entry (id, kind, cylinder_id, machine_id, before_g, after_g, done_at, recorded_by)
+  select 300000 + n, 'add', 1, 2000, 20000, 19999, now() - (30000 - n) * interval '10 minutes', 1
+  from generate_series(1, 30000) n;
+SQL
+
+ask '"warnings":[]}' POST /jobs '{"kind":"add","cylinder_id":1,"machine_id":2000,
+  "before_g":20000,"after_g":19999,"done_at":"2001-01-01T00:00:00Z"}'
+ask '"name":"Faulty"' PATCH /machines/2000 '{"name":"Faulty"}'
+curl -s --fail-with-body "$URL/entries/300001/void" -H "Authorization: Bearer $ADMIN_TOKEN" \
+  --json '{"reason":"Sent by mistake."}'
+ask '"lost_g":29999,"limit_g":100000}' GET /machines/2000
