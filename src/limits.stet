@@ -1,7 +1,7 @@
 // When a machine's loss calls for a repair case.
 import cost
 import ./fields { Grams }
-import ./loss { Leak, lost_in_year }
+import ./loss { Leak, RunningLoss, lost_in_year }
 
 pub type Percent = Int where 0 <= it <= 100
 
@@ -89,15 +89,17 @@ pub fn find_breach(before: Standing, after: Standing, since: Moment, now: Moment
   spec times = after.leaks.size + after.past_limits.size + 1
   claim cost.steps() <= 2000 * (before.leaks.size + times) + times * past_limits
 
-  for end in after.times_to_look(since, now) {
-    breach = breach_in_year(before, after, end, now) else continue
+  (known, lost) = (RunningLoss(before.leaks), RunningLoss(after.leaks))
+  for end in after.times_to_look(since, now) + [now] {
+    (known_g, lost_g, limit_g) = (known.in_year(end), lost.in_year(end), after.limit_at(end, now))
+    is_news = known_g <= before.limit_at(end, now) or lost_g > known_g
 
     // A job is dated after `now` if it was recorded by a clock that's ahead of this one. It has
     // been done all the same, and to skip it would lose its case.
-    return Breach { ..breach, passed_at: min(end, now) }
+    if lost_g > limit_g and is_news { return Breach { passed_at: min(end, now), lost_g, limit_g } }
   }
 
-  breach_in_year(before, after, now, now)
+  none
 }
 
 spec fn describes_year(
@@ -129,15 +131,6 @@ fn Standing.times_to_look(self, since: Moment, now: Moment) -> List<Moment> {
   times = @leaks.filter(leak => leak.grams > 0).map(leak => leak.at)
     + @past_limits.map(past => past.until)
   times.filter(end => end >= since and now - end < loss.year).sorted()
-}
-
-fn breach_in_year(before: Standing, after: Standing, end: Moment, now: Moment) -> Breach? {
-  (lost_g, limit_g) = (loss.yearly_loss(after.leaks, end), after.limit_at(end, now))
-  if lost_g <= limit_g { return none }
-
-  known_g = loss.yearly_loss(before.leaks, end)
-  if known_g > before.limit_at(end, now) and lost_g <= known_g { return none }
-  Breach { passed_at: end, lost_g, limit_g }
 }
 
 // Time alone never takes a machine over its limit, so it's enough to look when something changes.

@@ -1,5 +1,6 @@
 // A machine's true loss. A leak can't be weighed, so it's known by the gas that has to be added to
 // make up for it: whatever is neither returned gas nor the first fill.
+import cost
 import json { Json }
 import ./fields { Grams }
 import ./ledger { Entry }
@@ -179,4 +180,32 @@ pub fn yearly_loss(leaks: [Leak], end: Moment) -> Int {
   claim result == lost_in_year(leaks, end)
 
   leaks.sum(leak => if 0s <= end - leak.at < year { Int(leak.grams) } else { 0 })
+}
+
+// For finding the loss over many different years, without adding up every leak for each.
+pub type RunningLoss { pub readonly leaks: List<Leak>, totals: List<Int> }
+  claim every at in 0..@leaks.size {
+    every later in at..@leaks.size { @leaks[at].at <= @leaks[later].at }
+  }
+
+  claim @totals.size == @leaks.size + 1
+    and every count in 0..@totals.size { @totals[count] == @leaks[..count].sum(leak => leak.grams) }
+
+pub fn RunningLoss.new(leaks: [Leak]) -> RunningLoss {
+  claim every end: Moment { lost_in_year(result.leaks, end) == lost_in_year(leaks, end) }
+  claim cost.steps() <= 300 * (leaks.size + 1)
+
+  in_order = leaks.sorted_by(leak => leak.at)
+  var totals: List<Int> = [0]
+  for at, leak in in_order { totals.push(totals[at] + leak.grams) }
+  RunningLoss { leaks: in_order, totals }
+}
+
+pub fn RunningLoss.in_year(self, end: Moment) -> Int {
+  claim result == lost_in_year(@leaks, end)
+  claim cost.steps() <= 150
+
+  first = @leaks.partition_point(leak => end - leak.at >= year)
+  past_last = @leaks.partition_point(leak => leak.at <= end)
+  @totals[past_last] - @totals[first]
 }
