@@ -1,5 +1,5 @@
 import sql { Sql }
-import server/scenarios { TestClient, anonymous }
+import server/scenarios { TestClient, anonymous, becomes_true, set_peer }
 import server/test_db
 import ./scenes { with_upgrade, conflict, created, supervisor, technician, with_server, with_token }
 
@@ -64,4 +64,14 @@ test "on any account, a change of token that succeeds signs out whoever had the 
 fn new_supervisor() -> TestClient {
   id = created(supervisor().post("/accounts", `{"name":"bo","role":"supervisor"}`))
   with_token("supervisor {id}", supervisor().post("/accounts/{id}/token", "").text_at("token"))
+}
+
+test "nobody is let in or told that their token is wrong while the database is down" {
+  with_server(() => {
+    ann = technician("ann")
+    set_peer("sql", :down)
+    expect ann.get("/buildings").status() == 503
+    set_peer("sql", :ok)
+    expect becomes_true(1m, () => ann.get("/buildings").status() == 200)
+  })
 }
