@@ -52,6 +52,13 @@ fn record_job(caller: SignedIn<Text>, edit tx: Tx, new: NewJob) -> Created<Recor
     after entries.record returned _ { cases.review called }
   }
 
+  // The job that's recorded is the one that was sent.
+  claim before entries.record(_, _, cylinder, entry) {
+    cylinders.find(id: new.cylinder_id) returned cylinder
+      and entry.kind == (if new.kind == :add { Kind.add } else { Kind.recover })
+      and (entry.before_g, entry.after_g, entry.done_at) == (new.before_g, new.after_g, new.done_at)
+  }
+
   cylinder = cylinders.find(edit tx, new.cylinder_id)
   machine = machines.find(edit tx, new.machine_id)
   before = machines.standing(edit tx, machine)

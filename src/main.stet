@@ -44,6 +44,9 @@ claim never uses access.cases_for except [cases.close_case]
 
 // Only `add_plan` saves a plan, and its claims say that the plan is safe.
 claim never uses plans.save except [plans.add_plan]
+claim never uses access.own_plans except [plans.save, access.plans_to_cancel]
+claim never uses access.plans_to_cancel except [plans.cancel_plan]
+claim never uses access.plans_to_finish except [plans.finish]
 
 fn add_routes(edit router: http.Router<Text>) {
   // Any write but a technician's own work is for supervisors, and so are the reports.

@@ -39,6 +39,7 @@ fn set_limit(supervisor: Staff<Text>, edit tx: Tx, new: Limit) -> Limit {
   }
 
   claim before save(_, _, percent, at) { percent == new.percent and fields.now returned at }
+  claim if succeeds { save returned _ }
   claim before cases.review(_, machine_id, before, after, since) {
     last machines.standing(_, machine) returned before
       and machine_id == machine.id.value

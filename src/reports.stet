@@ -35,6 +35,11 @@ data LossReport is Json { since: Moment, until: Moment, lost_g: Int, buildings: 
 // Lists every building, and in it each machine that has a loss or an open case. The worst are
 // first.
 fn report_losses(_: Staff<Text>, edit tx: Tx) -> LossReport {
+  // Every machine's loss is for the year up to now, which is the year that the report names.
+  claim fields.now.calls.size <= 1
+  claim before machines.view(_, _, end) { fields.now returned end }
+  claim if succeeds { last fields.now returned end and result.until == end }
+
   now = fields.now()
   losses = buildings.all(edit tx).map(building => {
     views =

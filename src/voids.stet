@@ -44,6 +44,8 @@ fn void_entry(supervisor: Staff<Text>, edit tx: Tx, id: Int, new: NewVoid) {
       and (entry.machine_id is none or after save returned _ { cases.review called })
   }
 
+  claim if succeeds { save returned _ }
+
   entry = find(edit tx, supervisor, id)
   machine_id = entry.machine_id else return save(edit tx, supervisor, id, new.reason)
 
