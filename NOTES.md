@@ -2,7 +2,34 @@
 
 ## Open questions about the spec
 
-None.
+1. **May a cylinder be relabeled while it has gas in it?** Now a supervisor can relabel one that holds
+   12 kg of R-410A as R-22, and a plan to recover R-22 into it is then accepted. That's right if the
+   first label was a typo. The alternative is to mark it as mixed unless it's empty.
+2. **Should marks and gases have dates?** Now only today's count, with three results. Correcting a
+   machine's gas doesn't mark the cylinders that it was recovered into. A late job from a cylinder
+   that was mixed then, and has been cleared since, marks nothing. Both let a plan mix gases. And a
+   late job from before its cylinder was mixed or relabeled marks what's really pure. Dates would
+   mend all three, but a supervisor would have to say whether each change is a correction or new gas.
+3. **Should a void undo what its job set off?** Now the job's marks stay, and a supervisor clears
+   each one, which may be many if it was dated long ago. Its plan stays done, so until the job is
+   entered again, another plan can take the room that its gas fills. The alternative is to clear the
+   marks and reopen the plan.
+4. **Should closing a case look at the machine again?** If a typo opens a case and a real leak
+   follows, the leak gets no case of its own. Closing the first as a false alarm then leaves the
+   machine over its limit with none open, until it loses more. The alternative is to open another
+   on closing, if the machine has lost gas since the first was opened.
+5. **Is there a limit to the credit for recovered gas?** Now there's none, and no warning. A mistyped
+   recovery of 80 kg from a 10 kg machine excuses its next 80 kg of top-ups, until it's voided. The
+   alternative is to warn of, or not to credit, more than the machine can hold.
+6. **May technicians see losses and vanished weight?** The brief says that supervisors see them. Now
+   only the two reports are kept from technicians, who can read each machine's loss and each
+   cylinder's gaps, with the ids of who weighed it. The alternative is to hide those too.
+7. **May a supervisor issue another person's token?** Now any can, for any account but the admin's,
+   and then record work in that name. So when a supervisor leaves, replace the tokens that they
+   issued too. The alternative is for people to set their own credentials.
+8. **Should a technician have a quota?** Now there's none. One can hold a cylinder's room with a plan
+   until a supervisor cancels it, or send so many jobs that the reports slow down. The alternative
+   is an expiry for plans, and a daily number of entries.
 
 ## Rules that must always hold
 
@@ -32,6 +59,8 @@ None.
 - Entries count in the order of `done_at`, and then in the order in which they were recorded. None
   can be in the future, before its cylinder's `opened_at`, or under its tare. Those two times are
   kept to the millisecond.
+- A job warns of `over_fill_limit` if it leaves its cylinder over that, even if it took gas out. A
+  refill gives no warning.
 - A job may move 0 g. That mixes nothing, and doesn't begin a first fill.
 - Every gram between two weighings is a gap. There's no allowance for the scale.
 - A loss that's exactly at the limit opens no case, and a plan may exactly reach the fill limit.
@@ -53,4 +82,5 @@ None.
 - A gas's name is compared without its case, hyphens and spaces, and shown as `R410A`.
 - A correction to a machine applies to its whole history. A cylinder's opening weight can't be
   corrected, so a wrong one shows once as a gap.
+- `GET /healthz` only says that the server is up, and doesn't ask the database.
 - No weight may be over 1,000 tonnes, no name over 200 characters, and no request over 64 KiB.

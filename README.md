@@ -107,7 +107,8 @@ Proved, for any list of weighings:
   old and no earlier than the change took effect, and no other does. Each year is judged by the
   limit that applied at its end. The case's `passed_at` is that year's end, and never in the future.
   If no job is dated after a change, a machine that the change leaves under its limit can't pass it
-  just as time goes by (src/limits.stet).
+  just as time goes by. Deciding all that takes a bounded number of steps for each job, for a given
+  number of past limits (src/limits.stet).
 - A cylinder's opening weight, its entries and its gaps add up to its last weight, and each gap is
   exactly the difference between two weighings in a row (src/ledger.stet).
 - A recovery passes its check exactly when both sides have the same unmixed gas, and it fits beside
@@ -124,7 +125,11 @@ Proved of the routes:
   the machine's case, or for a limit, that of every machine that was loaded. The review compares the
   machine's loss and limit before the change with those after it, and sends the statement that opens
   a case exactly when they call for one. Other code can't write an entry, a void, a machine, the
-  limit or a case without being listed in src/main.stet.
+  limit, a case or a plan without being listed in src/main.stet.
+- A job is recorded with the cylinder, the machine, the kind, the weights and the time that were sent.
+  That's proved up to the function that checks and saves an entry. A void and a new limit only
+  succeed after calling the function that saves them.
+- Each loss that the losses report asks for is for the year up to one moment, which is its `until`.
 - `POST /plans` only saves a plan that's safe by the machine, the cylinder, the latest weight and the
   reserved room that it read for that plan. If those show that it's safe, it does try to save it.
 - The reports, and every write but a job, a check, a plan or its cancellation, are routes that ask
@@ -140,6 +145,7 @@ Checked as it runs:
 - It refuses a second open case for a machine, erasing a case, and any change to one but closing it.
 - It refuses a new plan that would mix gases or pass the fill limit, by its own reading of the rows,
   and a plan can't be enlarged, moved or reopened.
+- It refuses to store a token for the admin.
 - Sums are checked for overflow.
 
 Only tested:
@@ -147,7 +153,10 @@ Only tested:
 - That the statements load the right rows in the right order, and save what they're given, and that
   the reports are given every machine and cylinder. src/model.tests compares the cases, the room in
   cylinders and both reports' totals with a plain model, after each of 640 random steps.
-- The spelling of gases, marking mixtures, a job's warnings and a plan's `hazard`.
+- Keeping each past limit, and which job a case's `passed_at` is when several would do.
+- The spelling of gases, marking mixtures, a job's warnings and a plan's `hazard`. So a plan is
+  refused if either side is marked as mixed, but setting that mark is only tested.
+  src/mixtures.tests does so with 48 drawn histories that are recorded out of order.
 - Signing in, who may cancel a plan or list accounts and voids, retries and crashes.
 - Requests that race. src/races.tests tries seven pairs at 91 offsets each, a round trip to the
   database apart, from one request wholly first to the other. Three simulations also sample some
@@ -156,4 +165,5 @@ Only tested:
   test/twenty-years.sh has 1,000 machines and 200,000 jobs. With those, on four idle cores, either
   report or a new limit took 0.6 to 1.2 s in an optimized build. The losses report took 1.9 s in a
   development build beside the other script, and about 3 s in one earlier run. All three read the
-  whole history, so they slow as it grows. The script prints the times, and doesn't check them.
+  whole history, so they slow as it grows. The script prints the times, and doesn't check them. It
+  also sends a late job, a correction and a void for a machine with 30,000 top-ups in one year.
