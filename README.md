@@ -107,8 +107,7 @@ Proved, for any list of weighings:
   old and no earlier than the change took effect, and no other does. Each year is judged by the
   limit that applied at its end. The case's `passed_at` is that year's end, and never in the future.
   If no job is dated after a change, a machine that the change leaves under its limit can't pass it
-  just as time goes by. Deciding all that takes a bounded number of steps for each job, for a given
-  number of past limits (src/limits.stet).
+  just as time goes by (src/limits.stet).
 - A cylinder's opening weight, its entries and its gaps add up to its last weight, and each gap is
   exactly the difference between two weighings in a row (src/ledger.stet).
 - A recovery passes its check exactly when both sides have the same unmixed gas, and it fits beside

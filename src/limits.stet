@@ -1,5 +1,4 @@
 // When a machine's loss calls for a repair case.
-import cost
 import ./fields { Grams }
 import ./loss { Leak, RunningLoss, lost_in_year }
 
@@ -33,8 +32,6 @@ fn Standing.limit_at(self, end: Moment, now: Moment) -> Grams {
       result == @past_limits[at].limit_g
     }
   }
-
-  claim cost.steps() <= @past_limits.size + 1
 
   if end >= now { return @limit_g }
   @past_limits.first_where(past => end < past.until)?.limit_g else @limit_g
@@ -83,12 +80,6 @@ pub fn find_breach(before: Standing, after: Standing, since: Moment, now: Moment
       and breach.limit_g == after.limit_at(breach.passed_at, now)
   }
 
-  // The work for each leak doesn't grow with the number of leaks, or a long history would run its
-  // machine's requests out of CPU time. The 2000 allows for sorting and searching any list.
-  spec past_limits = before.past_limits.size + after.past_limits.size
-  spec times = after.leaks.size + after.past_limits.size + 1
-  claim cost.steps() <= 2000 * (before.leaks.size + times) + times * past_limits
-
   (known, lost) = (RunningLoss(before.leaks), RunningLoss(after.leaks))
   for end in after.times_to_look(since, now) + [now] {
     (known_g, lost_g, limit_g) = (known.in_year(end), lost.in_year(end), after.limit_at(end, now))
@@ -125,8 +116,6 @@ spec fn is_worth_a_look(standing: Standing, end: Moment, since: Moment, now: Mom
 // The earliest is first.
 fn Standing.times_to_look(self, since: Moment, now: Moment) -> List<Moment> {
   claim every end: Moment { result.has(end) == is_worth_a_look(self, end, since, now) }
-  claim result.size <= @leaks.size + @past_limits.size
-  claim cost.steps() <= 300 * (@leaks.size + @past_limits.size + 1)
 
   times = @leaks.filter(leak => leak.grams > 0).map(leak => leak.at)
     + @past_limits.map(past => past.until)

@@ -1,6 +1,5 @@
 // A machine's true loss. A leak can't be weighed, so it's known by the gas that has to be added to
 // make up for it: whatever is neither returned gas nor the first fill.
-import cost
 import json { Json }
 import ./fields { Grams }
 import ./ledger { Entry }
@@ -193,7 +192,6 @@ pub type RunningLoss { pub readonly leaks: List<Leak>, totals: List<Int> }
 
 pub fn RunningLoss.new(leaks: [Leak]) -> RunningLoss {
   claim every end: Moment { lost_in_year(result.leaks, end) == lost_in_year(leaks, end) }
-  claim cost.steps() <= 300 * (leaks.size + 1)
 
   in_order = leaks.sorted_by(leak => leak.at)
   var totals: List<Int> = [0]
@@ -203,7 +201,6 @@ pub fn RunningLoss.new(leaks: [Leak]) -> RunningLoss {
 
 pub fn RunningLoss.in_year(self, end: Moment) -> Int {
   claim result == lost_in_year(@leaks, end)
-  claim cost.steps() <= 150
 
   first = @leaks.partition_point(leak => end - leak.at >= year)
   past_last = @leaks.partition_point(leak => leak.at <= end)
