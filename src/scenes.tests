@@ -129,6 +129,33 @@ pub fn job(
   client.post("/jobs", body.finish())
 }
 
+// It was opened 500 days ago, and may hold 100 kg of gas.
+pub fn large_cylinder(serial: Str, contents_g: Int) -> Int {
+  body = json.object()
+    .put("serial", serial)
+    .put("gas", "R-410A")
+    .put("tare_g", 8_000)
+    .put("fill_limit_g", 100_000)
+    .put("opening_g", 8_000 + contents_g)
+    .put("opened_at", "{Clock.now() - 24h * 500}")
+  created(supervisor().post("/cylinders", body.finish()))
+}
+
+pub fn add_gas(cylinder_id: Int, machine_id: Int, grams: Int, days_ago: Int = 0) -> Reply {
+  job_from_last_weight("add", cylinder_id, machine_id, -grams, days_ago)
+}
+
+pub fn recover_gas(cylinder_id: Int, machine_id: Int, grams: Int, days_ago: Int = 0) -> Reply {
+  job_from_last_weight("recover", cylinder_id, machine_id, grams, days_ago)
+}
+
+fn job_from_last_weight(kind: Str, cylinder_id: Int, machine_id: Int, gain_g: Int, days_ago: Int) -> Reply {
+  before_g = supervisor().get("/cylinders/{cylinder_id}").int_at("weight_g")
+  at = "{Clock.now() - 24h * days_ago}"
+  done_at: Str? = if days_ago == 0 { none } else { at[..] }
+  job(supervisor(), kind, cylinder_id, machine_id, before_g, before_g + gain_g, done_at)
+}
+
 pub fn void(id: Int) -> Reply {
   supervisor().post("/entries/{id}/void", `{"reason":"Mistyped."}`)
 }
@@ -139,6 +166,10 @@ pub fn open_cases() -> Int { supervisor().get("/cases?status=open").int_at("item
 
 pub fn close(case_id: Int) -> Reply {
   supervisor().post("/cases/{case_id}/close", `{"resolution":"Brazed the suction line."}`)
+}
+
+pub fn close_false_alarm(case_id: Int) -> Reply {
+  supervisor().post("/cases/{case_id}/close", `{"resolution":"A typo.","false_alarm":true}`)
 }
 
 pub fn plan_recovery(

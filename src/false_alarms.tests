@@ -1,0 +1,71 @@
+// Closing a case that a mistake opened, while the machine may really be leaking.
+import server/scenarios { move_clock }
+import ./scenes {
+  add_gas, close, close_false_alarm, created, large_cylinder, new_building, new_machine, open_cases,
+  recover_gas, supervisor, void, with_server,
+}
+
+with scenarios
+
+// Returns a cylinder, and a machine that may lose 1,000 g.
+fn set_up() -> (Int, Int) {
+  (large_cylinder("C-1", 50_000), new_machine(new_building("Library"), "Roof"))
+}
+
+// Records a top-up and voids it. Returns the case that it leaves open.
+fn mistype(cylinder: Int, machine: Int, grams: Int, days_ago: Int = 0) -> Int {
+  reply = add_gas(cylinder, machine, grams, days_ago)
+  expect void(created(reply)).status() == 204
+  reply.int_at("open_case_id")
+}
+
+test "closing a false alarm opens a case for the real leak that followed it" {
+  with_server(() => {
+    (cylinder, machine) = set_up()
+    id = mistype(cylinder, machine, 5_000, days_ago: 10)
+    _ = created(add_gas(cylinder, machine, 1_500, days_ago: 5))
+    move_clock(1h)
+
+    closed = close_false_alarm(id)
+    expect closed.status() == 200 and closed.int_at("id") == id
+    expect closed.json_at("false_alarm") == "true"
+    expect supervisor().get("/cases/{id}").json_at("false_alarm") == "true"
+
+    open = supervisor().get("/cases?status=open")
+    expect open.int_at("items.size") == 1 and open.int_at("items.0.id") != id
+    expect open.int_at("items.0.lost_g") == 1_500 and open.int_at("items.0.limit_g") == 1_000
+    expect open.text_at("items.0.passed_at") == closed.text_at("closed_at")
+    expect open.json_at("items.0.false_alarm") == "false"
+  })
+}
+
+test "after a repair, closing a false alarm only opens a case if gas was lost since" {
+  with_server(() => {
+    (cylinder, machine) = set_up()
+    first = mistype(cylinder, machine, 5_000, days_ago: 10)
+    _ = created(add_gas(cylinder, machine, 1_500, days_ago: 5))
+    expect close_false_alarm(first).status() == 200
+
+    _ = created(recover_gas(cylinder, machine, 8_000))
+    repaired = close(add_gas(cylinder, machine, 8_400).int_at("open_case_id"))
+    expect repaired.json_at("false_alarm") == "false" and open_cases() == 0
+    expect supervisor().get("/machines/{machine}").int_at("lost_g") == 1_900
+
+    move_clock(1s)
+    expect close_false_alarm(mistype(cylinder, machine, 300)).status() == 200 and open_cases() == 0
+
+    last = mistype(cylinder, machine, 300)
+    _ = created(add_gas(cylinder, machine, 100))
+    expect close_false_alarm(last).status() == 200 and open_cases() == 1
+    expect supervisor().get("/cases?status=open").int_at("items.0.lost_g") == 2_000
+  })
+}
+
+test "closing a false alarm opens nothing for a machine that's exactly at its limit" {
+  with_server(() => {
+    (cylinder, machine) = set_up()
+    id = mistype(cylinder, machine, 5_000, days_ago: 10)
+    _ = created(add_gas(cylinder, machine, 1_000, days_ago: 5))
+    expect close_false_alarm(id).status() == 200 and open_cases() == 0
+  })
+}
