@@ -4,8 +4,8 @@ import json
 import random
 import server/scenarios { move_clock }
 import ./scenes {
-  close, conflict, created, job, new_building, new_cylinder, new_machine, plan_recovery, put_limit,
-  supervisor, void, weigh, with_server,
+  close, close_false_alarm, conflict, created, job, new_building, new_cylinder, new_machine,
+  plan_recovery, put_limit, supervisor, void, weigh, with_server,
 }
 
 with scenarios
@@ -14,7 +14,7 @@ with scenarios
 // Its times are whole days. Jobs are done at the start of a day, and all else later in it.
 // Anything's id is its position plus one.
 
-data Unit { building: Int, starts_empty: Bool, charge_g: Int = 10_000 }
+data Unit { building: Int, starts_empty: Bool, charge_g: Int = 10_000, repaired_on: Int? = none }
 
 data Record {
   day: Int,
@@ -26,7 +26,15 @@ data Record {
 }
 
 data Plan { id: Int, day: Int, cylinder: Int, machine: Int, grams: Int }
-data Case { machine: Int, day: Int, lost_g: Int, limit_g: Int, is_open: Bool = true }
+
+data Case {
+  machine: Int,
+  day: Int,
+  lost_g: Int,
+  limit_g: Int,
+  is_open: Bool = true,
+  is_false_alarm: Bool = false,
+}
 
 data Model {
   units: List<Unit>,
@@ -151,7 +159,7 @@ fn Model.step(edit self, edit rng: random.Rng) {
       since = Int.min_value()
     }
     10 => @set_limit(pick(edit rng, [5, 10, 50]))
-    11 | 12 => @close(machine)
+    11 | 12 => @close(machine, is_false_alarm: rng.below(2) == 0)
     13 | 14 => {
       room_g = max(@room_g(cylinder), 1)
       @plan(cylinder, machine, pick(edit rng, [1_000, 2_000, room_g, room_g + 1]))
@@ -205,10 +213,23 @@ fn Model.set_limit(edit self, percent: Int) {
   @percents.push((if has_jobs { @today } else { Int.min_value() }, percent))
 }
 
-fn Model.close(edit self, machine: Int) {
+fn Model.close(edit self, machine: Int, is_false_alarm: Bool) {
   edit case = @cases.first_where(each => each.is_open and each.machine == machine) else return
-  expect close(supervisor().get("/machines/{machine}").int_at("open_case_id")).status() == 200
+  id = supervisor().get("/machines/{machine}").int_at("open_case_id")
+  reply = if is_false_alarm { close_false_alarm(id) } else { close(id) }
+  expect reply.status() == 200
   case.is_open = false
+  case.is_false_alarm = is_false_alarm
+  if not is_false_alarm {
+    @units[machine - 1].repaired_on = @today
+    return
+  }
+
+  (lost_g, limit_g) = (@lost_g(machine, @today), @limit_g(machine, @today))
+  repaired_on = @units[machine - 1].repaired_on else Int.min_value()
+  if lost_g > limit_g and @losses(machine).any(loss => loss.0 > repaired_on) {
+    @cases.push(Case { machine, day: @today, lost_g, limit_g })
+  }
 }
 
 fn Model.plan(edit self, cylinder: Int, machine: Int, grams: Int) {
@@ -234,6 +255,7 @@ fn Model.check_cases(self) {
     expect listed.int_at("items.{at}.lost_g") == case.lost_g
     expect listed.int_at("items.{at}.limit_g") == case.limit_g
     expect listed.json_at("items.{at}").contains("closed_at") != case.is_open
+    expect listed.json_at("items.{at}").contains(`"false_alarm":true`) == case.is_false_alarm
   }
 }
 
