@@ -14,10 +14,6 @@
    each one, which may be many if it was dated long ago. Its plan stays done, so until the job is
    entered again, another plan can take the room that its gas fills. The alternative is to clear the
    marks and reopen the plan.
-4. **Should closing a case look at the machine again?** If a typo opens a case and a real leak
-   follows, the leak gets no case of its own. Closing the first as a false alarm then leaves the
-   machine over its limit with none open, until it loses more. The alternative is to open another
-   on closing, if the machine has lost gas since the first was opened.
 5. **Is there a limit to the credit for recovered gas?** Now there's none, and no warning. A mistyped
    recovery of 80 kg from a 10 kg machine excuses its next 80 kg of top-ups, until it's voided. The
    alternative is to warn of, or not to credit, more than the machine can hold.
@@ -39,6 +35,8 @@
    after a first fill began, every gram that's added is either returned gas or loss.
 3. A machine whose loss over a year passes the limit gets a repair case, and never has two open.
    If it's only over because an upgrade reads its saved jobs by a new rule, its next loss opens one.
+   Closing a false alarm never leaves a machine that's over its limit, and has lost gas since its
+   last repair, without an open case.
 4. Every cylinder's history balances to the gram, and weight that vanished between jobs shows in it.
 5. A planned recovery is refused if it would mix gases or pass the cylinder's fill limit, even when
    several people plan at once.
@@ -74,6 +72,7 @@
   server whose clock is ahead.
 - Only a supervisor closes a case. That's so even if a void or a late recovery shows that it was a
   false alarm.
+- A loss that's dated at the very millisecond when a repair was closed isn't after that repair.
 - A plan has no expiry. A machine and a cylinder have at most one open plan, which ends with the
   next recovery between them that was done after it was made. Voiding that job doesn't reopen it.
 - A job is judged by the gases and the marks that its machine and cylinder have when it's recorded.

@@ -53,7 +53,7 @@ alone. Times are RFC 3339, and one that's left out is now. A `?` marks an option
 |-|-|
 | `GET /reports/losses` | The last year's losses, by building and machine |
 | `GET /reports/vanished` | `since?`, which is a year ago by default. Each gap, and who weighed on each side of it |
-| `POST /cases/:id/close` | `resolution` |
+| `POST /cases/:id/close` | `resolution`, `false_alarm?`, which is false by default |
 | `PUT /limit` | `percent` of a machine's full charge |
 | `POST /buildings` | `name` |
 | `POST /machines` | `building_id`, `name`, `gas`, `full_charge_g`, `starts_empty`, `is_mixed?` |
@@ -70,6 +70,10 @@ alone. Times are RFC 3339, and one that's left out is now. A `?` marks an option
   accepted holds its room in the cylinder, and shows a `hazard` if a later job spoils it.
 - A finished job is recorded even if it did either of those, and its reply has them in `warnings`.
   Whatever took in another gas is marked `is_mixed`, until a supervisor clears that.
+- Every case shows `false_alarm`. Any other closing is a repair, and opens nothing. Closing a false
+  alarm opens a new case, with today's figures and a `passed_at` of now, if the machine is over its
+  limit, unless it has been repaired and has no loss that's dated after its last repair was closed.
+  So void the mistake before you close its case.
 - Lists have up to 100 `items`. Pass a reply's `next` as `after` for the following page.
 - Send an `Idempotency-Key` header with a write, so that a retry doesn't record it twice.
 - `GET /healthz` needs no token.

@@ -29,6 +29,7 @@ data Case is Json, Row {
   closed_at: Moment?,
   closed_by: Int?,
   resolution: Text?,
+  false_alarm: Bool,  // Any other closed case is a repair.
 }
 
 // Opens a case if a change calls for one, unless the machine has one open. Call this in the same
@@ -86,17 +87,72 @@ fn find(edit tx: Tx, id: Int) -> Case {
 
 fn show_case(_: SignedIn<Text>, edit tx: Tx, id: Int) -> Case { find(edit tx, id) }
 
-data Closing is Json { resolution: Note }
+data Closing is Json { resolution: Note, false_alarm: Bool = false }
 
 fn close_case(supervisor: Staff<Text>, edit tx: Tx, id: Int, closing: Closing) -> Case {
+  // Once a false alarm is closed, its machine is looked at again. A repair opens nothing.
+  claim before save_closing(_, _, case_id, saved, _) { case_id == id and saved == closing }
+  claim before review_false_alarm(_, machine_id, now) {
+    closing.false_alarm
+      and last save_closing(now: now) returned closed
+      and machine_id == closed.machine_id
+      and fields.now returned now
+  }
+
+  claim if succeeds and closing.false_alarm { review_false_alarm returned _ }
+
   if find(edit tx, id).closed_at is not none {
     fail error.conflict("that case is already closed", code: "already_closed")
   }
 
+  now = fields.now()
+  closed = save_closing(edit tx, supervisor, id, closing, now)
+  if closing.false_alarm { review_false_alarm(edit tx, closed.machine_id, now) }
+  closed
+}
+
+fn save_closing(
+  edit tx: Tx,
+  supervisor: Staff<Text>,
+  id: Int,
+  closing: Closing,
+  now: Moment,
+) -> Case {
   row.required(tx.execute_one<Case>("""
     update {access.cases_for(supervisor)}
-    set closed_at = {fields.now()}, closed_by = {access.supervisor_id(supervisor)},
-      resolution = {closing.resolution}
+    set closed_at = {now}, closed_by = {access.supervisor_id(supervisor)},
+      resolution = {closing.resolution}, false_alarm = {closing.false_alarm}
     where id = {id} returning *
     """))
+}
+
+// While a false alarm was open, a real leak couldn't get a case of its own.
+fn review_false_alarm(edit tx: Tx, machine_id: Int, now: Moment) {
+  // A case is opened exactly when that machine has a breach that's unrepaired, and with that
+  // breach.
+  claim before open(_, id, breach, at) {
+    id == machine_id and at == now and limits.find_unrepaired returned some(breach)
+  }
+
+  claim before limits.find_unrepaired(standing, repaired_at, at) {
+    last machines.find(id: machine_id) returned machine
+      and machines.standing(machine: machine) returned standing
+      and last_repaired_at(machine_id: machine_id) returned repaired_at
+      and at == now
+  }
+
+  claim if succeeds { limits.find_unrepaired returned none or open returned _ }
+
+  machine = machines.find(edit tx, machine_id)
+  standing = machines.standing(edit tx, machine)
+  breach = limits.find_unrepaired(standing, last_repaired_at(edit tx, machine_id), now) else return
+  open(edit tx, machine_id, breach, now)
+}
+
+fn last_repaired_at(edit tx: Tx, machine_id: Int) -> Moment? {
+  tx.one<Moment>("""
+    select closed_at from {access.cases()}
+    where machine_id = {machine_id} and closed_at is not null and not false_alarm
+    order by id desc limit 1
+    """)
 }

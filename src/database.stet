@@ -218,5 +218,15 @@ pub Migrations is db.Schema {
           until timestamptz not null)
         """,
     ).ignorable(),
+
+    // The cases that were closed before this were repairs.
+    db.step(
+      "mark_false_alarms",
+      """
+        alter table repair_case
+          add false_alarm boolean not null default false,
+          add constraint false_alarm_is_closed check (closed_at is not null or not false_alarm)
+        """,
+    ).ignorable(),
   ]
 }

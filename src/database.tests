@@ -45,10 +45,12 @@ test "the database lets a case be closed once, and refuses any other change to i
     expect breaks(rule, "update repair_case set passed_at = '2027-01-01Z'")
     expect breaks(rule, "update repair_case set lost_g = 1001")
     expect breaks(rule, "update repair_case set limit_g = 1999")
+    expect refusal("update repair_case set false_alarm = true") is not none
     expect breaks("case_is_never_erased", "delete from repair_case")
 
     expect close(id).status() == 200
     expect breaks(rule, "update repair_case set resolution = 'Other'")
+    expect breaks(rule, "update repair_case set false_alarm = true")
     expect breaks(
       rule,
       "update repair_case set closed_at = null, closed_by = null, resolution = null",

@@ -1,8 +1,9 @@
 // Closing a case that a mistake opened, while the machine may really be leaking.
+import sql { Sql }
 import server/scenarios { move_clock }
 import ./scenes {
   add_gas, close, close_false_alarm, created, large_cylinder, new_building, new_machine, open_cases,
-  recover_gas, supervisor, void, with_server,
+  recover_gas, supervisor, void, with_server, with_upgrade,
 }
 
 with scenarios
@@ -61,11 +62,45 @@ test "after a repair, closing a false alarm only opens a case if gas was lost si
   })
 }
 
+test "a loss between two repairs isn't one since the last" {
+  with_server(() => {
+    (cylinder, machine) = set_up()
+    for grams in [1_500, 100] {
+      expect close(add_gas(cylinder, machine, grams).int_at("open_case_id")).status() == 200
+      move_clock(1h)
+    }
+
+    expect close_false_alarm(mistype(cylinder, machine, 300)).status() == 200 and open_cases() == 0
+  })
+}
+
 test "closing a false alarm opens nothing for a machine that's exactly at its limit" {
   with_server(() => {
     (cylinder, machine) = set_up()
     id = mistype(cylinder, machine, 5_000, days_ago: 10)
     _ = created(add_gas(cylinder, machine, 1_000, days_ago: 5))
     expect close_false_alarm(id).status() == 200 and open_cases() == 0
+  })
+}
+
+test "a case that was closed before the upgrade is a repair" {
+  saved: List<Sql> = [
+    "insert into building (name) values ('Library')",
+    """
+      insert into machine (building_id, name, gas, full_charge_g, starts_empty)
+      values (1, 'Roof', 'R410A', 10000, false)
+      """,
+    """
+      insert into repair_case
+        (machine_id, opened_at, passed_at, lost_g, limit_g, closed_at, closed_by, resolution)
+      values (1, now(), now(), 1500, 1000, now(), 1, 'A typo.'),
+        (1, now(), now(), 1800, 1000, null, null, null)
+      """,
+  ]
+
+  with_upgrade(from_step: 23, saved, () => {
+    _ = created(add_gas(large_cylinder("C-1", 50_000), 1, 1_500, days_ago: 5))
+    expect supervisor().get("/cases/1").json_at("false_alarm") == "false"
+    expect close_false_alarm(2).status() == 200 and open_cases() == 0
   })
 }

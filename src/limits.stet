@@ -122,6 +122,54 @@ fn Standing.times_to_look(self, since: Moment, now: Moment) -> List<Moment> {
   times.filter(end => end >= since and now - end < loss.year).sorted()
 }
 
+// The breach that still needs a case when a false alarm is closed, if there's one. A repaired
+// machine keeps its old leak in its total for a year, so it has to have lost more since.
+pub fn find_unrepaired(standing: Standing, repaired_at: Moment?, now: Moment) -> Breach? {
+  // A leaking machine isn't left without a case, and nobody is sent back to one that's repaired.
+  claim if is_over(standing, now, now) and is_unrepaired(standing, repaired_at) {
+    result is some(breach) and breach.lost_g == lost_in_year(standing.leaks, now)
+  }
+
+  claim if result is some(breach) {
+    is_unrepaired(standing, repaired_at)
+      and breach.passed_at == now
+      and breach.limit_g == standing.limit_g
+      and breach.lost_g > breach.limit_g
+      and (breach.lost_g == lost_in_year(standing.leaks, now) or any end: Moment {
+        is_worth_a_look(standing, end, now, now)
+          and breach.lost_g == lost_in_year(standing.leaks, end)
+      })
+  }
+
+  // As in `find_breach`, a job counts even if it's dated by a clock that's ahead of this one.
+  claim every end: Moment {
+    if is_worth_a_look(standing, end, now, now)
+        and is_over(standing, end, now)
+        and is_unrepaired(standing, repaired_at) {
+      result is not none
+    }
+  }
+
+  if repaired_at is some(at) and not standing.leaks.any(leak => leak.grams > 0 and leak.at > at) {
+    return none
+  }
+
+  lost = RunningLoss(standing.leaks)
+  for end in [now] + standing.times_to_look(since: now, now) {
+    lost_g = lost.in_year(end)
+    if lost_g > standing.limit_g {
+      return Breach { passed_at: now, lost_g, limit_g: standing.limit_g }
+    }
+  }
+
+  none
+}
+
+spec fn is_unrepaired(standing: Standing, repaired_at: Moment?) -> Bool {
+  at = repaired_at else return true
+  any leak in standing.leaks { leak.grams > 0 and leak.at.micros() > at.micros() }
+}
+
 // Time alone never takes a machine over its limit, so it's enough to look when something changes.
 // If a change finds no breach, the machine is under its limit from then on, or was over already.
 pub proof fn never_passes_unnoticed(

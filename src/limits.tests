@@ -68,3 +68,20 @@ test "a limit that was set by a clock that's ahead already applies" {
   expect find_breach(standing([], 50, past), standing([(8, 60)], 50, past), on_day(8), on_day(9))
     == Breach { passed_at: on_day(9), lost_g: 60, limit_g: 50 }
 }
+
+test "only a loss that's dated after a repair is unrepaired" {
+  expect find_unrepaired(standing([(1, 150), (5, 1), (7, 0)]), on_day(5), on_day(9)) is none
+  expect find_unrepaired(standing([(1, 150), (6, 1)]), on_day(5), on_day(9))
+    == Breach { passed_at: on_day(9), lost_g: 151, limit_g: 100 }
+}
+
+test "a false alarm's machine is judged by today's year and today's limit" {
+  expect find_unrepaired(standing([(0, 150)]), none, on_day(364))?.lost_g == 150
+  expect find_unrepaired(standing([(0, 150)]), none, on_day(365)) is none
+  expect find_unrepaired(standing([(1, 60)], 100, [(5, 50)]), none, on_day(9)) is none
+}
+
+test "a leak from a clock that's ahead isn't lost with a false alarm" {
+  expect find_unrepaired(standing([(10, 150)]), none, on_day(9))
+    == Breach { passed_at: on_day(9), lost_g: 150, limit_g: 100 }
+}

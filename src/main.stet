@@ -39,8 +39,9 @@ claim never uses access.past_limits_for except [policy.save]
 claim never uses policy.save except [policy.set_limit]
 
 // A case is only written by a review, or by closing it.
-claim never uses access.cases_to_open except [cases.review]
-claim never uses access.cases_for except [cases.close_case]
+claim never uses access.cases_to_open except [cases.review, cases.review_false_alarm]
+claim never uses access.cases_for except [cases.save_closing]
+claim never uses cases.save_closing except [cases.close_case]
 
 // Only `add_plan` saves a plan, and its claims say that the plan is safe.
 claim never uses plans.save except [plans.add_plan]

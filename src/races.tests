@@ -3,8 +3,8 @@
 import tasks
 import server/scenarios { Reply, kill, set_peer, start, wait }
 import ./scenes {
-  close, created, job, new_cylinder, new_machine, open_cases, plan_recovery, put_limit, supervisor,
-  technician, void, with_server, workshop,
+  close, close_false_alarm, created, job, new_cylinder, new_machine, open_cases, plan_recovery,
+  put_limit, supervisor, technician, void, with_server, workshop,
 }
 
 with scenarios
@@ -116,6 +116,22 @@ test "of two closings that are racing, one closes the case and the other is refu
     id = job(ann, "add", cylinder, machine, 20_000, 18_000).int_at("open_case_id")
     statuses = race(lag, () => close(id), () => close(id))
     expect (statuses == (200, 409) or statuses == (409, 200)) and open_cases() == 0
+  })
+}
+
+test "a top-up that's racing the closing of a false alarm gets its case" {
+  lag = each_lag()
+  with_server(() => {
+    (ann, cylinder, machine) = workshop()
+    typo = job(ann, "add", cylinder, machine, 20_000, 15_000)
+    expect void(created(typo)).status() == 204
+    id = typo.int_at("open_case_id")
+    statuses = race(
+      lag,
+      () => job(ann, "add", cylinder, machine, 20_000, 18_500),
+      () => close_false_alarm(id),
+    )
+    expect statuses == (201, 200) and open_cases() == 1
   })
 }
 

@@ -149,7 +149,13 @@ pub fn recover_gas(cylinder_id: Int, machine_id: Int, grams: Int, days_ago: Int 
   job_from_last_weight("recover", cylinder_id, machine_id, grams, days_ago)
 }
 
-fn job_from_last_weight(kind: Str, cylinder_id: Int, machine_id: Int, gain_g: Int, days_ago: Int) -> Reply {
+fn job_from_last_weight(
+  kind: Str,
+  cylinder_id: Int,
+  machine_id: Int,
+  gain_g: Int,
+  days_ago: Int,
+) -> Reply {
   before_g = supervisor().get("/cylinders/{cylinder_id}").int_at("weight_g")
   at = "{Clock.now() - 24h * days_ago}"
   done_at: Str? = if days_ago == 0 { none } else { at[..] }
