@@ -1,7 +1,7 @@
 import server/scenarios
 import ./scenes {
   conflict, created, job, new_machine, plan_recovery, weigh, workshop, cylinder_body, new_cylinder,
-  supervisor, with_server,
+  correct, large_cylinder, new_building, supervisor, void, with_server,
 }
 
 with scenarios
@@ -49,5 +49,47 @@ test "a correction can't contradict a cylinder's history" {
     expect conflict(supervisor().patch(path, `{"serial":"C-2"}`)) == "serial_taken"
     expect supervisor().patch(path, `{"tare_g":8200,"fill_limit_g":900}`).status() == 200
     expect supervisor().get(path).int_at("room_g") == 900
+  })
+}
+
+test "a cylinder that's relabeled with gas in it takes no plan until its mark is cleared" {
+  with_server(() => {
+    (id, old_unit) =
+      (large_cylinder("C-1", 12_000), new_machine(new_building("Gym"), "Roof", "R-22"))
+    expect not correct("/cylinders/{id}", `{"gas":"r410a"}`)
+    expect correct("/cylinders/{id}", `{"gas":"R-22","is_mixed":false}`)
+    expect conflict(plan_recovery(supervisor(), id, old_unit, 100)) == "mixed_gases"
+    expect not correct("/cylinders/{id}", `{"is_mixed":false}`)
+    _ = created(plan_recovery(supervisor(), id, old_unit, 100))
+
+    empty = large_cylinder("C-2", 0)
+    expect not correct("/cylinders/{empty}", `{"gas":"R-22"}`)
+    _ = created(plan_recovery(supervisor(), empty, old_unit, 100))
+  })
+}
+
+test "a relabeled cylinder is empty if its latest weight is its tare, both as it was and as it's sent" {
+  (weight_g, tare_g) = (each(8_000, 8_001), each(7_999, 8_000, 8_001))
+  with_server(() => {
+    id = large_cylinder("C-1", 12_000)
+    _ = created(weigh(supervisor(), id, weight_g))
+    _ = created(weigh(supervisor(), id, 9_000, done_at: "2027-01-01T00:00:00Z"))
+    expect void(created(weigh(supervisor(), id, 10_000))).status() == 204
+
+    (path, body) = ("/cylinders/{id}", "\{\"gas\":\"R-22\",\"tare_g\":{tare_g}}")
+    if weight_g < tare_g {
+      expect supervisor().patch(path, body).text_at("code") == "under_tare"
+    } else {
+      expect correct(path, body) == ((weight_g, tare_g) != (8_000, 8_000))
+    }
+  })
+}
+
+test "relabeling a cylinder doesn't mark the machines that it has filled" {
+  with_server(() => {
+    (ann, cylinder, machine) = workshop()
+    _ = created(job(ann, "add", cylinder, machine, 20_000, 19_500))
+    expect correct("/cylinders/{cylinder}", `{"gas":"R-22"}`)
+    expect ann.get("/machines/{machine}").json_at("is_mixed") == "false"
   })
 }

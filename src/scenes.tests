@@ -166,6 +166,16 @@ pub fn void(id: Int) -> Reply {
   supervisor().post("/entries/{id}/void", `{"reason":"Mistyped."}`)
 }
 
+// `path` is a machine's or a cylinder's.
+pub fn is_marked(path: Str) -> Bool { supervisor().get(path).json_at("is_mixed") == "true" }
+
+// Returns whether it's marked as mixed afterwards.
+pub fn correct(path: Str, body: Str) -> Bool {
+  reply = supervisor().patch(path, body)
+  expect reply.status() == 200 and reply.json_at("is_mixed") == "{is_marked(path)}"
+  is_marked(path)
+}
+
 pub fn put_limit(percent: Int) -> Reply { supervisor().put("/limit", "\{\"percent\":{percent}}") }
 
 pub fn open_cases() -> Int { supervisor().get("/cases?status=open").int_at("items.size") }
