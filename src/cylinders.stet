@@ -150,6 +150,16 @@ fn correct_cylinder(
   id: Int,
   patch: http.Patch<Details>,
 ) -> Cylinder {
+  // Gas never passes for another: a cylinder with a new label is marked, or was found to be empty.
+  claim before save(_, _, cylinder, corrected) {
+    find(id: id) returned cylinder
+      and (corrected.gas == cylinder.gas
+        or corrected.is_mixed
+        or (last entries.latest_weight(cylinder: cylinder) returned weight_g
+          and weight_g <= cylinder.tare_g
+          and weight_g <= corrected.tare_g))
+  }
+
   cylinder = find(edit tx, id)
   new = patch.applied_to(Details {
     serial: cylinder.serial,
@@ -177,8 +187,12 @@ fn correct_cylinder(
     fill_limit_g: new.fill_limit_g,
   }
 
-  tx.save(access.cylinders_for(supervisor), cylinder, corrected)
+  save(edit tx, supervisor, cylinder, corrected)
   corrected
+}
+
+fn save(edit tx: Tx, supervisor: Staff<Text>, cylinder: Cylinder, corrected: Cylinder) {
+  tx.save(access.cylinders_for(supervisor), cylinder, corrected)
 }
 
 fn serial_taken() -> error.Error {

@@ -43,6 +43,11 @@ claim never uses access.cases_to_open except [cases.review, cases.review_false_a
 claim never uses access.cases_for except [cases.save_closing]
 claim never uses cases.save_closing except [cases.close_case]
 
+// Only `correct_cylinder` relabels a cylinder, and its claims say when that marks it.
+claim never uses access.cylinders_to_mark except [cylinders.mark_mixed]
+claim never uses access.cylinders_for except [cylinders.save, cylinders.add_cylinder]
+claim never uses cylinders.save except [cylinders.correct_cylinder]
+
 // Only `add_plan` saves a plan, and its claims say that the plan is safe.
 claim never uses plans.save except [plans.add_plan]
 claim never uses access.own_plans except [plans.save, access.plans_to_cancel]
