@@ -2,9 +2,6 @@
 
 ## Open questions about the spec
 
-1. **May a cylinder be relabeled while it has gas in it?** Now a supervisor can relabel one that holds
-   12 kg of R-410A as R-22, and a plan to recover R-22 into it is then accepted. That's right if the
-   first label was a typo. The alternative is to mark it as mixed unless it's empty.
 2. **Should marks and gases have dates?** Now only today's count, with three results. Correcting a
    machine's gas doesn't mark the cylinders that it was recovered into. A late job from a cylinder
    that was mixed then, and has been cleared since, marks nothing. Both let a plan mix gases. And a
@@ -39,7 +36,8 @@
    last repair, without an open case.
 4. Every cylinder's history balances to the gram, and weight that vanished between jobs shows in it.
 5. A planned recovery is refused if it would mix gases or pass the cylinder's fill limit, even when
-   several people plan at once.
+   several people plan at once. A cylinder that's relabeled with gas in it takes no plan until a
+   supervisor clears its mark.
 6. A recorded weight or a void is never changed or erased. Nor is a case, except that an open one
    can be closed.
 7. Only supervisors see the reports, void an entry, record a refill or a reclaim, close a case, or
@@ -49,7 +47,9 @@
 
 - The department's limit is one whole percentage of a machine's full charge, the same for every
   machine. It starts at 10%, and a supervisor can change it.
-- An empty cylinder keeps its gas until a supervisor relabels it.
+- An empty cylinder keeps its gas until a supervisor relabels it. It's empty if its latest weight is
+  its tare, by the entries that count when it's relabeled. If that request changes the tare too, it
+  has to be empty by both.
 - Gas that's never replaced isn't counted as loss, so a machine that's scrapped half empty shows none.
 - A year is 365 days. A loss is dated by the job that replaced it, and drops out exactly a year later.
 - Recovered gas is credited to its machine by weight. It may come back from any cylinder, at any

@@ -178,11 +178,15 @@ fn correct_cylinder(
     check_not_under_tare(min(entry.before_g, entry.after_g), new.tare_g)
   }
 
+  // If the tare is corrected too, the cylinder is only taken to be empty if it's so by both.
+  gas = gases.standard_spelling(new.gas)
+  holds_other_gas = gas != cylinder.gas
+    and entries.latest_weight(edit tx, cylinder) > min(cylinder.tare_g, new.tare_g)
   corrected = Cylinder {
     ..cylinder,
     serial: new.serial,
-    gas: gases.standard_spelling(new.gas),
-    is_mixed: new.is_mixed,
+    gas,
+    is_mixed: new.is_mixed or holds_other_gas,
     tare_g: new.tare_g,
     fill_limit_g: new.fill_limit_g,
   }
