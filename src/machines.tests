@@ -1,7 +1,7 @@
 import server/scenarios
 import ./scenes {
   conflict, created, job, open_cases, workshop, machine_body, new_building, new_machine, supervisor,
-  with_server,
+  with_server, add_gas, correct, is_marked, large_cylinder, plan_recovery, recover_gas, void,
 }
 
 with scenarios
@@ -43,5 +43,48 @@ test "correcting a machine's charge, or how it started, opens the case that it s
     expect open_cases() == 1 and ann.get("/machines/{machine}").int_at("limit_g") == 500
     expect supervisor().patch("/machines/{other}", `{"starts_empty":false}`).status() == 200
     expect open_cases() == 2
+  })
+}
+
+test "correcting a machine's gas marks the cylinder that took it, and what that has filled since" {
+  with_server(() => {
+    (library, cylinder) = (new_building("Library"), large_cylinder("C", 5_000))
+    (a, b) = (new_machine(library, "A"), new_machine(library, "B"))
+    _ = created(recover_gas(cylinder, a, 3_000, days_ago: 10))
+    _ = created(add_gas(cylinder, b, 500, days_ago: 5))
+
+    expect not correct("/machines/{a}", `{"gas":"R-22"}`)
+    expect is_marked("/cylinders/{cylinder}") and is_marked("/machines/{b}")
+    expect conflict(plan_recovery(supervisor(), cylinder, new_machine(library, "Third"), 100))
+      == "mixed_gases"
+  })
+}
+
+test "a machine that was topped up with what's now another gas is marked, whatever the request says" {
+  with_server(() => {
+    (_, cylinder, machine) = workshop()
+    path = "/machines/{machine}"
+    _ = created(add_gas(cylinder, machine, 500))
+    expect correct(path, `{"gas":"R-22","is_mixed":false}`)
+      and not is_marked("/cylinders/{cylinder}")
+
+    // A request that doesn't change the gas can clear it.
+    expect not correct(path, `{"gas":"r22","is_mixed":false}`)
+    expect not correct(path, `{"name":"Attic"}`)
+  })
+}
+
+test "a correction skips a void job, one that moved nothing, and a cylinder with the new gas" {
+  with_server(() => {
+    (_, cylinder, machine) = workshop()
+    expect void(created(recover_gas(cylinder, machine, 500))).status() == 204
+    _ = created(recover_gas(cylinder, machine, 0))
+    relabeled = large_cylinder("C-2", 0)
+    _ = created(recover_gas(relabeled, machine, 500))
+    expect correct("/cylinders/{relabeled}", `{"gas":"R-22"}`)
+    expect not correct("/cylinders/{relabeled}", `{"is_mixed":false}`)
+
+    expect not correct("/machines/{machine}", `{"gas":"R-22"}`)
+    expect not is_marked("/cylinders/{cylinder}") and not is_marked("/cylinders/{relabeled}")
   })
 }
