@@ -1,7 +1,10 @@
 // Where a mixture goes, whatever the order in which the jobs are recorded.
 import random
-import server/scenarios
-import ./scenes { created, job, new_building, new_cylinder, new_machine, supervisor, with_server }
+import server/scenarios { Reply }
+import ./scenes {
+  correct, created, is_marked, job, new_building, new_cylinder, new_machine, supervisor, void,
+  with_server,
+}
 
 with scenarios
 
@@ -41,6 +44,21 @@ fn reached_by_other_gas(moves: [Move]) -> Set<Text> {
   reached
 }
 
+fn register(last_machine_as: Str) {
+  building = new_building("Library")
+  for id in 1..other_gas {
+    _ = (new_machine(building, "M-{id}"), new_cylinder("C-{id}", 20_000))
+  }
+
+  _ = (new_machine(building, "Old", last_machine_as), new_cylinder("Old", 20_000, "R-22"))
+}
+
+fn send(move: Move) -> Reply {
+  (kind, gain_g) = if move.is_add { ("add", -move.grams) } else { ("recover", move.grams) }
+  at = "2027-02-0{move.day}T12:00:00Z"
+  job(supervisor(), kind, move.cylinder, move.machine, 20_000, 20_000 + gain_g, at)
+}
+
 test "whatever another gas has reached is marked, in whatever order the jobs are recorded" {
   (seed, is_mistake_last) = (each(0..24), each(false, true))
   var rng = random.new(seed)
@@ -52,27 +70,53 @@ test "whatever another gas has reached is marked, in whatever order the jobs are
   }
 
   with_server(() => {
-    building = new_building("Library")
-    for id in 1..=other_gas {
-      gas = if id == other_gas { "R-22" } else { "R-410A" }
-      _ = (new_machine(building, "M-{id}", gas), new_cylinder("C-{id}", 20_000, gas))
-    }
-
-    for move in moves {
-      (kind, gain_g) = if move.is_add { ("add", -move.grams) } else { ("recover", move.grams) }
-      at = "2027-02-0{move.day}T12:00:00Z"
-      _ = created(job(supervisor(), kind, move.cylinder, move.machine, 20_000, 20_000 + gain_g, at))
-    }
+    register(last_machine_as: "R-22")
+    for move in moves { _ = created(send(move)) }
 
     reached = reached_by_other_gas(moves)
     for id in 1..other_gas {
       for path in ["/machines/{id}", "/cylinders/{id}"] {
-        is_marked = supervisor().get(path).json_at("is_mixed") == "true"
-        if reached.has(path) { expect is_marked }
+        if reached.has(path) { expect is_marked(path) }
 
         // A mark has no date, so a job that's recorded after one may pass it on too soon.
-        if is_mistake_last { expect is_marked == reached.has(path) }
+        if is_mistake_last { expect is_marked(path) == reached.has(path) }
       }
     }
+  })
+}
+
+test "whatever a machine's real gas has reached is marked, whenever its label is corrected" {
+  (seed, is_corrected_last) = (each(0..16), each(false, true))
+  var rng = random.new(seed)
+  var moves = List.filled_by(16, _ => draw_move(edit rng))
+  for at in 0..3 { moves[at].machine = other_gas }
+  rng.shuffle(edit moves)
+  corrected_after = if is_corrected_last { moves.size - 1 } else { rng.below(moves.size) }
+
+  with_server(() => {
+    register(last_machine_as: "R-410A")
+    var done = List<Move>()
+    for at, move in moves {
+      id = created(send(move))
+      if at <= corrected_after and rng.below(6) == 0 {
+        expect void(id).status() == 204
+      } else {
+        done.push(move)
+      }
+
+      if at == corrected_after {
+        _ = correct("/machines/{other_gas}", `{"gas":"R-22","is_mixed":false}`)
+      }
+    }
+
+    reached = reached_by_other_gas(done)
+    for id in 1..other_gas {
+      for path in ["/machines/{id}", "/cylinders/{id}"] {
+        if reached.has(path) or is_corrected_last { expect is_marked(path) == reached.has(path) }
+      }
+    }
+
+    took_r410a = done.any(move => move.machine == other_gas and move.is_add and move.grams > 0)
+    expect is_marked("/machines/{other_gas}") == took_r410a
   })
 }
