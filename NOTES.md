@@ -2,11 +2,10 @@
 
 ## Open questions about the spec
 
-2. **Should marks and gases have dates?** Now only today's count, with three results. Correcting a
-   machine's gas doesn't mark the cylinders that it was recovered into. A late job from a cylinder
-   that was mixed then, and has been cleared since, marks nothing. Both let a plan mix gases. And a
+2. **Should marks and gases have dates?** Now only today's count. A late job from a cylinder
+   that was mixed then, and has been cleared since, marks nothing, which lets a plan mix gases. And a
    late job from before its cylinder was mixed or relabeled marks what's really pure. Dates would
-   mend all three, but a supervisor would have to say whether each change is a correction or new gas.
+   mend both, but a supervisor would have to say whether each change is a correction or new gas.
 3. **Should a void undo what its job set off?** Now the job's marks stay, and a supervisor clears
    each one, which may be many if it was dated long ago. Its plan stays done, so until the job is
    entered again, another plan can take the room that its gas fills. The alternative is to clear the

@@ -72,6 +72,9 @@ alone. Times are RFC 3339, and one that's left out is now. A `?` marks an option
   Whatever took in another gas is marked `is_mixed`, until a supervisor clears that.
 - Changing the gas of a cylinder that has gas in it marks it, even if that request sends
   `is_mixed: false`. A later request can clear the mark. Another spelling is no change.
+- When a machine's gas changes, each of its unvoided jobs that moved gas, with a cylinder that's now
+  labeled otherwise, marks whatever took the gas in and all that this has reached since. That's so
+  even if the request sends `is_mixed: false`.
 - Every case shows `false_alarm`. Any other closing is a repair, and opens nothing. Closing a false
   alarm opens a new case, with today's figures and a `passed_at` of now, if the machine is over its
   limit, unless it has been repaired and has no loss that's dated after its last repair was closed.

@@ -90,7 +90,7 @@ fn note_hazards(edit tx: Tx, job: Entry, cylinder: Cylinder, machine: Machine) -
 
     // Pure gas that goes into a mixture starts no new one.
     is_from_mixture = if job.kind == :add { cylinder.is_mixed } else { machine.is_mixed }
-    if is_from_mixture or machine.gas != cylinder.gas { mixtures.mark_from(edit tx, job) }
+    if is_from_mixture or machine.gas != cylinder.gas { mixtures.mark_from(edit tx, [job]) }
   }
 
   if job.after_g - cylinder.tare_g > cylinder.fill_limit_g { hazards.push(:over_fill_limit) }

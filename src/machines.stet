@@ -16,6 +16,7 @@ import ./gases { GasName }
 import ./ledger { Entry }
 import ./limits { PastLimit, Standing }
 import ./loss { Split }
+import ./mixtures
 import ./policy
 import ./recovery { Contents }
 
@@ -170,7 +171,8 @@ fn add_machine(supervisor: Staff<Text>, edit tx: Tx, new: Details) -> Created<Ma
   Created(added else fail name_taken())
 }
 
-// A correction applies to the machine's whole history, so it may call for a repair case.
+// A correction applies to the machine's whole history, so it may call for a repair case, or show
+// that gases were mixed.
 fn correct_machine(
   supervisor: Staff<Text>,
   edit tx: Tx,
@@ -186,6 +188,18 @@ fn correct_machine(
   }
 
   claim if succeeds { cases.review called }
+
+  // Its jobs are judged again exactly when its gas has changed, and the save can't undo the marks.
+  claim before mixtures.mark_after_correction(_, judged) {
+    last save(_, _, machine, corrected) returned _
+      and judged == corrected
+      and corrected.gas != machine.gas
+  }
+
+  claim if succeeds {
+    last save(_, _, machine, corrected) returned _
+      and (corrected.gas == machine.gas or mixtures.mark_after_correction returned _)
+  }
 
   machine = find(edit tx, id)
   new = patch.applied_to(Details {
@@ -216,7 +230,11 @@ fn correct_machine(
   save(edit tx, supervisor, machine, corrected)
   (before, after) = (standing(edit tx, machine), standing(edit tx, corrected))
   cases.review(edit tx, id, before, after, since: Moment.epoch())
-  corrected
+  if corrected.gas == machine.gas { return corrected }
+
+  // The machine itself may be among those that are marked.
+  mixtures.mark_after_correction(edit tx, corrected)
+  find(edit tx, id)
 }
 
 fn save(edit tx: Tx, supervisor: Staff<Text>, machine: Machine, corrected: Machine) {

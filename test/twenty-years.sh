@@ -60,3 +60,16 @@ ask '"name":"Faulty"' PATCH /machines/2000 '{"name":"Faulty"}'
 curl -s --fail-with-body "$URL/entries/300001/void" -H "Authorization: Bearer $ADMIN_TOKEN" \
   --json '{"reason":"Sent by mistake."}'
 ask '"lost_g":29999,"limit_g":100000}' GET /machines/2000
+
+# Long ago, the busiest machine was recovered into every cylinder. So correcting its gas has to
+# follow a mixture through every job there is.
+psql -q -v ON_ERROR_STOP=1 "$DATABASE_URL" <<'SQL'
+insert into entry (id, kind, cylinder_id, machine_id, before_g, after_g, done_at, recorded_by)
+  select 400000 + n, 'recover', n, 1, 500000, 500001, '2000-01-02Z', 1
+  from generate_series(1, 100) n;
+SQL
+
+ask '"is_mixed":true' PATCH /machines/1 '{"gas":"R-22"}'
+unmarked=$(psql -At "$DATABASE_URL" -c "select count(*) from
+  (select is_mixed from machine union all select is_mixed from cylinder) vessel where not is_mixed")
+[ "$unmarked" = 0 ]
