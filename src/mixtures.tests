@@ -1,6 +1,6 @@
 // Where a mixture goes, whatever the order in which the jobs are recorded.
 import random
-import server/scenarios { Reply }
+import server/scenarios { Reply, move_clock }
 import ./scenes {
   correct, created, is_marked, job, new_building, new_cylinder, new_machine, supervisor, void,
   with_server,
@@ -12,6 +12,17 @@ with scenarios
 const other_gas = 5
 
 data Move { is_add: Bool, cylinder: Int, machine: Int, grams: Int, day: Int }
+
+// The paths of where its gas came from, and where it went.
+fn Move.ends(self) -> (Text, Text) {
+  (cylinder, machine) = ("/cylinders/{@cylinder}", "/machines/{@machine}")
+  if @is_add { (cylinder, machine) } else { (machine, cylinder) }
+}
+
+fn Move.spread(self, edit reached: Set<Text>) {
+  (from, to) = @ends()
+  if @grams > 0 and reached.has(from) { reached.add(to) }
+}
 
 fn draw_move(edit rng: random.Rng) -> Move {
   Move {
@@ -35,11 +46,7 @@ fn draw_mistake(edit rng: random.Rng) -> Move {
 // The paths of whatever really holds some R-22, once all the jobs are done.
 fn reached_by_other_gas(moves: [Move]) -> Set<Text> {
   var reached = Set.of(["/machines/{other_gas}", "/cylinders/{other_gas}"])
-  for move in moves.sorted_by(each => each.day) {
-    (cylinder, machine) = ("/cylinders/{move.cylinder}", "/machines/{move.machine}")
-    (from, to) = if move.is_add { (cylinder, machine) } else { (machine, cylinder) }
-    if move.grams > 0 and reached.has(from) { reached.add(to) }
-  }
+  for move in moves.sorted_by(each => each.day) { move.spread(edit reached) }
 
   reached
 }
@@ -53,9 +60,10 @@ fn register(last_machine_as: Str) {
   _ = (new_machine(building, "Old", last_machine_as), new_cylinder("Old", 20_000, "R-22"))
 }
 
-fn send(move: Move) -> Reply {
+// A job is done at the start of its day.
+fn send(move: Move, today: Int = 9) -> Reply {
   (kind, gain_g) = if move.is_add { ("add", -move.grams) } else { ("recover", move.grams) }
-  at = "2027-02-0{move.day}T12:00:00Z"
+  at = "{Clock.now().round_down(24h) + 24h * (move.day - today)}"
   job(supervisor(), kind, move.cylinder, move.machine, 20_000, 20_000 + gain_g, at)
 }
 
@@ -118,5 +126,77 @@ test "whatever a machine's real gas has reached is marked, whenever its label is
 
     took_r410a = done.any(move => move.machine == other_gas and move.is_add and move.grams > 0)
     expect is_marked("/machines/{other_gas}") == took_r410a
+  })
+}
+
+// ## Marks that are cleared
+// A supervisor clears a mark later in its day than any job, having emptied out the mixture.
+
+data Clearing { path: Text, day: Int }
+
+// The marks, by README.md's rules.
+data Marks { moves: List<Move> = [], clearings: List<Clearing> = [], marked: Set<Text> = Set() }
+
+// Returns whether the job warns of mixed gases.
+fn Marks.record(edit self, move: Move) -> Bool {
+  (from, to) = move.ends()
+  was_mixed =
+    @marked.has(from) or @clearings.any(each => each.path == from and each.day >= move.day)
+  brings_other_gas = was_mixed or move.cylinder == other_gas or move.machine == other_gas
+  if move.grams > 0 and brings_other_gas {
+    var reached = Set.of([to])
+    for later in @moves.filter(each => each.day > move.day).sorted_by(each => each.day) {
+      later.spread(edit reached)
+    }
+
+    @marked.add_all(reached)
+  }
+
+  @moves.push(move)
+  move.grams > 0 and @marked.has(to)
+}
+
+// This follows the real gas, and knows nothing of marks or of when a job was recorded.
+fn really_mixed(moves: [Move], clearings: [Clearing], today: Int) -> Set<Text> {
+  var reached = Set.of(["/machines/{other_gas}", "/cylinders/{other_gas}"])
+  for day in 0..=today {
+    for move in moves.filter(each => each.day == day) { move.spread(edit reached) }
+    for clearing in clearings.filter(each => each.day == day) {
+      _ = reached.swap_remove(clearing.path)
+    }
+  }
+
+  reached
+}
+
+test "whatever holds another gas is marked, however late jobs and clearings follow each other" {
+  var rng = random.new(each(0..12))
+  set_time_limit(5m)
+  with_server(() => {
+    register(last_machine_as: "R-22")
+    var marks = Marks {}
+    for today in 9..49 {
+      move_clock(24h)
+      if rng.below(2) == 0 {
+        path = draw_move(edit rng).ends().0
+        expect not correct(path, `{"is_mixed":false}`)
+        if marks.marked.has(path) { marks.clearings.push(Clearing { path, day: today }) }
+        _ = marks.marked.swap_remove(path)
+      }
+
+      drawn = if rng.below(8) == 0 { draw_mistake(edit rng) } else { draw_move(edit rng) }
+      move = Move { ..drawn, day: today - rng.below(10) }
+      expect send(move, today).json_at("warnings").contains("mixed_gases") == marks.record(move)
+
+      mixed = really_mixed(marks.moves, marks.clearings, today)
+      for list in ["/machines", "/cylinders"] {
+        listed = supervisor().get(list)
+        for id in 1..other_gas {
+          is_shown = listed.json_at("items.{id - 1}.is_mixed") == "true"
+          if mixed.has("{list}/{id}") { expect is_shown }
+          expect is_shown == marks.marked.has("{list}/{id}")
+        }
+      }
+    }
   })
 }
