@@ -2,10 +2,6 @@
 
 ## Open questions about the spec
 
-2. **Should marks and gases have dates?** Now only today's count. A late job from a cylinder
-   that was mixed then, and has been cleared since, marks nothing, which lets a plan mix gases. And a
-   late job from before its cylinder was mixed or relabeled marks what's really pure. Dates would
-   mend both, but a supervisor would have to say whether each change is a correction or new gas.
 3. **Should a void undo what its job set off?** Now the job's marks stay, and a supervisor clears
    each one, which may be many if it was dated long ago. Its plan stays done, so until the job is
    entered again, another plan can take the room that its gas fills. The alternative is to clear the
@@ -74,9 +70,12 @@
 - A loss that's dated at the very millisecond when a repair was closed isn't after that repair.
 - A plan has no expiry. A machine and a cylinder have at most one open plan, which ends with the
   next recovery between them that was done after it was made. Voiding that job doesn't reopen it.
-- A job is judged by the gases and the marks that its machine and cylinder have when it's recorded.
-  If it's late and brings in another gas, it also marks whatever that has reached since, even if a
-  supervisor has cleared it in the meantime. Voiding a job doesn't clear its marks.
+- A job is judged by the gases and the marks that its machine and cylinder have when it's recorded,
+  and by its source's last clearing. If it's late and brings in another gas, it also marks whatever
+  that has reached since, even if a supervisor has cleared it in the meantime. Voiding a job doesn't
+  clear its marks.
+- A job that's done at the very millisecond of a clearing isn't before it. A mark that was cleared
+  from the side that took the gas in doesn't count. No reply shows when a mark was cleared.
 - A gas's name is compared without its case, hyphens and spaces, and shown as `R410A`.
 - A correction to a machine applies to its whole history. A cylinder's opening weight can't be
   corrected, so a wrong one shows once as a gap.

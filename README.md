@@ -75,6 +75,9 @@ alone. Times are RFC 3339, and one that's left out is now. A `?` marks an option
 - When a machine's gas changes, each of its unvoided jobs that moved gas, with a cylinder that's now
   labeled otherwise, marks whatever took the gas in and all that this has reached since. That's so
   even if the request sends `is_mixed: false`.
+- A job that was done before the mark on its source, cylinder or machine, was last cleared is judged
+  as if that mark were still there. Sending `is_mixed: false` for something unmarked clears nothing,
+  and clearings from before the service kept their times don't count.
 - Every case shows `false_alarm`. Any other closing is a repair, and opens nothing. Closing a false
   alarm opens a new case, with today's figures and a `passed_at` of now, if the machine is over its
   limit, unless it has been repaired and has no loss that's dated after its last repair was closed.

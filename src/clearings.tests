@@ -1,8 +1,10 @@
 // Jobs that are recorded after a supervisor has cleared a mark.
+import sql { Sql }
 import server/scenarios { move_clock }
+import server/test_db
 import ./scenes {
   add_gas, conflict, correct, created, is_marked, job, large_cylinder, new_building, new_machine,
-  plan_recovery, recover_gas, supervisor, with_server, workshop,
+  plan_recovery, recover_gas, supervisor, with_server, with_upgrade, workshop,
 }
 
 with scenarios
@@ -49,5 +51,34 @@ test "only a job from before its source's last clearing is judged as mixed" {
     expect job(ann, kind, cylinder, machine, 20_000, after_g, early).json_at("warnings")
       == `["mixed_gases"]`
     expect is_marked(receiver) and not is_marked(source)
+  })
+}
+
+test "a job at the very moment of a clearing isn't before it" {
+  with_server(() => {
+    (ann, cylinder, machine) = workshop()
+    expect correct("/cylinders/{cylinder}", `{"is_mixed":true}`)
+    expect not correct("/cylinders/{cylinder}", `{"is_mixed":false}`)
+    ms = test_db.rows("select (extract(epoch from cleared_at) * 1000)::bigint from cylinder")[0][0]
+    at = Moment.from_ms(ms?.to_int() else panic("it has been cleared"))
+    expect job(ann, "add", cylinder, machine, 20_000, 19_990, "{at}").json_at("warnings") == "[]"
+    expect job(ann, "add", cylinder, machine, 20_000, 19_990, "{at - 1ms}").contains("mixed_gases")
+  })
+}
+
+test "only a mark that's cleared since the upgrade counts" {
+  saved: List<Sql> = [
+    """
+      insert into cylinder (serial, gas, tare_g, fill_limit_g, opening_g, opened_at, is_mixed)
+      values ('Cleared', 'R410A', 8000, 20000, 20000, '2024-01-01Z', false),
+        ('Marked', 'R410A', 8000, 20000, 20000, '2024-01-01Z', true)
+      """,
+  ]
+
+  with_upgrade(from_step: 24, saved, () => {
+    machine = new_machine(new_building("Library"), "Roof")
+    for id in [1, 2] { expect not correct("/cylinders/{id}", `{"is_mixed":false}`) }
+    expect add_gas(1, machine, 10, days_ago: 5).json_at("warnings") == "[]"
+    expect add_gas(2, machine, 10, days_ago: 5).json_at("warnings") == `["mixed_gases"]`
   })
 }

@@ -24,16 +24,20 @@ pub fn add_routes(edit router: http.Router<Text>) {
   router.change("PATCH /cylinders/:id", correct_cylinder)
 }
 
-pub data Cylinder is Json, Row {
+pub data Cylinder is Row {
   id: Id<Cylinders>,
   serial: Name,
   gas: GasName,
-  is_mixed: Bool,  // Some other gas has gone into it.
+  is_mixed: Bool,              // Some other gas has gone into it.
+  cleared_at: Moment? = none,  // When a supervisor last cleared that mark.
   tare_g: Grams,
   fill_limit_g: PositiveGrams,
   opening_g: Grams,  // Its history starts with this weight, at `opened_at`.
   opened_at: Moment,
 }
+
+pub Cylinder is Json { skip cleared_at }
+pub Cylinder is row_ids.Searchable { skip cleared_at }
 
 pub fn find(edit tx: Tx, id: Int) -> Cylinder {
   tx.find<Cylinder>(access.cylinders(), id) else fail error.not_found("there's no such cylinder")
@@ -182,11 +186,13 @@ fn correct_cylinder(
   gas = gases.standard_spelling(new.gas)
   holds_other_gas = gas != cylinder.gas
     and entries.latest_weight(edit tx, cylinder) > min(cylinder.tare_g, new.tare_g)
+  is_mixed = new.is_mixed or holds_other_gas
   corrected = Cylinder {
     ..cylinder,
     serial: new.serial,
     gas,
-    is_mixed: new.is_mixed or holds_other_gas,
+    is_mixed,
+    cleared_at: if cylinder.is_mixed and not is_mixed { fields.now() } else { cylinder.cleared_at },
     tare_g: new.tare_g,
     fill_limit_g: new.fill_limit_g,
   }

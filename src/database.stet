@@ -228,5 +228,14 @@ pub Migrations is db.Schema {
           add constraint false_alarm_is_closed check (closed_at is not null or not false_alarm)
         """,
     ).ignorable(),
+
+    // Nobody knows when the marks that were cleared before this were.
+    db.step(
+      "date_clearings",
+      """
+        alter table machine add cleared_at timestamptz;
+        alter table cylinder add cleared_at timestamptz
+        """,
+    ).ignorable(),
   ]
 }

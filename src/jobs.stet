@@ -85,14 +85,26 @@ fn record_job(caller: SignedIn<Text>, edit tx: Tx, new: NewJob) -> Created<Recor
 // gases, whichever side took them in is marked, and no recovery can be planned with it.
 fn note_hazards(edit tx: Tx, job: Entry, cylinder: Cylinder, machine: Machine) -> List<Hazard> {
   var hazards = List<Hazard>()
-  if job.moved_g() > 0 and recovery.would_mix(machine.contents(), cylinder.contents()) {
+  is_from_mixture = draws_on_mixture(job, cylinder, machine)
+  if job.moved_g() > 0
+      and (is_from_mixture or recovery.would_mix(machine.contents(), cylinder.contents())) {
     hazards.push(:mixed_gases)
 
     // Pure gas that goes into a mixture starts no new one.
-    is_from_mixture = if job.kind == :add { cylinder.is_mixed } else { machine.is_mixed }
     if is_from_mixture or machine.gas != cylinder.gas { mixtures.mark_from(edit tx, [job]) }
   }
 
   if job.after_g - cylinder.tare_g > cylinder.fill_limit_g { hazards.push(:over_fill_limit) }
   hazards
+}
+
+// A mark that has been cleared still counts for a job that was done before then.
+fn draws_on_mixture(job: Entry, cylinder: Cylinder, machine: Machine) -> Bool {
+  (is_mixed, cleared_at) = if job.kind == :add {
+    (cylinder.is_mixed, cylinder.cleared_at)
+  } else {
+    (machine.is_mixed, machine.cleared_at)
+  }
+
+  is_mixed or (cleared_at is some(at) and job.done_at < at)
 }

@@ -28,15 +28,19 @@ pub fn add_routes(edit router: http.Router<Text>) {
   router.change("PATCH /machines/:id", correct_machine)
 }
 
-pub data Machine is Json, Row {
+pub data Machine is Row {
   id: Id<Machines>,
   building_id: Int,
   name: Name,
   gas: GasName,
-  is_mixed: Bool,  // Some other gas has gone into it.
+  is_mixed: Bool,              // Some other gas has gone into it.
+  cleared_at: Moment? = none,  // When a supervisor last cleared that mark.
   full_charge_g: PositiveGrams,
   starts_empty: Bool,  // It still needed gas for its installation when its records began.
 }
+
+pub Machine is Json { skip cleared_at }
+pub Machine is row_ids.Searchable { skip cleared_at }
 
 pub fn find(edit tx: Tx, id: Int) -> Machine {
   tx.find<Machine>(access.machines(), id) else fail error.not_found("there's no such machine")
@@ -225,6 +229,11 @@ fn correct_machine(
     full_charge_g: new.full_charge_g,
     starts_empty: new.starts_empty,
     is_mixed: new.is_mixed,
+    cleared_at: if machine.is_mixed and not new.is_mixed {
+      fields.now()
+    } else {
+      machine.cleared_at
+    },
   }
 
   save(edit tx, supervisor, machine, corrected)

@@ -3,8 +3,9 @@
 import tasks
 import server/scenarios { Reply, kill, set_peer, start, wait }
 import ./scenes {
-  close, close_false_alarm, created, job, new_cylinder, new_machine, open_cases, plan_recovery,
-  put_limit, supervisor, technician, void, with_server, workshop,
+  close, close_false_alarm, correct, created, is_marked, new_building, job, new_cylinder,
+  new_machine, open_cases, plan_recovery, put_limit, supervisor, technician, void, with_server,
+  workshop,
 }
 
 with scenarios
@@ -132,6 +133,34 @@ test "a top-up that's racing the closing of a false alarm gets its case" {
       () => close_false_alarm(id),
     )
     expect statuses == (201, 200) and open_cases() == 1
+  })
+}
+
+test "a late top-up that's racing the clearing of its cylinder marks its machine" {
+  lag = each_lag()
+  with_server(() => {
+    (ann, cylinder, machine) = workshop()
+    expect correct("/cylinders/{cylinder}", `{"is_mixed":true}`)
+    statuses = race(
+      lag,
+      () => job(ann, "add", cylinder, machine, 20_000, 19_500, "2027-02-01T00:00:00Z"),
+      () => supervisor().patch("/cylinders/{cylinder}", `{"is_mixed":false}`),
+    )
+    expect statuses == (201, 200) and is_marked("/machines/{machine}")
+  })
+}
+
+test "a recovery that's racing a new label, on either side, leaves its cylinder marked" {
+  (lag, list) = (each_lag(), each("/cylinders", "/machines"))
+  set_time_limit(5m)
+  with_server(() => {
+    (cylinder, machine) = (new_cylinder("C-1", 8_000), new_machine(new_building("Gym"), "Roof"))
+    statuses = race(
+      lag,
+      () => job(supervisor(), "recover", cylinder, machine, 8_000, 9_000),
+      () => supervisor().patch("{list}/1", `{"gas":"R-22"}`),
+    )
+    expect statuses == (201, 200) and is_marked("/cylinders/{cylinder}")
   })
 }
 
