@@ -38,6 +38,7 @@ data Case {
 
 data Model {
   units: List<Unit>,
+  largest_recovery_g: Int,
   today: Int = 0,
   percents: List<(Int, Int)> = [],  // Each new limit's day and percentage.
   records: List<Record> = [],
@@ -81,6 +82,16 @@ fn Model.losses(self, machine: Int) -> List<(Int, Int)> {
 
 fn Model.lost_g(self, machine: Int, until: Int) -> Int {
   @losses(machine).sum(((day, grams)) => if until - 365 < day <= until { grams } else { 0 })
+}
+
+// The recovered gas that hasn't gone back, by the end of the day `until`.
+fn Model.out_g(self, machine: Int, until: Int) -> Int {
+  var out_g = 0
+  for record in @in_order().filter(each => each.machine == machine and each.day <= until) {
+    out_g = max(out_g + record.after_g - record.before_g, 0)
+  }
+
+  out_g
 }
 
 // The limit at the end of that day.
@@ -178,9 +189,12 @@ fn Model.record(edit self, edit rng: random.Rng, cylinder: Int, machine: Int?) -
   (at, before_g) = ("{@time_of(day)}", pick(edit rng, [19_000, 20_000, 24_000]))
   var after_g = before_g
   if machine is some(id) {
-    after_g += pick(edit rng, [-2_000, -1_000, -500, -500, -1, 0, 500, 2_000])
+    after_g += pick(edit rng, [-2_000, -1_000, -500, -500, -1, 0, 500, @largest_recovery_g])
     kind = if after_g < before_g { "add" } else { "recover" }
-    _ = created(job(supervisor(), kind, cylinder, id, before_g, after_g, at))
+    reply = job(supervisor(), kind, cylinder, id, before_g, after_g, at)
+    is_too_much =
+      after_g > before_g and @out_g(id, day) + after_g - before_g > @units[id - 1].charge_g
+    expect reply.status() == 201 and reply.contains("over_full_charge") == is_too_much
     if kind == "recover" {
       @open_plans.retain(plan => plan.cylinder != cylinder or plan.machine != id or plan.day >= day)
     }
@@ -259,6 +273,12 @@ fn Model.check_cases(self) {
   }
 }
 
+fn Model.is_listed(self, machine: Int) -> Bool {
+  @lost_g(machine, @today) > 0
+    or @has_case(machine)
+    or @out_g(machine, @today) > @units[machine - 1].charge_g
+}
+
 fn Model.check_losses(self) {
   (report, all) = (supervisor().get("/reports/losses"), [1, 2, 3])
   expect report.int_at("lost_g") == all.sum(machine => @lost_g(machine, @today))
@@ -267,6 +287,15 @@ fn Model.check_losses(self) {
     inside = all.filter(machine => @units[machine - 1].building == building)
     expect report.int_at("buildings.{at}.lost_g") == inside.sum(machine => @lost_g(machine, @today))
     expect report.int_at("buildings.{at}.open_cases") == inside.count(machine => @has_case(machine))
+
+    path = "buildings.{at}.machines"
+    listed = List.filled_by(
+      report.int_at("{path}.size"),
+      n => (report.int_at("{path}.{n}.id"), report.int_at("{path}.{n}.out_g")),
+    )
+    expect listed.sorted() == inside
+      .filter(machine => @is_listed(machine))
+      .map(machine => (machine, @out_g(machine, @today)))
   }
 }
 
@@ -285,7 +314,9 @@ fn Model.check_cylinders(self) {
 }
 
 test "the server agrees with a plain model after each of 80 steps" {
-  var rng = random.new(each(0..8))
+  // Large recoveries excuse most top-ups, which leaves few cases. So only some runs have them.
+  seed = each(0..12)
+  var rng = random.new(seed)
   set_time_limit(5m)
   with_server(() => {
     (library, gym) = (new_building("Library"), new_building("Gym"))
@@ -295,6 +326,7 @@ test "the server agrees with a plain model after each of 80 steps" {
         Unit { building: gym, starts_empty: false },
         Unit { building: gym, starts_empty: true },
       ],
+      largest_recovery_g: if seed < 8 { 2_000 } else { 10_000 },
     }
 
     for at, unit in model.units {
