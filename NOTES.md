@@ -6,9 +6,6 @@
    each one, which may be many if it was dated long ago. Its plan stays done, so until the job is
    entered again, another plan can take the room that its gas fills. The alternative is to clear the
    marks and reopen the plan.
-5. **Is there a limit to the credit for recovered gas?** Now there's none, and no warning. A mistyped
-   recovery of 80 kg from a 10 kg machine excuses its next 80 kg of top-ups, until it's voided. The
-   alternative is to warn of, or not to credit, more than the machine can hold.
 6. **May technicians see losses and vanished weight?** The brief says that supervisors see them. Now
    only the two reports are kept from technicians, who can read each machine's loss and each
    cylinder's gaps, with the ids of who weighed it. The alternative is to hide those too.
@@ -21,8 +18,9 @@
 
 ## Rules that must always hold
 
-1. Gas that's recovered from a machine and put back never counts as a leak, and neither does its
-   first fill. Nothing that's added in the first 24 hours of a first fill counts as a leak.
+1. Gas that's recovered from a machine and put back never counts as a leak, however much it is, and
+   neither does its first fill. Nothing that's added in the first 24 hours of a first fill counts
+   as a leak.
 2. No leak is hidden: all other gas that's added to a machine counts as its loss. From 30 days
    after a first fill began, every gram that's added is either returned gas or loss.
 3. A machine whose loss over a year passes the limit gets a repair case, and never has two open.

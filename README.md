@@ -42,7 +42,7 @@ alone. Times are RFC 3339, and one that's left out is now. A `?` marks an option
 | `POST /plans` | `machine_id`, `cylinder_id`, `expected_g` |
 | `POST /plans/:id/cancel` | For its maker or a supervisor |
 | `GET /plans`, `/plans/:id` | `status?` (`open`, `done` or `canceled`), `cylinder_id?` |
-| `GET /machines`, `/machines/:id` | `building_id?`. Each has its last year's `lost_g`, and its `limit_g` |
+| `GET /machines`, `/machines/:id` | `building_id?`. Each has its last year's `lost_g`, its `limit_g`, and `out_g`, the recovered gas that hasn't gone back |
 | `GET /machines/:id/history` | Each job, split into returned gas, first fill and loss |
 | `GET /cylinders`, `/cylinders/:id` | Each has its `weight_g`, `contents_g`, `reserved_g` and `room_g` |
 | `GET /cylinders/:id/history` | Its balance, and each entry with the gap before it |
@@ -51,7 +51,7 @@ alone. Times are RFC 3339, and one that's left out is now. A `?` marks an option
 
 | Supervisors | Body or query |
 |-|-|
-| `GET /reports/losses` | The last year's losses, by building and machine |
+| `GET /reports/losses` | The last year's losses, by building. It lists each machine that has a loss, an open case or an `out_g` over its full charge |
 | `GET /reports/vanished` | `since?`, which is a year ago by default. Each gap, and who weighed on each side of it |
 | `POST /cases/:id/close` | `resolution`, `false_alarm?`, which is false by default |
 | `PUT /limit` | `percent` of a machine's full charge |
@@ -78,6 +78,9 @@ alone. Times are RFC 3339, and one that's left out is now. A `?` marks an option
 - A job that was done before the mark on its source, cylinder or machine, was last cleared is judged
   as if that mark were still there. Sending `is_mixed: false` for something unmarked clears nothing,
   and clearings from before the service kept their times don't count.
+- A recovery that moves gas, and leaves more than the full charge out at its place in the history,
+  warns `over_full_charge`, after any other warnings. It's still credited, since a machine can really
+  be overcharged, so void it if it was mistyped. Plans are unaffected.
 - Every case shows `false_alarm`. Any other closing is a repair, and opens nothing. Closing a false
   alarm opens a new case, with today's figures and a `passed_at` of now, if the machine is over its
   limit, unless it has been repaired and has no loss that's dated after its last repair was closed.

@@ -9,10 +9,11 @@ import ./cylinders { Cylinder }
 import ./entries { NewEntry }
 import ./fields { Grams }
 import ./ledger { Entry, Kind }
+import ./loss
 import ./machines { Machine }
 import ./mixtures
 import ./plans
-import ./recovery { Hazard }
+import ./recovery
 
 pub fn add_routes(edit router: http.Router<Text>) { router.change("POST /jobs", record_job) }
 
@@ -30,7 +31,10 @@ data NewJob is Json {
   done_at: Moment? = none,
 }
 
-data RecordedJob is Json { job: Flat<Entry>, warnings: List<Hazard>, open_case_id: Int? }
+type Warning = mixed_gases | over_fill_limit | over_full_charge
+Warning is Json
+
+data RecordedJob is Json { job: Flat<Entry>, warnings: List<Warning>, open_case_id: Int? }
 
 fn record_job(caller: SignedIn<Text>, edit tx: Tx, new: NewJob) -> Created<RecordedJob> {
   // The machine's case is reviewed, by its standing before the job and after it.
@@ -73,7 +77,8 @@ fn record_job(caller: SignedIn<Text>, edit tx: Tx, new: NewJob) -> Created<Recor
   after = machines.standing(edit tx, machine)
   cases.review(edit tx, new.machine_id, before, after, since: job.done_at)
   plans.finish(edit tx, job)
-  warnings = note_hazards(edit tx, job, cylinder, machine)
+  var warnings = note_hazards(edit tx, job, cylinder, machine)
+  if takes_out_too_much(job, machine, after.jobs) { warnings.push(:over_full_charge) }
   Created(RecordedJob {
     job: Flat(job),
     warnings,
@@ -83,8 +88,8 @@ fn record_job(caller: SignedIn<Text>, edit tx: Tx, new: NewJob) -> Created<Recor
 
 // A job has already happened, so one that no plan would have allowed is still recorded. If it mixed
 // gases, whichever side took them in is marked, and no recovery can be planned with it.
-fn note_hazards(edit tx: Tx, job: Entry, cylinder: Cylinder, machine: Machine) -> List<Hazard> {
-  var hazards = List<Hazard>()
+fn note_hazards(edit tx: Tx, job: Entry, cylinder: Cylinder, machine: Machine) -> List<Warning> {
+  var hazards = List<Warning>()
   is_from_mixture = draws_on_mixture(job, cylinder, machine)
   if job.moved_g() > 0
       and (is_from_mixture or recovery.would_mix(machine.contents(), cylinder.contents())) {
@@ -107,4 +112,11 @@ fn draws_on_mixture(job: Entry, cylinder: Cylinder, machine: Machine) -> Bool {
   }
 
   is_mixed or (cleared_at is some(at) and job.done_at < at)
+}
+
+// Such a recovery is probably mistyped. It's still credited, since a machine can be overcharged.
+fn takes_out_too_much(job: Entry, machine: Machine, history: [Entry]) -> Bool {
+  if job.kind != :recover or job.moved_g() == 0 { return false }
+  place = history.find_last_where(each => each.id == job.id) else panic("the job has been recorded")
+  loss.gas_out(history[..place + 1]) > machine.full_charge_g
 }

@@ -1,5 +1,6 @@
 // When a machine's loss calls for a repair case.
 import ./fields { Grams }
+import ./ledger { Entry }
 import ./loss { Leak, RunningLoss, lost_in_year }
 
 pub type Percent = Int where 0 <= it <= 100
@@ -16,8 +17,14 @@ pub fn limit_in_grams(full_charge_g: Grams, percent: Percent) -> Grams {
 // A limit that has since been replaced.
 pub data PastLimit { until: Moment, limit_g: Grams }
 
-// What a machine has lost, and what it may lose. The oldest of `past_limits` is first.
-pub data Standing { leaks: List<Leak>, limit_g: Grams, past_limits: List<PastLimit> }
+// A machine's jobs, what they show that it has lost, and what it may lose. The oldest of
+// `past_limits` is first.
+pub data Standing {
+  jobs: List<Entry>,
+  leaks: List<Leak>,
+  limit_g: Grams,
+  past_limits: List<PastLimit>,
+}
 
 // A year in which a machine lost too much.
 pub data Breach { passed_at: Moment, lost_g: Int, limit_g: Grams }

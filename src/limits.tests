@@ -5,6 +5,7 @@ fn on_day(number: Int) -> Moment { Moment.epoch() + 24h * number }
 // Each leak is a day and its grams, and each past limit is the day that it ended and its grams.
 fn standing(leaks: [(Int, Grams)], limit_g: Grams = 100, past: [(Int, Grams)] = []) -> Standing {
   Standing {
+    jobs: [],
     leaks: leaks.map(((day, grams)) => Leak { at: on_day(day), grams }),
     limit_g,
     past_limits: past.map(((day, grams)) => PastLimit { until: on_day(day), limit_g: grams }),

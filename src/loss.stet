@@ -151,6 +151,26 @@ fn first_fill_part(new_g: Grams, filled_g: Int, age: Duration, first_charge_g: G
   min(new_g, max(first_charge_g - filled_g, 0))
 }
 
+// The recovered gas that hasn't gone back, once these jobs are done.
+pub fn gas_out(jobs: [Entry]) -> Size {
+  // It's all the credit that's left, so no top-up can be excused by gas that isn't shown.
+  claim every first_charge_g: Grams {
+    result == total_recovered(jobs) - total_returned(split_jobs(first_charge_g, jobs))
+  }
+
+  var out_g = 0
+  for at, job in jobs {
+    invariant every first_charge_g: Grams {
+      out_g == total_recovered(jobs[..at]) - total_returned(split_jobs(first_charge_g, jobs)[..at])
+    }
+
+    if job.kind == :recover { out_g += job.moved_g() }
+    if job.kind == :add { out_g -= min(job.moved_g(), out_g) }
+  }
+
+  out_g
+}
+
 pub const year = 24h * 365
 
 // Gas that a machine is known to have lost, dated by the job that replaced it.

@@ -68,6 +68,7 @@ pub fn standing(edit tx: Tx, machine: Machine) -> Standing {
   claim if succeeds {
     any entries.of_machine(_, whose) returned jobs {
       whose == machine
+        and result.jobs == jobs
         and result.leaks
           == loss.find_leaks(if machine.starts_empty { machine.full_charge_g } else { 0 }, jobs)
     }
@@ -88,8 +89,11 @@ pub fn standing(edit tx: Tx, machine: Machine) -> Standing {
     }
   }
 
+  jobs = entries.of_machine(edit tx, machine)
+  leaks = loss.find_leaks(machine.first_charge_g(), jobs)
   Standing {
-    leaks: loss.find_leaks(machine.first_charge_g(), entries.of_machine(edit tx, machine)),
+    jobs,
+    leaks,
     limit_g: limits.limit_in_grams(machine.full_charge_g, policy.limit_percent(edit tx)),
     past_limits: policy.past_percents(edit tx).map(past => PastLimit {
       until: past.until,
@@ -98,9 +102,10 @@ pub fn standing(edit tx: Tx, machine: Machine) -> Standing {
   }
 }
 
-// `lost_g` is its loss over the last year.
+// `out_g` is the recovered gas that hasn't gone back, and `lost_g` is its loss over the last year.
 pub data MachineView is Json {
   machine: Flat<Machine>,
+  out_g: Size,
   lost_g: Size,
   limit_g: Grams,
   open_case_id: Int?,
@@ -109,13 +114,15 @@ pub data MachineView is Json {
 pub fn view(edit tx: Tx, machine: Machine, now: Moment) -> MachineView {
   claim if succeeds {
     last standing(machine: machine) returned found
+      and result.out_g == loss.gas_out(found.jobs)
       and result.lost_g == loss.lost_in_year(found.leaks, now)
       and result.limit_g == found.limit_g
   }
 
-  Standing { leaks, limit_g, .. } = standing(edit tx, machine)
+  Standing { jobs, leaks, limit_g, .. } = standing(edit tx, machine)
   MachineView {
     machine: Flat(machine),
+    out_g: loss.gas_out(jobs),
     lost_g: loss.yearly_loss(leaks, now),
     limit_g,
     open_case_id: cases.open_case_id(edit tx, machine.id.value),

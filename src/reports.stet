@@ -32,8 +32,8 @@ data BuildingLoss is Json {
 
 data LossReport is Json { since: Moment, until: Moment, lost_g: Int, buildings: List<BuildingLoss> }
 
-// Lists every building, and in it each machine that has a loss or an open case. The worst are
-// first.
+// Lists every building, and in it each machine that has a loss, an open case or more than its full
+// charge out. The worst are first.
 fn report_losses(_: Staff<Text>, edit tx: Tx) -> LossReport {
   // Every machine's loss is for the year up to now, which is the year that the report names.
   claim fields.now.calls.size <= 1
@@ -74,13 +74,21 @@ fn building_loss(building: Building, take views: List<MachineView>) -> BuildingL
   claim result.open_cases == (old views).count(view => view.open_case_id is not none)
   claim is_permutation(
     result.machines,
-    (old views).filter(view => view.lost_g > 0 or view.open_case_id is not none),
+    (old views).filter(
+      view => view.lost_g > 0
+        or view.open_case_id is not none
+        or view.out_g > view.machine.value.full_charge_g
+    ),
   )
   claim every at in 1..result.machines.size {
     result.machines[at - 1].lost_g >= result.machines[at].lost_g
   }
 
-  views.retain(view => view.lost_g > 0 or view.open_case_id is not none)
+  views.retain(
+    view => view.lost_g > 0
+      or view.open_case_id is not none
+      or view.out_g > view.machine.value.full_charge_g
+  )
   views.sort_by(view => -view.lost_g)
   BuildingLoss {
     building: Flat(building),
