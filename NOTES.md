@@ -2,19 +2,13 @@
 
 ## Open questions about the spec
 
-3. **Should a void undo what its job set off?** Now the job's marks stay, and a supervisor clears
-   each one, which may be many if it was dated long ago. Its plan stays done, so until the job is
-   entered again, another plan can take the room that its gas fills. The alternative is to clear the
-   marks and reopen the plan.
-6. **May technicians see losses and vanished weight?** The brief says that supervisors see them. Now
-   only the two reports are kept from technicians, who can read each machine's loss and each
-   cylinder's gaps, with the ids of who weighed it. The alternative is to hide those too.
-7. **May a supervisor issue another person's token?** Now any can, for any account but the admin's,
-   and then record work in that name. So when a supervisor leaves, replace the tokens that they
-   issued too. The alternative is for people to set their own credentials.
-8. **Should a technician have a quota?** Now there's none. One can hold a cylinder's room with a plan
-   until a supervisor cancels it, or send so many jobs that the reports slow down. The alternative
-   is an expiry for plans, and a daily number of entries.
+1. **Which tare says whether a cylinder is empty, if one request changes both its gas and its tare?**
+   Now it's marked unless it's empty by both, which is the safe side. The alternative is to go by the
+   new tare alone.
+2. **Should a void or a late entry mark a cylinder that was relabeled as empty?** Now a relabeling is
+   judged once, by the weight that's on record then. If the reclaim that emptied it is voided later,
+   the old gas is back under the new label, unmarked, and a supervisor has to mark it by hand. The
+   alternative is to keep each label's date, and judge it again.
 
 ## Rules that must always hold
 
@@ -40,9 +34,8 @@
 
 - The department's limit is one whole percentage of a machine's full charge, the same for every
   machine. It starts at 10%, and a supervisor can change it.
-- An empty cylinder keeps its gas until a supervisor relabels it. It's empty if its latest weight is
-  its tare, by the entries that count when it's relabeled. If that request changes the tare too, it
-  has to be empty by both.
+- An empty cylinder keeps its gas until a supervisor relabels it. It's empty if its latest weight
+  is its tare.
 - Gas that's never replaced isn't counted as loss, so a machine that's scrapped half empty shows none.
 - A year is 365 days. A loss is dated by the job that replaced it, and drops out exactly a year later.
 - Recovered gas is credited to its machine by weight. It may come back from any cylinder, at any
@@ -67,15 +60,21 @@
   false alarm.
 - A loss that's dated at the very millisecond when a repair was closed isn't after that repair.
 - A plan has no expiry. A machine and a cylinder have at most one open plan, which ends with the
-  next recovery between them that was done after it was made. Voiding that job doesn't reopen it.
+  next recovery between them that was done after it was made. Voiding that job doesn't reopen it, so
+  until the job is entered again, another plan can take the room that its gas fills.
 - A job is judged by the gases and the marks that its machine and cylinder have when it's recorded,
   and by its source's last clearing. If it's late and brings in another gas, it also marks whatever
   that has reached since, even if a supervisor has cleared it in the meantime. Voiding a job doesn't
-  clear its marks.
+  clear its marks, so a supervisor clears each one.
 - A job that's done at the very millisecond of a clearing isn't before it. A mark that was cleared
   from the side that took the gas in doesn't count. No reply shows when a mark was cleared.
 - A gas's name is compared without its case, hyphens and spaces, and shown as `R410A`.
 - A correction to a machine applies to its whole history. A cylinder's opening weight can't be
   corrected, so a wrong one shows once as a gap.
+- Only the two reports are kept from technicians. They can read each machine's loss and each
+  cylinder's gaps, with the ids of who weighed it.
+- Any supervisor can issue a token for any account but the admin's. So when a supervisor leaves,
+  replace the tokens that they issued too.
+- A technician has no quota of plans or entries.
 - `GET /healthz` only says that the server is up, and doesn't ask the database.
 - No weight may be over 1,000 tonnes, no name over 200 characters, and no request over 64 KiB.

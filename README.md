@@ -70,14 +70,6 @@ alone. Times are RFC 3339, and one that's left out is now. A `?` marks an option
   accepted holds its room in the cylinder, and shows a `hazard` if a later job spoils it.
 - A finished job is recorded even if it did either of those, and its reply has them in `warnings`.
   Whatever took in another gas is marked `is_mixed`, until a supervisor clears that.
-- Changing the gas of a cylinder that has gas in it marks it, even if that request sends
-  `is_mixed: false`. A later request can clear the mark. Another spelling is no change.
-- When a machine's gas changes, each of its unvoided jobs that moved gas, with a cylinder that's now
-  labeled otherwise, marks whatever took the gas in and all that this has reached since. That's so
-  even if the request sends `is_mixed: false`.
-- A job that was done before the mark on its source, cylinder or machine, was last cleared is judged
-  as if that mark were still there. Sending `is_mixed: false` for something unmarked clears nothing,
-  and clearings from before the service kept their times don't count.
 - A recovery that moves gas, and leaves more than the full charge out at its place in the history,
   warns `over_full_charge`, after any other warnings. It's still credited, since a machine can really
   be overcharged, so void it if it was mistyped. Plans are unaffected.
@@ -88,6 +80,28 @@ alone. Times are RFC 3339, and one that's left out is now. A `?` marks an option
 - Lists have up to 100 `items`. Pass a reply's `next` as `after` for the following page.
 - Send an `Idempotency-Key` header with a write, so that a retry doesn't record it twice.
 - `GET /healthz` needs no token.
+
+## Marks
+
+Besides a job that mixes gases, three things can mark a machine or a cylinder as `is_mixed`.
+
+- Changing the gas of a cylinder that has gas in it marks it, even if that request sends
+  `is_mixed: false`. A later request can clear the mark. Another spelling is no change.
+- When a machine's gas changes, each of its unvoided jobs that moved gas, with a cylinder that's now
+  labeled otherwise, marks whatever took the gas in and all that this has reached since. That's so
+  even if the request sends `is_mixed: false`.
+- A job that was done before the mark on its source, cylinder or machine, was last cleared is judged
+  as if that mark were still there. Sending `is_mixed: false` for something unmarked clears nothing,
+  and clearings from before the service kept their times don't count.
+
+The marks have limits:
+
+- They err on the safe side, so what's marked may really be pure.
+- Relabeling a cylinder marks nothing else. A supervisor marks by hand the machines that a mislabeled
+  cylinder filled.
+- A late job is judged by today's labels.
+- A correction applies to a machine's whole history. So a machine that's converted to another gas
+  should be registered anew.
 
 ## First fills
 
@@ -116,13 +130,18 @@ Proved, for any list of weighings:
   first fill, by the table above, and the rest as loss. Nothing in a first fill's first 24 hours is
   a leak, and from 30 days on every gram is returned gas or loss. A machine that never got more than
   its own gas back, and up to its full charge in those 30 days, has lost nothing. The yearly loss is
-  the sum of the last 365 days (src/loss.stet).
+  the sum of the last 365 days, and the gas that's out is all that was recovered, less what counted
+  as returned (src/loss.stet).
 - A change calls for a case if it takes the last year's loss over the limit, or adds to one that's
   over. So does one that does that to the year up to a loss or a new limit that's less than a year
   old and no earlier than the change took effect, and no other does. Each year is judged by the
   limit that applied at its end. The case's `passed_at` is that year's end, and never in the future.
   If no job is dated after a change, a machine that the change leaves under its limit can't pass it
   just as time goes by (src/limits.stet).
+- A false alarm calls for a new case if its machine is over today's limit, and has no repair or has a
+  loss dated after it. That case has the last year's loss and today's limit, and its `passed_at` is
+  now. Otherwise it calls for none, unless such a machine is over at a time that's ahead of this
+  server's clock, because another copy dated a job or a limit then (src/limits.stet).
 - A cylinder's opening weight, its entries and its gaps add up to its last weight, and each gap is
   exactly the difference between two weighings in a row (src/ledger.stet).
 - A recovery passes its check exactly when both sides have the same unmixed gas, and it fits beside
@@ -130,8 +149,8 @@ Proved, for any list of weighings:
 - A building's loss and open cases are the totals of the machines that it's given, and the campus's
   loss is the total of its buildings'. A cylinder's vanished and appeared grams are all those
   between its weighings in the period, with neither offsetting the other, and the report's are the
-  totals of its cylinders'. Nothing with a loss, an open case or a gap is dropped from a list, and
-  the worst come first (src/reports.stet).
+  totals of its cylinders'. Nothing with a loss, an open case, more than its full charge out or a
+  gap is dropped from a list, and the worst come first (src/reports.stet).
 
 Proved of the routes:
 
@@ -140,6 +159,13 @@ Proved of the routes:
   machine's loss and limit before the change with those after it, and sends the statement that opens
   a case exactly when they call for one. Other code can't write an entry, a void, a machine, the
   limit, a case or a plan without being listed in src/main.stet.
+- Closing a false alarm succeeds only after looking at its machine again, and sends the statement that
+  opens a case exactly when that calls for one. No other closing opens a case. Finding the last
+  repair is only tested.
+- A cylinder is only saved with another gas if it's marked, or if the latest weight that was read
+  shows it to be empty. That it isn't marked needlessly is only tested.
+- A correction to a machine has its jobs judged again exactly when its gas changes, and only after
+  it's saved. What that marks is only tested.
 - A job is recorded with the cylinder, the machine, the kind, the weights and the time that were sent.
   That's proved up to the function that checks and saves an entry. A void and a new limit only
   succeed after calling the function that saves them.
@@ -166,13 +192,15 @@ Only tested:
 
 - That the statements load the right rows in the right order, and save what they're given, and that
   the reports are given every machine and cylinder. src/model.tests compares the cases, the room in
-  cylinders and both reports' totals with a plain model, after each of 640 random steps.
+  cylinders, the machines in the losses report and both reports' totals with a plain model, after
+  each of 960 random steps.
 - Keeping each past limit, and which job a case's `passed_at` is when several would do.
-- The spelling of gases, marking mixtures, a job's warnings and a plan's `hazard`. So a plan is
-  refused if either side is marked as mixed, but setting that mark is only tested.
-  src/mixtures.tests does so with 48 drawn histories that are recorded out of order.
+- The spelling of gases, following mixtures, keeping when a mark was cleared, a job's warnings and a
+  plan's `hazard`. So a plan is refused if either side is marked as mixed, but setting that mark is
+  only tested, except on a relabeled cylinder. src/mixtures.tests does so with 92 drawn histories
+  that are recorded out of order, 32 of them with a corrected machine and 12 with clearings.
 - Signing in, who may cancel a plan or list accounts and voids, retries and crashes.
-- Requests that race. src/races.tests tries seven pairs at 91 offsets each, a round trip to the
+- Requests that race. src/races.tests tries eleven pairs at 91 offsets each, a round trip to the
   database apart, from one request wholly first to the other. Three simulations also sample some
   orders, one of them with three plans at once. That isn't every possible order.
 - Size. test/campus.py sends 600 machines' jobs to two copies at once, out of order.
@@ -180,4 +208,6 @@ Only tested:
   report or a new limit took 0.6 to 1.2 s in an optimized build. The losses report took 1.9 s in a
   development build beside the other script, and about 3 s in one earlier run. All three read the
   whole history, so they slow as it grows. The script prints the times, and doesn't check them. It
-  also sends a late job, a correction and a void for a machine with 30,000 top-ups in one year.
+  also sends a late job, a correction and a void for a machine with 30,000 top-ups in one year, and
+  corrects a gas whose mixture reaches every machine and cylinder, which took 4 s in a development
+  build.
