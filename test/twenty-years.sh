@@ -61,6 +61,14 @@ curl -s --fail-with-body "$URL/entries/300001/void" -H "Authorization: Bearer $A
   --json '{"reason":"Sent by mistake."}'
 ask '"lost_g":29999,"limit_g":100000}' GET /machines/2000
 
+# A smaller charge gives it a case, and closing that as a false alarm opens another.
+ask '"full_charge_g":10000,' PATCH /machines/2000 '{"full_charge_g":10000}'
+case_id=$(psql -At "$DATABASE_URL" -c "select id from repair_case where machine_id = 2000")
+ask '"false_alarm":true' POST "/cases/$case_id/close" '{"resolution":"A typo.","false_alarm":true}'
+ask '"lost_g":29999,' GET "/cases?status=open&machine_id=2000"
+ask '"warnings":["over_full_charge"]' POST /jobs \
+  '{"kind":"recover","cylinder_id":1,"machine_id":2000,"before_g":20000,"after_g":30001}'
+
 # Long ago, the busiest machine was recovered into every cylinder. So correcting its gas has to
 # follow a mixture through every job there is.
 psql -q -v ON_ERROR_STOP=1 "$DATABASE_URL" <<'SQL'
@@ -73,3 +81,4 @@ ask '"is_mixed":true' PATCH /machines/1 '{"gas":"R-22"}'
 unmarked=$(psql -At "$DATABASE_URL" -c "select count(*) from
   (select is_mixed from machine union all select is_mixed from cylinder) vessel where not is_mixed")
 [ "$unmarked" = 0 ]
+ask '"is_mixed":true' PATCH /cylinders/1 '{"gas":"R-22","is_mixed":false}'
