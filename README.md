@@ -73,10 +73,10 @@ alone. Times are RFC 3339, and one that's left out is now. A `?` marks an option
 - A recovery that moves gas, and leaves more than the full charge out at its place in the history,
   warns `over_full_charge`, after any other warnings. It's still credited, since a machine can really
   be overcharged, so void it if it was mistyped. Plans are unaffected.
-- Every case shows `false_alarm`. Any other closing is a repair, and opens nothing. Closing a false
-  alarm opens a new case, with today's figures and a `passed_at` of now, if the machine is over its
-  limit, unless it has been repaired and has no loss that's dated after its last repair was closed.
-  So void the mistake before you close its case.
+- Every case shows `false_alarm`. Closing a false alarm opens a new case, with today's figures and a
+  `passed_at` of now, if the machine is over its limit, unless it has been repaired and has no loss
+  that's dated after its last repair was closed. So void the mistake before you close its case. Any
+  other closing, past ones included, is a repair, and opens nothing.
 - Lists have up to 100 `items`. Pass a reply's `next` as `after` for the following page.
 - Send an `Idempotency-Key` header with a write, so that a retry doesn't record it twice.
 - `GET /healthz` needs no token.
