@@ -2,42 +2,47 @@
 
 ## Open questions about the spec
 
-1. **Which tare says whether a cylinder is empty, if one request changes both its gas and its tare?**
-   Now it's marked unless it's empty by both, which is the safe side. The alternative is to go by the
-   new tare alone.
-2. **Should a void or a late entry mark a cylinder that was relabeled as empty?** Now a relabeling is
-   judged once, by the weight that's on record then. If the reclaim that emptied it is voided later,
-   the old gas is back under the new label, unmarked, and a supervisor has to mark it by hand. The
-   alternative is to keep each label's date, and judge it again.
+1. **Which of a machine's retirements is the oldest, if one is undone and the next is dated before
+   it?** Now they're listed in the order in which they were recorded, so the one in force is last.
+   The alternative is to go by `retired_at`.
+2. **Should undoing a conversion do anything to the machine that it registered?** Now it doesn't, so a
+   supervisor first renames or retires that one, and closes any case that the final loss opened.
 
 ## Rules that must always hold
 
 1. Gas that's recovered from a machine and put back never counts as a leak, however much it is, and
    neither does its first fill. Nothing that's added in the first 24 hours of a first fill counts
-   as a leak.
+   as a leak. But any of that gas can be part of a final loss, once the machine is retired.
 2. No leak is hidden: all other gas that's added to a machine counts as its loss. From 30 days
    after a first fill began, every gram that's added is either returned gas or loss.
 3. A machine whose loss over a year passes the limit gets a repair case, and never has two open.
    If it's only over because an upgrade reads its saved jobs by a new rule, its next loss opens one.
    Closing a false alarm never leaves a machine that's over its limit, and has lost gas since its
-   last repair, without an open case.
+   last repair, without an open case, and nor does reinstating it. The exception is a machine that's
+   retired and wasn't converted, for which nothing opens a case.
 4. Every cylinder's history balances to the gram, and weight that vanished between jobs shows in it.
 5. A planned recovery is refused if it would mix gases or pass the cylinder's fill limit, even when
    several people plan at once. A cylinder that's relabeled with gas in it takes no plan until a
    supervisor clears its mark.
 6. A recorded weight or a void is never changed or erased. Nor is a case, except that an open one
-   can be closed.
-7. Only supervisors see the reports, void an entry, record a refill or a reclaim, close a case, or
-   change the limit, a machine or a cylinder.
+   can be closed, or what was sent for a retirement or its undoing.
+7. Only supervisors see the reports, void an entry, record a refill or a reclaim, close a case,
+   retire or reinstate a machine, or change the limit, a machine or a cylinder.
+8. Every gram of a retired machine's charge counts exactly once, as recovered, handed over or lost,
+   whatever is entered, voided or corrected later.
+9. A retired machine has no open plan, and no unvoided job that was done after its `retired_at`, even
+   when requests race.
+10. Retiring, converting or reinstating never changes a job's split or a cylinder's history.
 
 ## Other rules
 
 - The department's limit is one whole percentage of a machine's full charge, the same for every
   machine. It starts at 10%, and a supervisor can change it.
 - An empty cylinder keeps its gas until a supervisor relabels it. It's empty if its latest weight
-  is its tare.
-- Gas that's never replaced isn't counted as loss, so a machine that's scrapped half empty shows none.
-- A year is 365 days. A loss is dated by the job that replaced it, and drops out exactly a year later.
+  is its tare. If one request changes both its gas and its tare, it has to be empty by both.
+- Gas that's never replaced isn't counted as loss until its machine is retired.
+- A year is 365 days. A loss is dated by the job that replaced it, or a final loss by `retired_at`,
+  and drops out exactly a year later.
 - Recovered gas is credited to its machine by weight. It may come back from any cylinder, at any
   later time. It never cancels an earlier top-up.
 - Entries count in the order of `done_at`, and then in the order in which they were recorded. None
@@ -45,11 +50,18 @@
   kept to the millisecond.
 - A job warns of `over_fill_limit` if it leaves its cylinder over that, even if it took gas out. A
   refill gives no warning.
-- A job may move 0 g. That mixes nothing, and doesn't begin a first fill.
+- A job may move 0 g. That mixes nothing, and doesn't begin a first fill. It's still a job that can't
+  be done after a retirement.
+- `retired_at` is kept to the millisecond, and a job that's done at that very one isn't after it.
+- A request that's malformed or names something that doesn't exist gets its 400 or 404, even if the
+  machine is retired.
+- A retired machine can still be corrected, and may be given any name, even one that's in service.
+- A conversion's new machine takes jobs of any date, like any other.
 - Every gram between two weighings is a gap. There's no allowance for the scale.
 - A loss that's exactly at the limit opens no case, and a plan may exactly reach the fill limit.
-- A job, a void, a correction or a new limit opens a case if it takes a machine over the limit, or
-  adds to the loss of one that's over. So a repaired machine only gets another if it loses more.
+- A job, a void, a correction, a conversion or a new limit opens a case if it takes a machine over the
+  limit, or adds to the loss of one that's over. So a repaired machine only gets another if it loses
+  more.
 - A late job also opens a case if the machine passed the limit on any day since then, going back at
   most a year. A new limit only applies from when it's set, so each day is judged by the limit that
   it had. But a limit that's set before any job is recorded applies to all the past, and so does the
