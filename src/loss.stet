@@ -171,6 +171,43 @@ pub fn gas_out(jobs: [Entry]) -> Size {
   out_g
 }
 
+// What a retired machine's charge comes to, after the gas that's known to have left it. If more
+// left than it should have held, that's a surplus.
+pub data FinalLoss is Json { final_loss_g: Size, surplus_g: Size }
+
+spec fn charge(full_charge_g: Int, starts_empty: Bool, filled_g: Int) -> Int {
+  if filled_g > full_charge_g { return filled_g }
+  if starts_empty and filled_g == 0 { 0 } else { full_charge_g }
+}
+
+pub fn final_loss(
+  full_charge_g: Grams,
+  starts_empty: Bool,
+  jobs: [Entry],
+  handed_over_g: Grams,
+) -> FinalLoss {
+  spec splits = split_jobs(if starts_empty { full_charge_g } else { 0 }, jobs)
+  spec charge_g = charge(full_charge_g, starts_empty, total_first_fill(splits))
+
+  // Every gram of the charge counts once, as recovered, handed over or lost.
+  claim charge_g + result.surplus_g == gas_out(jobs) + handed_over_g + result.final_loss_g
+  claim result.final_loss_g == 0 or result.surplus_g == 0
+
+  // Over its whole life, no gas is hidden or lost twice: what it had and was given is what was
+  // taken from it and what it lost.
+  claim charge_g + total_added(jobs) - total_first_fill(splits) + result.surplus_g
+    == total_recovered(jobs) + handed_over_g + total_lost(splits) + result.final_loss_g
+
+  // A machine that never held any gas isn't blamed for losing it.
+  claim if starts_empty and total_added(jobs) == 0 { result.final_loss_g == 0 }
+
+  filled_g = split_jobs(if starts_empty { full_charge_g } else { 0 }, jobs)
+    .sum(split => Int(split.first_fill_g))
+  held_g = if starts_empty and filled_g == 0 { 0 } else { max(full_charge_g, filled_g) }
+  left_g = held_g - gas_out(jobs) - handed_over_g
+  FinalLoss { final_loss_g: max(left_g, 0), surplus_g: max(-left_g, 0) }
+}
+
 pub const year = 24h * 365
 
 // Gas that a machine is known to have lost, dated by the job that replaced it.

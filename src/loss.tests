@@ -40,10 +40,31 @@ test "a machine that's emptied doesn't get a second first fill" {
   expect losses(5_000, [5_000, -4_000, 5_000]) == [0, 0, 1_000]
 }
 
+// The final loss and the surplus of a machine whose full charge is 5 kg.
+fn at_the_end(flows: [Int], starts_empty: Bool = false, handed_over_g: Grams = 0) -> (Int, Int) {
+  found = final_loss(5_000, starts_empty, jobs_of(flows), handed_over_g)
+  (found.final_loss_g, found.surplus_g)
+}
+
+test "a final loss is the charge that's neither out nor handed over" {
+  expect at_the_end([]) == (5_000, 0)
+  expect at_the_end([400, -3_000], handed_over_g: 500) == (1_500, 0)
+  expect at_the_end([-3_000, 1_000]) == (3_000, 0)
+  expect at_the_end([-3_000], handed_over_g: 2_000) == (0, 0)
+  expect at_the_end([400, -3_000], handed_over_g: 2_001) == (0, 1)
+}
+
+test "a machine that starts empty has no charge until its first fill, which may add to it" {
+  expect at_the_end([], starts_empty: true) == (0, 0)
+  expect at_the_end([0, -700, 200], starts_empty: true) == (0, 500)
+  expect at_the_end([1], starts_empty: true) == (5_000, 0)
+  expect at_the_end([5_200, 100], starts_empty: true) == (5_200, 0)
+}
+
 type Step = leak(u8) | take_out(u8) | put_back(u8) | fill_up
 
 // This follows the real gas, which the service never sees.
-test "once a machine is full again, its loss is what really leaked" (
+test "once a machine is full again or retired, its loss is what really leaked" (
   starts_empty: Bool,
   steps: List<Step>,
 ) {
@@ -63,6 +84,10 @@ test "once a machine is full again, its loss is what really leaked" (
     reported_g = losses(if starts_empty { 600 } else { 0 }, flows).sum()
     expect reported_g <= leaked_g
     if inside_g == full_g { expect reported_g == leaked_g }
+
+    // If it were retired now, and its gas handed over, every leak would show.
+    end = final_loss(600, starts_empty, jobs_of(flows), inside_g)
+    expect reported_g + end.final_loss_g == leaked_g and end.surplus_g == 0
   }
 }
 
