@@ -91,6 +91,15 @@ pub fn machines_to_mark() -> sql.Writable<Machines, sql.Everyone> { Machines.row
 
 pub fn machines_for(_: Staff<Text>) -> sql.Writable<Machines, sql.Everyone> { Machines.rows() }
 
+pub type Retirements {}
+Retirements is tables.Shared { name = "retirement" }
+
+pub fn retirements() -> sql.Rows<Retirements> { Retirements.rows().read_only() }
+
+pub fn retirements_for(_: Staff<Text>) -> sql.Writable<Retirements, sql.Everyone> {
+  Retirements.rows()
+}
+
 pub type Cylinders {}
 
 Cylinders is tables.Shared {

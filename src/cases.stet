@@ -32,18 +32,21 @@ data Case is Json, Row {
   false_alarm: Bool,  // Any other closed case is a repair.
 }
 
-// Opens a case if a change calls for one, unless the machine has one open. Call this in the same
-// transaction as any change to a machine's loss or its limit. `since` is when that took effect.
+// Opens a case if a change calls for one, unless the machine has one open or is scrapped. Call this
+// in the same transaction as any change to a machine's loss or its limit. `since` is when that took
+// effect.
 pub fn review(edit tx: Tx, machine_id: Int, before: Standing, after: Standing, since: Moment) {
   // A case is opened exactly when there's a breach, for that machine and with that breach.
   claim before open(_, id, breach, now) {
     id == machine_id and limits.find_breach(before, after, since, now) returned some(breach)
   }
 
-  claim any fields.now() returned now {
+  claim if after.is_scrapped() { open never called }
+  claim after.is_scrapped() or any fields.now() returned now {
     limits.find_breach(before, after, since, now) returned none or open(now: now) returned _
   }
 
+  if after.is_scrapped() { return }
   now = fields.now()
   breach = limits.find_breach(before, after, since, now) else return
   open(edit tx, machine_id, breach, now)
@@ -139,12 +142,18 @@ fn review_false_alarm(edit tx: Tx, machine_id: Int, now: Moment) {
       and machines.standing(machine: machine) returned standing
       and last_repaired_at(machine_id: machine_id) returned repaired_at
       and at == now
+      and not standing.is_scrapped()
   }
 
-  claim if succeeds { limits.find_unrepaired returned none or open returned _ }
+  claim if succeeds {
+    last machines.find(id: machine_id) returned machine
+      and last machines.standing(machine: machine) returned standing
+      and (standing.is_scrapped() or limits.find_unrepaired returned none or open returned _)
+  }
 
   machine = machines.find(edit tx, machine_id)
   standing = machines.standing(edit tx, machine)
+  if standing.is_scrapped() { return }
   breach = limits.find_unrepaired(standing, last_repaired_at(edit tx, machine_id), now) else return
   open(edit tx, machine_id, breach, now)
 }

@@ -237,5 +237,24 @@ pub Migrations is db.Schema {
         alter table cylinder add cleared_at timestamptz
         """,
     ).ignorable(),
+
+    // A machine's `retired_at` is that of its retirement. An older build would hide its final loss,
+    // and open cases for it.
+    db.step(
+      "create_retirement",
+      """
+        alter table machine add retired_at timestamptz;
+        create table retirement (
+          id bigserial primary key,
+          machine_id bigint not null references machine,
+          reason text not null,
+          retired_at timestamptz not null,
+          handed_over_g bigint not null check (handed_over_g >= 0),
+          retired_by bigint not null references account);
+        create index retirement_by_machine on retirement (machine_id, id)
+        """,
+    ).block_rollback(),
+    db_rules.on_update("retirement_is_never_changed", "retirement", "false"),
+    db_rules.on_delete("retirement_is_never_erased", "retirement", "false"),
   ]
 }

@@ -5,7 +5,7 @@ import server/db { Db }
 import server/scenarios
 import server/test_db
 import ./scenes {
-  close, created, job, new_cylinder, new_machine, plan_recovery, supervisor, void, weigh,
+  close, created, job, new_cylinder, new_machine, plan_recovery, retire, supervisor, void, weigh,
   with_server, workshop,
 }
 
@@ -110,5 +110,14 @@ test "the database refuses to enlarge, move or reopen a plan" {
 
     expect ann.post("/plans/{id}/cancel", "").status() == 200
     expect breaks(rule, "update plan set status = 'open'")
+  })
+}
+
+test "the database refuses to change or erase a retirement" {
+  with_server(() => {
+    (_, _, machine) = workshop()
+    expect retire(machine).status() == 200
+    expect breaks("retirement_is_never_changed", "update retirement set handed_over_g = 1")
+    expect breaks("retirement_is_never_erased", "delete from retirement")
   })
 }

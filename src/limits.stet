@@ -2,6 +2,7 @@
 import ./fields { Grams }
 import ./ledger { Entry }
 import ./loss { Leak, RunningLoss, lost_in_year }
+import ./retirements { Retired }
 
 pub type Percent = Int where 0 <= it <= 100
 
@@ -18,13 +19,17 @@ pub fn limit_in_grams(full_charge_g: Grams, percent: Percent) -> Grams {
 pub data PastLimit { until: Moment, limit_g: Grams }
 
 // A machine's jobs, what they show that it has lost, and what it may lose. The oldest of
-// `past_limits` is first.
+// `past_limits` is first. If it's retired, its final loss is the last of `leaks`.
 pub data Standing {
   jobs: List<Entry>,
   leaks: List<Leak>,
   limit_g: Grams,
   past_limits: List<PastLimit>,
+  retirement: Retired? = none,
 }
+
+// There's nothing left of it to repair.
+pub fn Standing.is_scrapped(self) -> Bool { @retirement is not none }
 
 // A year in which a machine lost too much.
 pub data Breach { passed_at: Moment, lost_g: Int, limit_g: Grams }

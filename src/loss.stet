@@ -210,8 +210,9 @@ pub fn final_loss(
 
 pub const year = 24h * 365
 
-// Gas that a machine is known to have lost, dated by the job that replaced it.
-pub data Leak { at: Moment, grams: Grams }
+// Gas that a machine is known to have lost, dated by the job that replaced it or by its retirement.
+// A final loss can be more than any one job moves.
+pub data Leak { at: Moment, grams: Size }
 
 // Returns one for each job, even if it's of no grams.
 pub fn find_leaks(first_charge_g: Grams, jobs: [Entry]) -> List<Leak> {

@@ -15,10 +15,11 @@ import ./fields { Grams, Name, Paging, PositiveGrams }
 import ./gases { GasName }
 import ./ledger { Entry }
 import ./limits { PastLimit, Standing }
-import ./loss { Split }
+import ./loss { Leak, Split }
 import ./mixtures
 import ./policy
 import ./recovery { Contents }
+import ./retirements { Retired }
 
 pub fn add_routes(edit router: http.Router<Text>) {
   router.query("GET /machines", list_machines)
@@ -37,10 +38,11 @@ pub data Machine is Row {
   cleared_at: Moment? = none,  // When a supervisor last cleared that mark.
   full_charge_g: PositiveGrams,
   starts_empty: Bool,  // It still needed gas for its installation when its records began.
+  retired_at: Moment? = none,
 }
 
-pub Machine is Json { skip cleared_at }
-pub Machine is row_ids.Searchable { skip cleared_at }
+pub Machine is Json { skip cleared_at, retired_at }
+pub Machine is row_ids.Searchable { skip cleared_at, retired_at }
 
 pub fn find(edit tx: Tx, id: Int) -> Machine {
   tx.find<Machine>(access.machines(), id) else fail error.not_found("there's no such machine")
@@ -64,13 +66,20 @@ fn Machine.first_charge_g(self) -> Grams {
   if @starts_empty { @full_charge_g } else { 0 }
 }
 
+spec fn final_leaks(retirement: Retired?) -> [Leak] {
+  retired = retirement else return []
+  [Leak { at: retired.sent.value.retired_at, grams: retired.figures.value.final_loss_g }]
+}
+
 pub fn standing(edit tx: Tx, machine: Machine) -> Standing {
   claim if succeeds {
     any entries.of_machine(_, whose) returned jobs {
       whose == machine
         and result.jobs == jobs
+        and retirements.in_force(machine: machine, jobs: jobs) returned result.retirement
         and result.leaks
           == loss.find_leaks(if machine.starts_empty { machine.full_charge_g } else { 0 }, jobs)
+            + final_leaks(result.retirement)
     }
   }
 
@@ -90,10 +99,19 @@ pub fn standing(edit tx: Tx, machine: Machine) -> Standing {
   }
 
   jobs = entries.of_machine(edit tx, machine)
-  leaks = loss.find_leaks(machine.first_charge_g(), jobs)
+  var leaks = loss.find_leaks(machine.first_charge_g(), jobs)
+  retirement = retirements.in_force(edit tx, machine, jobs)
+  if retirement is some(retired) {
+    leaks.push(Leak {
+      at: retired.sent.value.retired_at,
+      grams: retired.figures.value.final_loss_g,
+    })
+  }
+
   Standing {
     jobs,
     leaks,
+    retirement,
     limit_g: limits.limit_in_grams(machine.full_charge_g, policy.limit_percent(edit tx)),
     past_limits: policy.past_percents(edit tx).map(past => PastLimit {
       until: past.until,
@@ -109,6 +127,7 @@ pub data MachineView is Json {
   lost_g: Size,
   limit_g: Grams,
   open_case_id: Int?,
+  retirement: Retired?,
 }
 
 pub fn view(edit tx: Tx, machine: Machine, now: Moment) -> MachineView {
@@ -117,15 +136,17 @@ pub fn view(edit tx: Tx, machine: Machine, now: Moment) -> MachineView {
       and result.out_g == loss.gas_out(found.jobs)
       and result.lost_g == loss.lost_in_year(found.leaks, now)
       and result.limit_g == found.limit_g
+      and result.retirement == found.retirement
   }
 
-  Standing { jobs, leaks, limit_g, .. } = standing(edit tx, machine)
+  Standing { jobs, leaks, limit_g, retirement, .. } = standing(edit tx, machine)
   MachineView {
     machine: Flat(machine),
     out_g: loss.gas_out(jobs),
     lost_g: loss.yearly_loss(leaks, now),
     limit_g,
     open_case_id: cases.open_case_id(edit tx, machine.id.value),
+    retirement,
   }
 }
 
@@ -241,6 +262,7 @@ fn correct_machine(
     } else {
       machine.cleared_at
     },
+    retired_at: machine.retired_at,
   }
 
   save(edit tx, supervisor, machine, corrected)
@@ -253,7 +275,7 @@ fn correct_machine(
   find(edit tx, id)
 }
 
-fn save(edit tx: Tx, supervisor: Staff<Text>, machine: Machine, corrected: Machine) {
+pub fn save(edit tx: Tx, supervisor: Staff<Text>, machine: Machine, corrected: Machine) {
   tx.save(access.machines_for(supervisor), machine, corrected)
 }
 

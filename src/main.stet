@@ -21,6 +21,7 @@ import ./machines
 import ./plans
 import ./policy
 import ./reports
+import ./retirements
 import ./stock
 import ./voids
 
@@ -33,7 +34,9 @@ claim never uses access.voids_for except [voids.save]
 claim never uses voids.save except [voids.void_entry]
 claim never uses access.machines_to_mark except [machines.mark_mixed]
 claim never uses access.machines_for except [machines.save, machines.add_machine]
-claim never uses machines.save except [machines.correct_machine]
+claim never uses machines.save except [machines.correct_machine, retirements.retire_machine]
+claim never uses access.retirements_for except [retirements.save]
+claim never uses retirements.save except [retirements.retire_machine]
 claim never uses access.policy_for except [policy.save]
 claim never uses access.past_limits_for except [policy.save]
 claim never uses policy.save except [policy.set_limit]
@@ -69,6 +72,7 @@ fn add_routes(edit router: http.Router<Text>) {
   accounts.add_routes(edit router)
   buildings.add_routes(edit router)
   machines.add_routes(edit router)
+  retirements.add_routes(edit router)
   cylinders.add_routes(edit router)
   stock.add_routes(edit router)
   jobs.add_routes(edit router)

@@ -3,7 +3,7 @@ import server/access_test { Customer }
 import server/request_search
 import server/scenarios
 import ./scenes {
-  close, created, job, new_building, new_cylinder, new_machine, plan_recovery, supervisor,
+  close, created, job, new_building, new_cylinder, new_machine, plan_recovery, retire, supervisor,
   technician, weigh, with_server,
 }
 
@@ -25,6 +25,7 @@ fn set_up(name: Str) -> Customer {
   _ = boss.post("/cylinders/{cylinder}/reclaims", `{"before_g":21000,"after_g":20000}`)
   _ = person.post("/plans/{created(plan_recovery(person, cylinder, machine, 500))}/cancel", "")
   _ = created(plan_recovery(person, cylinder, machine, 500))
+  _ = retire(new_machine(new_building("Old {name}"), name))
 
   Customer {
     people: [boss, person],

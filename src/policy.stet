@@ -45,6 +45,7 @@ fn set_limit(supervisor: Staff<Text>, edit tx: Tx, new: Limit) -> Limit {
       and machine_id == machine.id.value
       and after.leaks == before.leaks
       and after.past_limits == before.past_limits
+      and after.retirement == before.retirement
       and after.limit_g == machine.full_charge_g * new.percent / 100
       and fields.now returned since
   }

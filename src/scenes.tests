@@ -197,3 +197,23 @@ pub fn plan_recovery(
   body = json.object().put("cylinder_id", cylinder_id).put("machine_id", machine_id)
   client.post("/plans", body.put("expected_g", expected_g).finish())
 }
+
+pub fn retire(machine_id: Int, days_ago: Int = 0, handed_over_g: Int? = none) -> Reply {
+  var body = json.object().put("reason", "Scrapped.")
+  if days_ago != 0 {
+    body = body.put("retired_at", "{Clock.now() - 24h * days_ago}")
+  }
+
+  if handed_over_g is some(grams) { body = body.put("handed_over_g", grams) }
+  supervisor().post("/machines/{machine_id}/retire", body.finish())
+}
+
+pub fn lost_g(machine_id: Int) -> Int {
+  supervisor().get("/machines/{machine_id}").int_at("lost_g")
+}
+
+// A retired machine's final loss and its surplus.
+pub fn final_figures(machine_id: Int) -> (Int, Int) {
+  shown = supervisor().get("/machines/{machine_id}")
+  (shown.int_at("retirement.final_loss_g"), shown.int_at("retirement.surplus_g"))
+}

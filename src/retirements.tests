@@ -1,0 +1,139 @@
+// Scrapping a machine, and what it's then found to have lost.
+import json
+import server/scenarios { move_clock }
+import ./scenes {
+  add_gas, close_false_alarm, conflict, created, final_figures, job, large_cylinder, lost_g,
+  new_building, new_machine, open_cases, put_limit, recover_gas, retire, supervisor, technician,
+  void, with_server,
+}
+
+with scenarios
+
+// Returns a cylinder, and a machine that holds 10 kg and may lose 1,000 g.
+fn set_up() -> (Int, Int) {
+  (large_cylinder("C-1", 50_000), new_machine(new_building("Library"), "Roof"))
+}
+
+fn retire_at(machine: Int, at: Str) -> scenarios.Reply {
+  body = json.object().put("reason", "Scrapped.").put("retired_at", at)
+  supervisor().post("/machines/{machine}/retire", body.finish())
+}
+
+test "what wasn't recovered from a scrapped machine is lost, and later entries rework that" {
+  with_server(() => {
+    (cylinder, machine) = set_up()
+    path = "/machines/{machine}"
+    _ = created(add_gas(cylinder, machine, 400, days_ago: 30))
+    recovery = created(recover_gas(cylinder, machine, 3_000, days_ago: 10))
+    expect technician("ann").post("{path}/retire", `{"reason":"Scrapped."}`).status() == 403
+    expect not supervisor().get(path).contains("retire")
+
+    at = "2027-02-20T09:00:00.000Z"
+    retired = retire_at(machine, at)
+    expect retired.status() == 200 and retired.body == supervisor().get(path).body
+    expect retired.json_at("retirement")
+      == `{"reason":"Scrapped.","retired_at":"`
+        + at
+        + `","handed_over_g":0,"retired_by":1,`
+        + `"final_loss_g":7000,"surplus_g":0}`
+    expect retired.int_at("lost_g") == 7_400 and retired.int_at("out_g") == 3_000
+    expect supervisor().get("/machines").json_at("items.0") == retired.body
+    report = supervisor().get("/reports/losses")
+    expect report.int_at("buildings.0.lost_g") == 7_400
+    expect report.json_at("buildings.0.machines.0") == retired.body
+    expect conflict(retire(machine, days_ago: 20)) == "retired"
+
+    _ = created(recover_gas(cylinder, machine, 6_500, days_ago: 10))
+    expect final_figures(machine) == (500, 0) and lost_g(machine) == 900
+    expect void(recovery).status() == 204
+    expect final_figures(machine) == (3_500, 0) and lost_g(machine) == 3_900
+    expect supervisor().patch(path, `{"full_charge_g":6000}`).status() == 200
+    expect final_figures(machine) == (0, 500) and lost_g(machine) == 400
+    expect open_cases() == 0
+  })
+}
+
+test "a machine can't be retired as of a time before one of its jobs, unless that's void" {
+  with_server(() => {
+    (cylinder, machine) = set_up()
+    recovery = recover_gas(cylinder, machine, 12_000, days_ago: 3)
+    expect conflict(retire(machine, days_ago: 4)) == "later_jobs"
+    done_at = json.decode<Moment>(recovery.json_at("done_at"))
+    expect conflict(retire_at(machine, "{done_at - 1ms}")) == "later_jobs"
+
+    nothing = created(add_gas(cylinder, machine, 0))
+    expect conflict(retire_at(machine, "{done_at}")) == "later_jobs"
+    expect void(nothing).status() == 204 and retire_at(machine, "{done_at}").status() == 200
+    expect final_figures(machine) == (0, 2_000)
+  })
+}
+
+test "a retirement needs a machine, a reason, a time that has come and a possible weight" {
+  with_server(() => {
+    (_, machine) = set_up()
+    expect retire(99).status() == 404
+    expect supervisor().post("/machines/{machine}/retire", `{"reason":" "}`).status() == 400
+    expect retire(machine, days_ago: -1).status() == 400
+    expect retire(machine, handed_over_g: -1).status() == 400
+    expect retire(machine, handed_over_g: 2_500).status() == 200
+    expect final_figures(machine) == (7_500, 0)
+  })
+}
+
+test "a machine that starts empty has no charge, its first fill, or its full charge" {
+  with_server(() => {
+    (cylinder, _) = set_up()
+    [unused, long_pipes, precharged] =
+      ["A", "B", "C"].map(name => new_machine(1, name, starts_empty: true)) else panic("three")
+    _ = created(add_gas(cylinder, long_pipes, 11_500, days_ago: 100))
+    _ = created(add_gas(cylinder, precharged, 1_200, days_ago: 100))
+    _ = created(recover_gas(cylinder, long_pipes, 11_000, days_ago: 1))
+    _ = created(recover_gas(cylinder, precharged, 9_000, days_ago: 1))
+
+    for machine in [unused, long_pipes, precharged] { expect retire(machine).status() == 200 }
+    expect final_figures(unused) == (0, 0)
+    expect final_figures(long_pipes) == (500, 0)
+    expect final_figures(precharged) == (1_000, 0)
+  })
+}
+
+test "a final loss can be more than any one weight may be" {
+  with_server(() => {
+    (cylinder, _) = set_up()
+    machine = new_machine(1, "Huge", starts_empty: true)
+    for _ in 0..2 {
+      _ = created(job(supervisor(), "add", cylinder, machine, 1_000_000_000, 8_000))
+    }
+
+    expect retire(machine).int_at("lost_g") == 1_999_984_000
+  })
+}
+
+test "a final loss drops out a year after its retirement's date" {
+  with_server(() => {
+    (_, machine) = set_up()
+    expect retire(machine, days_ago: 364).int_at("lost_g") == 10_000
+    move_clock(24h)
+    expect lost_g(machine) == 0 and final_figures(machine) == (10_000, 0)
+  })
+}
+
+test "a scrapped machine's case stays until it's closed, and a false alarm opens no other" {
+  with_server(() => {
+    (cylinder, machine) = set_up()
+    id = add_gas(cylinder, machine, 1_500, days_ago: 5).int_at("open_case_id")
+    _ = created(recover_gas(cylinder, machine, 10_000))
+    expect retire(machine).int_at("open_case_id") == id
+    expect final_figures(machine) == (0, 0) and lost_g(machine) == 1_500
+    expect close_false_alarm(id).status() == 200 and open_cases() == 0
+  })
+}
+
+test "a lower limit opens no case for a scrapped machine" {
+  with_server(() => {
+    (cylinder, machine) = set_up()
+    _ = created(add_gas(cylinder, machine, 800, days_ago: 5))
+    expect retire(machine, handed_over_g: 10_000).status() == 200
+    expect put_limit(5).status() == 200 and open_cases() == 0
+  })
+}
