@@ -187,5 +187,7 @@ pub fn plans_to_cancel(user: MaybeStaff<Text>) -> sql.Writable<Plans, sql.Everyo
   if user.staff is none { own_plans(user.caller) } else { Plans.rows() }
 }
 
+pub fn plans_for(_: Staff<Text>) -> sql.Writable<Plans, sql.Everyone> { Plans.rows() }
+
 // Anyone may do a recovery that someone else planned.
 pub fn plans_to_finish() -> sql.Writable<Plans, sql.Everyone> { Plans.rows() }

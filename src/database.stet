@@ -256,5 +256,37 @@ pub Migrations is db.Schema {
     ).block_rollback(),
     db_rules.on_update("retirement_is_never_changed", "retirement", "false"),
     db_rules.on_delete("retirement_is_never_erased", "retirement", "false"),
+
+    // These are plain triggers for the same reason as `new_plan_is_safe`.
+    db.step(
+      "retired_machine_is_idle",
+      """
+        create function check_retired_machine() returns trigger language plpgsql as $$
+        declare
+          checked_id bigint;
+          ended_at timestamptz;
+        begin
+          if tg_table_name = 'machine' then checked_id = new.id;
+          else checked_id = new.machine_id;
+          end if;
+          select retired_at into ended_at from machine where id = checked_id;
+          if ended_at is null then return null; end if;
+          if exists (select 1 from plan where machine_id = checked_id and status = 'open')
+            or exists (
+              select 1 from entry where machine_id = checked_id and done_at > ended_at
+                and not exists (select 1 from entry_void where entry_id = entry.id))
+          then
+            raise 'a retired machine would have an open plan or a later job';
+          end if;
+          return null;
+        end $$;
+        create trigger retired_machine_is_idle after update of retired_at on machine
+          for each row execute function check_retired_machine();
+        create trigger retired_machine_is_idle after insert on entry
+          for each row when (new.machine_id is not null) execute function check_retired_machine();
+        create trigger retired_machine_is_idle after insert on plan
+          for each row execute function check_retired_machine()
+        """,
+    ),
   ]
 }

@@ -1,5 +1,6 @@
 // The rules that no route can break, tried with statements of the test's own.
 import error
+import json
 import sql { Statement }
 import server/db { Db }
 import server/scenarios
@@ -119,5 +120,36 @@ test "the database refuses to change or erase a retirement" {
     expect retire(machine).status() == 200
     expect breaks("retirement_is_never_changed", "update retirement set handed_over_g = 1")
     expect breaks("retirement_is_never_erased", "delete from retirement")
+  })
+}
+
+fn refuses_job(cylinder_id: Int, machine_id: Int, done_at: Moment) -> Bool {
+  refused = refusal("""
+    insert into entry (kind, cylinder_id, machine_id, before_g, after_g, done_at, recorded_by)
+    values ('add', {cylinder_id}, {machine_id}, 20000, 20000, {done_at}, 1)
+    """)
+  refused is some(e) and e.code == "P0001"
+}
+
+test "the database refuses a plan or a later job for a retired machine" {
+  with_server(() => {
+    (_, cylinder, machine) = workshop()
+    retired_at = json.decode<Moment>(retire(machine, days_ago: 1).json_at("retirement.retired_at"))
+    expect refuses_plan(cylinder, machine, 1)
+    expect refuses_job(cylinder, machine, retired_at + 1ms)
+    expect not refuses_job(cylinder, machine, retired_at)
+  })
+}
+
+test "the database refuses to retire a machine that has an open plan or a later job" {
+  with_server(() => {
+    (ann, cylinder, machine) = workshop()
+    other = new_machine(1, "Attic")
+    _ = created(plan_recovery(ann, cylinder, machine, 500))
+    _ = created(job(ann, "add", cylinder, other, 20_000, 19_900))
+    for id in [machine, other] {
+      expect refusal("update machine set retired_at = '2027-01-01Z' where id = {id}") is some(e)
+        and e.code == "P0001"
+    }
   })
 }

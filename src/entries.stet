@@ -8,13 +8,14 @@ import ./cylinders { Cylinder }
 import ./fields { Grams }
 import ./ledger { Entry, Kind }
 import ./machines { Machine }
+import ./retirements
 
 pub data NewEntry {
   kind: Kind,
   before_g: Grams,
   after_g: Grams,
   done_at: Moment?,
-  machine_id: Int? = none,
+  machine: Machine? = none,
 }
 
 // An entry may be recorded late, and then takes its place by when it was done.
@@ -35,11 +36,15 @@ pub fn record(edit tx: Tx, by: SignedIn<Text>, cylinder: Cylinder, new: NewEntry
     )
   }
 
+  if new.machine?.retired_at is some(retired_at) and done_at > retired_at {
+    fail retirements.already_retired()
+  }
+
   row.required(tx.execute_one<Entry>("""
     insert into {access.entries_to_add()}
       (kind, cylinder_id, machine_id, before_g, after_g, done_at, recorded_by)
-    values ({new.kind}, {cylinder.id}, {new.machine_id}, {new.before_g}, {new.after_g}, {done_at},
-      {access.account_id(by)})
+    values ({new.kind}, {cylinder.id}, {new.machine?.id}, {new.before_g}, {new.after_g},
+      {done_at}, {access.account_id(by)})
     returning *
     """))
 }

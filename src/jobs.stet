@@ -42,7 +42,8 @@ fn record_job(caller: SignedIn<Text>, edit tx: Tx, new: NewJob) -> Created<Recor
   claim before entries.record(_, _, _, entry) {
     not entries.record called
       and machines.standing.calls.size == 1
-      and entry.machine_id == new.machine_id
+      and entry.machine is some(machine)
+      and machines.find(id: new.machine_id) returned machine
   }
 
   claim before cases.review(_, machine_id, before, after, since) {
@@ -68,7 +69,7 @@ fn record_job(caller: SignedIn<Text>, edit tx: Tx, new: NewJob) -> Created<Recor
   before = machines.standing(edit tx, machine)
   job = entries.record(edit tx, caller, cylinder, NewEntry {
     kind: new.kind.in_ledger,
-    machine_id: new.machine_id,
+    machine,
     before_g: new.before_g,
     after_g: new.after_g,
     done_at: new.done_at,

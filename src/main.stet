@@ -55,6 +55,7 @@ claim never uses cylinders.save except [cylinders.correct_cylinder]
 claim never uses plans.save except [plans.add_plan]
 claim never uses access.own_plans except [plans.save, access.plans_to_cancel]
 claim never uses access.plans_to_cancel except [plans.cancel_plan]
+claim never uses access.plans_for except [plans.cancel_all]
 claim never uses access.plans_to_finish except [plans.finish]
 
 fn add_routes(edit router: http.Router<Text>) {

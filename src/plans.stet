@@ -4,7 +4,7 @@ import format { Flat }
 import json { Json }
 import sql { Row }
 import server/db { Page, Tx }
-import server/http { Created, MaybeStaff, SignedIn }
+import server/http { Created, MaybeStaff, SignedIn, Staff }
 import server/row
 import server/verbs { Verbs }
 import ./access
@@ -14,6 +14,7 @@ import ./fields { Paging, PositiveGrams }
 import ./ledger { Entry }
 import ./machines
 import ./recovery { Hazard }
+import ./retirements
 
 pub fn add_routes(edit router: http.Router<Text>) {
   router.query("GET /plans", list_plans)
@@ -55,6 +56,14 @@ pub fn finish(edit tx: Tx, job: Entry) {
     """)
 }
 
+// Cancels a machine's open plans, whoever made them.
+pub fn cancel_all(edit tx: Tx, supervisor: Staff<Text>, machine_id: Int) {
+  tx.execute("""
+    update {access.plans_for(supervisor)} set status = 'canceled'
+    where machine_id = {machine_id} and status = 'open'
+    """)
+}
+
 data NewPlan is Json { machine_id: Int, cylinder_id: Int, expected_g: PositiveGrams }
 
 // Whether the plan's own machine, cylinder, weight and reserved room were read, and show that it's
@@ -64,6 +73,7 @@ spec fn was_found_safe(plan: NewPlan) -> Bool {
     and last cylinders.find(id: plan.cylinder_id) returned cylinder
     and last entries.latest_weight(cylinder: cylinder) returned weight_g
     and last reserved_in(cylinder_id: cylinder.id.value) returned reserved_g
+    and machine.retired_at is none
     and machine.gas == cylinder.gas
     and not machine.is_mixed
     and not cylinder.is_mixed
@@ -79,6 +89,8 @@ fn add_plan(caller: SignedIn<Text>, edit tx: Tx, new: NewPlan) -> Created<Plan> 
 
   machine = machines.find(edit tx, new.machine_id)
   cylinder = cylinders.find(edit tx, new.cylinder_id)
+  if machine.retired_at is not none { fail retirements.already_retired() }
+
   space = cylinders.space(edit tx, cylinder)
   match recovery.find_hazard(machine.contents(), cylinder.contents(), space, new.expected_g) {
     none => Created(save(edit tx, caller, new))

@@ -15,6 +15,7 @@ import ./fields { Grams, Note }
 import ./ledger { Entry }
 import ./loss { FinalLoss }
 import ./machines { Machine, MachineView }
+import ./plans
 
 pub fn add_routes(edit router: http.Router<Text>) {
   router.change("POST /machines/:id/retire", retire_machine)
@@ -77,6 +78,7 @@ fn retire_machine(
     fail error.conflict("a job was done on that machine after that time", code: "later_jobs")
   }
 
+  plans.cancel_all(edit tx, supervisor, id)
   retired = Machine { ..machine, retired_at }
   machines.save(edit tx, supervisor, machine, retired)
   save(edit tx, supervisor, id, new, retired_at)

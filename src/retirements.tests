@@ -3,8 +3,8 @@ import json
 import server/scenarios { move_clock }
 import ./scenes {
   add_gas, close_false_alarm, conflict, created, final_figures, job, large_cylinder, lost_g,
-  new_building, new_machine, open_cases, put_limit, recover_gas, retire, supervisor, technician,
-  void, with_server,
+  new_building, new_cylinder, new_machine, open_cases, plan_recovery, put_limit, recover_gas,
+  retire, supervisor, technician, void, with_server,
 }
 
 with scenarios
@@ -43,6 +43,10 @@ test "what wasn't recovered from a scrapped machine is lost, and later entries r
     expect report.json_at("buildings.0.machines.0") == retired.body
     expect conflict(retire(machine, days_ago: 20)) == "retired"
 
+    expect conflict(add_gas(cylinder, machine, 100)) == "retired"
+    other_gas = new_cylinder("C-2", 8_000, "R-22")
+    expect conflict(plan_recovery(supervisor(), other_gas, machine, 100)) == "retired"
+
     _ = created(recover_gas(cylinder, machine, 6_500, days_ago: 10))
     expect final_figures(machine) == (500, 0) and lost_g(machine) == 900
     expect void(recovery).status() == 204
@@ -65,6 +69,41 @@ test "a machine can't be retired as of a time before one of its jobs, unless tha
     expect conflict(retire_at(machine, "{done_at}")) == "later_jobs"
     expect void(nothing).status() == 204 and retire_at(machine, "{done_at}").status() == 200
     expect final_figures(machine) == (0, 2_000)
+  })
+}
+
+test "a job is recorded up to the millisecond of its machine's retirement, and no later" {
+  with_server(() => {
+    (cylinder, machine) = set_up()
+    expect retire_at(machine, "2027-02-01T00:00:00.0009Z").status() == 200
+    (last, late) = ("2027-02-01T00:00:00.0005Z", "2027-02-01T00:00:00.001Z")
+    _ = created(job(supervisor(), "recover", cylinder, machine, 58_000, 59_000, last))
+    for kind in ["add", "recover"] {
+      expect conflict(job(supervisor(), kind, cylinder, machine, 59_000, 59_000, late)) == "retired"
+    }
+
+    expect supervisor().get("/cylinders/{cylinder}/history").int_at("entries.size") == 1
+  })
+}
+
+test "retiring a machine cancels its open plans, and no others" {
+  with_server(() => {
+    (cylinder, machine) = set_up()
+    (ann, spare) = (technician("ann"), new_cylinder("C-2", 8_000))
+    done = created(plan_recovery(ann, cylinder, machine, 100))
+    _ = created(recover_gas(cylinder, machine, 0))
+    (first, second) = (
+      created(plan_recovery(ann, cylinder, machine, 5_000)),
+      created(plan_recovery(ann, spare, machine, 500)),
+    )
+    other = created(plan_recovery(ann, spare, new_machine(1, "Attic"), 700))
+
+    expect retire(machine, handed_over_g: 10_000).status() == 200
+    expect [done, first, second, other].map(id => ann.get("/plans/{id}").text_at("status"))
+      == ["done", "canceled", "canceled", "open"]
+    expect ann.get("/cylinders/{cylinder}").int_at("reserved_g") == 0
+    expect final_figures(machine) == (0, 0)
+    expect supervisor().get("/reports/losses").int_at("buildings.0.machines.size") == 0
   })
 }
 

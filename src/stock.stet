@@ -40,7 +40,7 @@ fn record(
   weights: Weights,
 ) -> Created<Entry> {
   // It's no machine's job, so no case needs a review.
-  claim before entries.record(_, _, _, entry) { entry.machine_id is none }
+  claim before entries.record(_, _, _, entry) { entry.machine is none }
 
   cylinder = cylinders.find(edit tx, cylinder_id)
   Weights { before_g, after_g, done_at } = weights
