@@ -288,5 +288,14 @@ pub Migrations is db.Schema {
           for each row execute function check_retired_machine()
         """,
     ),
+    db.step(
+      "free_retired_names",
+      """
+        create unique index one_name_in_service on machine (building_id, name)
+          where retired_at is null;
+        create index machine_by_building on machine (building_id, id);
+        alter table machine drop constraint machine_building_id_name_key
+        """,
+    ),
   ]
 }

@@ -150,7 +150,8 @@ pub fn view(edit tx: Tx, machine: Machine, now: Moment) -> MachineView {
   }
 }
 
-data Filter is http.Query { building_id: Int? = none }
+type Status = in_service | retired
+data Filter is http.Query { building_id: Int? = none, status: Status? = none }
 
 fn list_machines(
   _: SignedIn<Text>,
@@ -160,6 +161,8 @@ fn list_machines(
 ) -> Page<MachineView> {
   var rows = access.machines()
   if filter.building_id is some(id) { rows = rows.where("building_id = {id}") }
+  if filter.status == :in_service { rows = rows.where("retired_at is null") }
+  if filter.status == :retired { rows = rows.where("retired_at is not null") }
   page = tx.page<Machine>(rows, "id", paging.page())
   Page { items: page.items.map(machine => view(edit tx, machine, fields.now())), next: page.next }
 }
@@ -198,7 +201,7 @@ fn add_machine(supervisor: Staff<Text>, edit tx: Tx, new: Details) -> Created<Ma
       (building_id, name, gas, full_charge_g, starts_empty, is_mixed)
     values ({building.id}, {new.name}, {gases.standard_spelling(new.gas)}, {new.full_charge_g},
       {new.starts_empty}, {new.is_mixed})
-    on conflict (building_id, name) do nothing returning *
+    on conflict (building_id, name) where retired_at is null do nothing returning *
     """)
   Created(added else fail name_taken())
 }
@@ -243,12 +246,6 @@ fn correct_machine(
     is_mixed: machine.is_mixed,
   })
 
-  building = buildings.find(edit tx, new.building_id)
-  if in_building(edit tx, building)
-      .any(other => other.id != machine.id and other.name == new.name) {
-    fail name_taken()
-  }
-
   corrected = Machine {
     id: machine.id,
     building_id: new.building_id,
@@ -265,6 +262,7 @@ fn correct_machine(
     retired_at: machine.retired_at,
   }
 
+  check_name(edit tx, corrected)
   save(edit tx, supervisor, machine, corrected)
   (before, after) = (standing(edit tx, machine), standing(edit tx, corrected))
   cases.review(edit tx, id, before, after, since: Moment.epoch())
@@ -277,6 +275,16 @@ fn correct_machine(
 
 pub fn save(edit tx: Tx, supervisor: Staff<Text>, machine: Machine, corrected: Machine) {
   tx.save(access.machines_for(supervisor), machine, corrected)
+}
+
+// A name only has to be unique among a building's machines in service.
+fn check_name(edit tx: Tx, machine: Machine) {
+  building = buildings.find(edit tx, machine.building_id)
+  if machine.retired_at is not none { return }
+  in_service = in_building(edit tx, building).filter(other => other.retired_at is none)
+  if in_service.any(other => other.id != machine.id and other.name == machine.name) {
+    fail name_taken()
+  }
 }
 
 fn name_taken() -> error.Error {

@@ -3,8 +3,8 @@ import json
 import server/scenarios { move_clock }
 import ./scenes {
   add_gas, close_false_alarm, conflict, created, final_figures, job, large_cylinder, lost_g,
-  new_building, new_cylinder, new_machine, open_cases, plan_recovery, put_limit, recover_gas,
-  retire, supervisor, technician, void, with_server,
+  machine_body, new_building, new_cylinder, new_machine, open_cases, plan_recovery, put_limit,
+  recover_gas, retire, supervisor, technician, void, with_server,
 }
 
 with scenarios
@@ -17,6 +17,11 @@ fn set_up() -> (Int, Int) {
 fn retire_at(machine: Int, at: Str) -> scenarios.Reply {
   body = json.object().put("reason", "Scrapped.").put("retired_at", at)
   supervisor().post("/machines/{machine}/retire", body.finish())
+}
+
+fn listed(query: Str) -> List<Int> {
+  page = supervisor().get("/machines{query}")
+  List.filled_by(page.int_at("items.size"), at => page.int_at("items.{at}.id"))
 }
 
 test "what wasn't recovered from a scrapped machine is lost, and later entries rework that" {
@@ -42,6 +47,10 @@ test "what wasn't recovered from a scrapped machine is lost, and later entries r
     expect report.int_at("buildings.0.lost_g") == 7_400
     expect report.json_at("buildings.0.machines.0") == retired.body
     expect conflict(retire(machine, days_ago: 20)) == "retired"
+
+    replacement = new_machine(1, "Roof")
+    expect listed("?status=retired") == [machine] and listed("?status=in_service") == [replacement]
+    expect listed("") == [machine, replacement]
 
     expect conflict(add_gas(cylinder, machine, 100)) == "retired"
     other_gas = new_cylinder("C-2", 8_000, "R-22")
@@ -104,6 +113,22 @@ test "retiring a machine cancels its open plans, and no others" {
     expect ann.get("/cylinders/{cylinder}").int_at("reserved_g") == 0
     expect final_figures(machine) == (0, 0)
     expect supervisor().get("/reports/losses").int_at("buildings.0.machines.size") == 0
+  })
+}
+
+test "only machines in service compete for a name" {
+  with_server(() => {
+    (_, first) = set_up()
+    expect retire(first).status() == 200
+    second = new_machine(1, "Attic")
+    expect supervisor().patch("/machines/{second}", `{"name":"Roof"}`).status() == 200
+    expect conflict(supervisor().post("/machines", machine_body(1, "Roof"))) == "name_taken"
+
+    _ = new_machine(1, "Cellar")
+    expect supervisor().patch("/machines/{first}", `{"name":"Cellar"}`).status() == 200
+    expect supervisor().patch("/machines/{first}", `{"building_id":99}`).status() == 404
+    expect listed("?status=retired&building_id=1") == [first]
+    expect supervisor().get("/machines?status=scrapped").status() == 400
   })
 }
 
