@@ -32,19 +32,20 @@ data BuildingLoss is Json {
 
 data LossReport is Json { since: Moment, until: Moment, lost_g: Int, buildings: List<BuildingLoss> }
 
-// Lists every building, and in it each machine that has a loss, an open case or more than its full
-// charge out. The worst are first.
+// Lists every building, and in it each machine that has a loss, an open case or more gas out than
+// it should have held. The worst are first.
 fn report_losses(_: Staff<Text>, edit tx: Tx) -> LossReport {
   // Every machine's loss is for the year up to now, which is the year that the report names.
   claim fields.now.calls.size <= 1
   claim before machines.view(_, _, end) { fields.now returned end }
+  claim before building_loss(_, _, end) { fields.now returned end }
   claim if succeeds { last fields.now returned end and result.until == end }
 
   now = fields.now()
   losses = buildings.all(edit tx).map(building => {
     views =
       machines.in_building(edit tx, building).map(machine => machines.view(edit tx, machine, now))
-    building_loss(building, views)
+    building_loss(building, views, now)
   })
 
   loss_report(losses, now)
@@ -66,28 +67,32 @@ fn loss_report(take losses: List<BuildingLoss>, now: Moment) -> LossReport {
   }
 }
 
-fn building_loss(building: Building, take views: List<MachineView>) -> BuildingLoss {
+spec fn needs_listing(view: MachineView, now: Moment) -> Bool {
+  if view.lost_g > 0 or view.open_case_id is not none { return true }
+  retired = view.retirement else return view.out_g > view.machine.value.full_charge_g
+  retired.figures.value.surplus_g > 0
+    and now.micros() - retired.sent.value.retired_at.micros() < 365 * 86_400_000_000
+}
+
+// A retired machine's gas stays out for good, so its surplus is what counts, and only for a year.
+fn has_too_much_out(view: MachineView, now: Moment) -> Bool {
+  retired = view.retirement else return view.out_g > view.machine.value.full_charge_g
+  retired.figures.value.surplus_g > 0 and now - retired.sent.value.retired_at < loss.year
+}
+
+fn building_loss(building: Building, take views: List<MachineView>, now: Moment) -> BuildingLoss {
   // The totals are those of all its machines, and the ones that are listed account for all the
   // loss.
   claim result.lost_g == (old views).sum(view => view.lost_g)
   claim result.lost_g == result.machines.sum(view => view.lost_g)
   claim result.open_cases == (old views).count(view => view.open_case_id is not none)
-  claim is_permutation(
-    result.machines,
-    (old views).filter(
-      view => view.lost_g > 0
-        or view.open_case_id is not none
-        or view.out_g > view.machine.value.full_charge_g
-    ),
-  )
+  claim is_permutation(result.machines, (old views).filter(view => needs_listing(view, now)))
   claim every at in 1..result.machines.size {
     result.machines[at - 1].lost_g >= result.machines[at].lost_g
   }
 
   views.retain(
-    view => view.lost_g > 0
-      or view.open_case_id is not none
-      or view.out_g > view.machine.value.full_charge_g
+    view => view.lost_g > 0 or view.open_case_id is not none or has_too_much_out(view, now)
   )
   views.sort_by(view => -view.lost_g)
   BuildingLoss {

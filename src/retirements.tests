@@ -112,7 +112,7 @@ test "retiring a machine cancels its open plans, and no others" {
       == ["done", "canceled", "canceled", "open"]
     expect ann.get("/cylinders/{cylinder}").int_at("reserved_g") == 0
     expect final_figures(machine) == (0, 0)
-    expect supervisor().get("/reports/losses").int_at("buildings.0.machines.size") == 0
+    expect reported() == []
   })
 }
 
@@ -199,5 +199,33 @@ test "a lower limit opens no case for a scrapped machine" {
     _ = created(add_gas(cylinder, machine, 800, days_ago: 5))
     expect retire(machine, handed_over_g: 10_000).status() == 200
     expect put_limit(5).status() == 200 and open_cases() == 0
+  })
+}
+
+// The id and `lost_g` of each machine that the losses report lists.
+fn reported() -> List<(Int, Int)> {
+  (report, path) = (supervisor().get("/reports/losses"), "buildings.0.machines")
+  List.filled_by(
+    report.int_at("{path}.size"),
+    at => (report.int_at("{path}.{at}.id"), report.int_at("{path}.{at}.lost_g")),
+  )
+}
+
+test "the losses report lists a surplus for a year, and no longer the gas that's out" {
+  with_server(() => {
+    (cylinder, machine) = set_up()
+    _ = created(recover_gas(cylinder, machine, 12_000, days_ago: 3))
+    expect retire(machine).status() == 200 and final_figures(machine) == (0, 2_000)
+
+    earlier = new_machine(1, "Attic")
+    done_at = recover_gas(cylinder, earlier, 12_000, days_ago: 400).text_at("done_at")
+    expect reported() == [(machine, 0), (earlier, 0)]
+    expect retire_at(earlier, done_at).status() == 200 and final_figures(earlier) == (0, 2_000)
+    expect reported() == [(machine, 0)]
+
+    move_clock(24h * 365 - 1m)
+    expect reported() == [(machine, 0)]
+    move_clock(1m)
+    expect reported() == []
   })
 }
