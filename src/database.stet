@@ -297,5 +297,17 @@ pub Migrations is db.Schema {
         alter table machine drop constraint machine_building_id_name_key
         """,
     ),
+
+    // The new machine can be corrected, so what was sent for it is kept here.
+    db.step(
+      "convert_machines",
+      """
+        alter table retirement
+          add replaced_by_id bigint references machine,
+          add new_gas text,
+          add new_full_charge_g bigint,
+          add check (num_nulls(replaced_by_id, new_gas, new_full_charge_g) in (0, 3))
+        """,
+    ),
   ]
 }

@@ -28,8 +28,12 @@ pub data Standing {
   retirement: Retired? = none,
 }
 
-// There's nothing left of it to repair.
-pub fn Standing.is_scrapped(self) -> Bool { @retirement is not none }
+// There's nothing left of it to repair. A converted machine's pipework stays.
+pub fn Standing.is_scrapped(self) -> Bool {
+  claim result == (@retirement is not none and @retirement?.sent.value.replaced_by_id is none)
+
+  @retirement is some(retired) and retired.sent.value.replaced_by_id is none
+}
 
 // A year in which a machine lost too much.
 pub data Breach { passed_at: Moment, lost_g: Int, limit_g: Grams }

@@ -185,7 +185,7 @@ fn show_history(_: SignedIn<Text>, edit tx: Tx, id: Int) -> History {
 }
 
 // `starts_empty` has no default, since a wrong guess either hides a leak or invents one.
-data Details is Json {
+pub data Details is Json {
   building_id: Int,
   name: Name,
   gas: GasName,
@@ -195,6 +195,10 @@ data Details is Json {
 }
 
 fn add_machine(supervisor: Staff<Text>, edit tx: Tx, new: Details) -> Created<Machine> {
+  Created(register(edit tx, supervisor, new))
+}
+
+pub fn register(edit tx: Tx, supervisor: Staff<Text>, new: Details) -> Machine {
   building = buildings.find(edit tx, new.building_id)
   added = tx.execute_one<Machine>("""
     insert into {access.machines_for(supervisor)}
@@ -203,7 +207,7 @@ fn add_machine(supervisor: Staff<Text>, edit tx: Tx, new: Details) -> Created<Ma
       {new.starts_empty}, {new.is_mixed})
     on conflict (building_id, name) where retired_at is null do nothing returning *
     """)
-  Created(added else fail name_taken())
+  added else fail name_taken()
 }
 
 // A correction applies to the machine's whole history, so it may call for a repair case, or show

@@ -26,14 +26,14 @@ import ./stock
 import ./voids
 
 // Only these functions can change a machine's loss or its limit. Each has claims that it reviews
-// the machine's case, except `add_machine`, whose machine has no jobs yet. Give a new one such
+// the machine's case, except `register`, whose machine has no jobs yet. Give a new one such
 // claims before you list it here.
 claim never uses access.entries_to_add except [entries.record]
 claim never uses entries.record except [jobs.record_job, stock.record]
 claim never uses access.voids_for except [voids.save]
 claim never uses voids.save except [voids.void_entry]
 claim never uses access.machines_to_mark except [machines.mark_mixed]
-claim never uses access.machines_for except [machines.save, machines.add_machine]
+claim never uses access.machines_for except [machines.save, machines.register]
 claim never uses machines.save except [machines.correct_machine, retirements.retire_machine]
 claim never uses access.retirements_for except [retirements.save]
 claim never uses retirements.save except [retirements.retire_machine]

@@ -10,8 +10,9 @@ import server/row
 import server/row_ids
 import server/verbs { Verbs }
 import ./access
-import ./entries
-import ./fields { Grams, Note }
+import ./cases
+import ./fields { Grams, Note, PositiveGrams }
+import ./gases { GasName }
 import ./ledger { Entry }
 import ./loss { FinalLoss }
 import ./machines { Machine, MachineView }
@@ -26,6 +27,7 @@ pub data Retirement is Json, Row {
   retired_at: Moment,
   handed_over_g: Grams,  // A buyer or a contractor took this.
   retired_by: Int,
+  replaced_by_id: Int?,  // It was converted, and goes on as this machine.
 }
 
 // It's never erased, so a repeated reply needs no id to look for.
@@ -63,7 +65,14 @@ pub fn already_retired() -> error.Error {
   error.conflict("that machine has been retired", code: "retired")
 }
 
-data NewRetirement is Json { reason: Note, retired_at: Moment? = none, handed_over_g: Grams = 0 }
+data Conversion is Json { gas: GasName, full_charge_g: PositiveGrams }
+
+data NewRetirement is Json {
+  reason: Note,
+  retired_at: Moment? = none,
+  handed_over_g: Grams = 0,
+  convert_to: Conversion? = none,
+}
 
 fn retire_machine(
   supervisor: Staff<Text>,
@@ -71,18 +80,60 @@ fn retire_machine(
   id: Int,
   new: NewRetirement,
 ) -> MachineView {
+  // Only a machine that's in service and has no later job is retired, once its plans are canceled.
+  claim before machines.save(_, _, machine, retired) {
+    machines.find(id: id) returned machine
+      and machine.retired_at is none
+      and last fields.past_or_now(given: new.retired_at) returned at
+      and retired == Machine { ..machine, retired_at: at }
+      and last machines.standing(machine: machine) returned found
+      and found.jobs.all(job => job.done_at <= at)
+      and plans.cancel_all(machine_id: id) returned _
+  }
+
+  // Its case is reviewed, by its standing in service and once the retirement is saved.
+  claim before machines.standing(_, machine) { machine.retired_at is none or save returned _ }
+  claim before cases.review(_, machine_id, before, after, since) {
+    machine_id == id
+      and last machines.save(_, _, machine, retired) returned _
+      and machines.standing(machine: machine) returned before
+      and machines.standing(machine: retired) returned after
+      and retired.retired_at == since
+      and save(machine_id: id, new: new, retired_at: since) returned _
+  }
+
+  claim if succeeds { cases.review called }
+
   machine = machines.find(edit tx, id)
   retired_at = fields.past_or_now("retired_at", new.retired_at)
   if machine.retired_at is not none { fail already_retired() }
-  if entries.of_machine(edit tx, machine).any(job => job.done_at > retired_at) {
+
+  before = machines.standing(edit tx, machine)
+  if before.jobs.any(job => job.done_at > retired_at) {
     fail error.conflict("a job was done on that machine after that time", code: "later_jobs")
   }
 
   plans.cancel_all(edit tx, supervisor, id)
   retired = Machine { ..machine, retired_at }
   machines.save(edit tx, supervisor, machine, retired)
-  save(edit tx, supervisor, id, new, retired_at)
+  replaced_by_id = new.convert_to.map(to => add_replacement(edit tx, supervisor, machine, to))
+  save(edit tx, supervisor, id, new, retired_at, replaced_by_id)
+  after = machines.standing(edit tx, retired)
+  cases.review(edit tx, id, before, after, since: retired_at)
   machines.view(edit tx, retired, fields.now())
+}
+
+// Returns the new machine's id.
+fn add_replacement(edit tx: Tx, supervisor: Staff<Text>, machine: Machine, to: Conversion) -> Int {
+  added = machines.register(edit tx, supervisor, machines.Details {
+    building_id: machine.building_id,
+    name: machine.name,
+    gas: to.gas,
+    full_charge_g: to.full_charge_g,
+    starts_empty: true,
+  })
+
+  added.id.value
 }
 
 fn save(
@@ -91,11 +142,13 @@ fn save(
   machine_id: Int,
   new: NewRetirement,
   retired_at: Moment,
+  replaced_by_id: Int?,
 ) {
   tx.execute("""
-    insert into {access.retirements_for(supervisor)}
-      (machine_id, reason, retired_at, handed_over_g, retired_by)
+    insert into {access.retirements_for(supervisor)} (machine_id, reason, retired_at, handed_over_g,
+      retired_by, replaced_by_id, new_gas, new_full_charge_g)
     values ({machine_id}, {new.reason}, {retired_at}, {new.handed_over_g},
-      {access.supervisor_id(supervisor)})
+      {access.supervisor_id(supervisor)}, {replaced_by_id}, {new.convert_to?.gas},
+      {new.convert_to?.full_charge_g})
     """)
 }

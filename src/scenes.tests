@@ -198,13 +198,23 @@ pub fn plan_recovery(
   client.post("/plans", body.put("expected_g", expected_g).finish())
 }
 
-pub fn retire(machine_id: Int, days_ago: Int = 0, handed_over_g: Int? = none) -> Reply {
+// If it's converted to a gas, the new machine's full charge is 9 kg.
+pub fn retire(
+  machine_id: Int,
+  days_ago: Int = 0,
+  handed_over_g: Int? = none,
+  convert_to: Str? = none,
+) -> Reply {
   var body = json.object().put("reason", "Scrapped.")
   if days_ago != 0 {
     body = body.put("retired_at", "{Clock.now() - 24h * days_ago}")
   }
 
   if handed_over_g is some(grams) { body = body.put("handed_over_g", grams) }
+  if convert_to is some(gas) {
+    body = body.object("convert_to", json.object().put("gas", gas).put("full_charge_g", 9_000))
+  }
+
   supervisor().post("/machines/{machine_id}/retire", body.finish())
 }
 
