@@ -100,6 +100,15 @@ pub fn retirements_for(_: Staff<Text>) -> sql.Writable<Retirements, sql.Everyone
   Retirements.rows()
 }
 
+pub type Reinstatements {}
+Reinstatements is tables.Shared { name = "reinstatement" }
+
+pub fn reinstatements() -> sql.Rows<Reinstatements> { Reinstatements.rows().read_only() }
+
+pub fn reinstatements_for(_: Staff<Text>) -> sql.Writable<Reinstatements, sql.Everyone> {
+  Reinstatements.rows()
+}
+
 pub type Cylinders {}
 
 Cylinders is tables.Shared {

@@ -95,14 +95,14 @@ data Closing is Json { resolution: Note, false_alarm: Bool = false }
 fn close_case(supervisor: Staff<Text>, edit tx: Tx, id: Int, closing: Closing) -> Case {
   // Once a false alarm is closed, its machine is looked at again. A repair opens nothing.
   claim before save_closing(_, _, case_id, saved, _) { case_id == id and saved == closing }
-  claim before review_false_alarm(_, machine_id, now) {
+  claim before review_unrepaired(_, machine_id, now) {
     closing.false_alarm
       and last save_closing(now: now) returned closed
       and machine_id == closed.machine_id
       and fields.now returned now
   }
 
-  claim if succeeds and closing.false_alarm { review_false_alarm returned _ }
+  claim if succeeds and closing.false_alarm { review_unrepaired returned _ }
 
   if find(edit tx, id).closed_at is not none {
     fail error.conflict("that case is already closed", code: "already_closed")
@@ -110,7 +110,7 @@ fn close_case(supervisor: Staff<Text>, edit tx: Tx, id: Int, closing: Closing) -
 
   now = fields.now()
   closed = save_closing(edit tx, supervisor, id, closing, now)
-  if closing.false_alarm { review_false_alarm(edit tx, closed.machine_id, now) }
+  if closing.false_alarm { review_unrepaired(edit tx, closed.machine_id, now) }
   closed
 }
 
@@ -129,8 +129,9 @@ fn save_closing(
     """))
 }
 
-// While a false alarm was open, a real leak couldn't get a case of its own.
-fn review_false_alarm(edit tx: Tx, machine_id: Int, now: Moment) {
+// While a false alarm was open, or its machine was scrapped, a real leak couldn't get a case of its
+// own.
+pub fn review_unrepaired(edit tx: Tx, machine_id: Int, now: Moment) {
   // A case is opened exactly when that machine has a breach that's unrepaired, and with that
   // breach.
   claim before open(_, id, breach, at) {

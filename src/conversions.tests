@@ -2,9 +2,9 @@
 import server/scenarios { move_clock }
 import server/test_db
 import ./scenes {
-  add_gas, close, close_false_alarm, correct, created, final_figures, is_marked, large_cylinder,
-  lost_g, new_building, new_cylinder, new_machine, open_cases, put_limit, recover_gas, retire,
-  supervisor, void, with_server,
+  add_gas, close, close_false_alarm, conflict, correct, created, final_figures, is_marked,
+  large_cylinder, lost_g, new_building, new_cylinder, new_machine, open_cases, put_limit,
+  recover_gas, reinstate, retire, supervisor, void, with_server,
 }
 
 with scenarios
@@ -43,6 +43,11 @@ test "a converted machine's final loss opens a case, and the new machine starts 
     _ = created(add_gas(supply, new, 9_000, days_ago: 58))
     _ = created(add_gas(supply, new, 500))
     expect lost_g(new) == 500 and open_cases() == 1 and not is_marked("/machines/{new}")
+    expect conflict(reinstate(machine)) == "name_taken"
+
+    // Once the name is free, undoing the conversion leaves the case for a supervisor to close.
+    expect retire(new).status() == 200
+    expect reinstate(machine).int_at("open_case_id") == case.int_at("id") and lost_g(machine) == 0
   })
 }
 

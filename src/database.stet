@@ -309,5 +309,27 @@ pub Migrations is db.Schema {
           add check (num_nulls(replaced_by_id, new_gas, new_full_charge_g) in (0, 3))
         """,
     ),
+    db.step(
+      "create_reinstatement",
+      """
+        create table reinstatement (
+          retirement_id bigint primary key references retirement,
+          undone_at timestamptz not null,
+          undone_by bigint not null references account,
+          undo_reason text not null)
+        """,
+    ),
+    db_rules.on_update("reinstatement_is_never_changed", "reinstatement", "false"),
+    db_rules.on_delete("reinstatement_is_never_erased", "reinstatement", "false"),
+    db_rules.always(
+      "machine_agrees_with_its_retirements",
+      "machine",
+      """
+        retired_at is not distinct from (
+          select retirement.retired_at from retirement
+          where retirement.machine_id = machine.id
+            and not exists (select 1 from reinstatement where retirement_id = retirement.id))
+        """,
+    ),
   ]
 }

@@ -6,8 +6,8 @@ import server/db { Db }
 import server/scenarios
 import server/test_db
 import ./scenes {
-  close, created, job, new_cylinder, new_machine, plan_recovery, retire, supervisor, void, weigh,
-  with_server, workshop,
+  close, created, job, new_cylinder, new_machine, plan_recovery, reinstate, retire, supervisor,
+  void, weigh, with_server, workshop,
 }
 
 with scenarios
@@ -114,12 +114,30 @@ test "the database refuses to enlarge, move or reopen a plan" {
   })
 }
 
-test "the database refuses to change or erase a retirement" {
+test "the database refuses to change or erase a retirement, or its undoing" {
   with_server(() => {
     (_, _, machine) = workshop()
     expect retire(machine).status() == 200
     expect breaks("retirement_is_never_changed", "update retirement set handed_over_g = 1")
     expect breaks("retirement_is_never_erased", "delete from retirement")
+
+    expect reinstate(machine).status() == 200
+    expect breaks(
+      "reinstatement_is_never_changed",
+      "update reinstatement set undo_reason = 'Other'",
+    )
+    expect breaks("reinstatement_is_never_erased", "delete from reinstatement")
+  })
+}
+
+test "the database keeps a machine in step with its retirements" {
+  with_server(() => {
+    (_, _, machine) = workshop()
+    rule = "machine_agrees_with_its_retirements"
+    expect breaks(rule, "update machine set retired_at = now()")
+    expect retire(machine).status() == 200
+    expect breaks(rule, "update machine set retired_at = null")
+    expect breaks(rule, "insert into reinstatement values (1, now(), 1, 'Other')")
   })
 }
 

@@ -173,7 +173,7 @@ fn show_machine(_: SignedIn<Text>, edit tx: Tx, id: Int) -> MachineView {
 }
 
 data HistoryLine is Json { job: Flat<Entry>, split: Split }
-data History is Json { jobs: List<HistoryLine> }
+data History is Json { jobs: List<HistoryLine>, retirements: List<retirements.HistoryLine> }
 
 fn show_history(_: SignedIn<Text>, edit tx: Tx, id: Int) -> History {
   machine = find(edit tx, id)
@@ -181,6 +181,7 @@ fn show_history(_: SignedIn<Text>, edit tx: Tx, id: Int) -> History {
   splits = loss.split_jobs(machine.first_charge_g(), jobs)
   History {
     jobs: List.filled_by(jobs.size, at => HistoryLine { job: Flat(jobs[at]), split: splits[at] }),
+    retirements: retirements.history(edit tx, machine, jobs),
   }
 }
 
@@ -282,7 +283,7 @@ pub fn save(edit tx: Tx, supervisor: Staff<Text>, machine: Machine, corrected: M
 }
 
 // A name only has to be unique among a building's machines in service.
-fn check_name(edit tx: Tx, machine: Machine) {
+pub fn check_name(edit tx: Tx, machine: Machine) {
   building = buildings.find(edit tx, machine.building_id)
   if machine.retired_at is not none { return }
   in_service = in_building(edit tx, building).filter(other => other.retired_at is none)

@@ -34,15 +34,23 @@ claim never uses access.voids_for except [voids.save]
 claim never uses voids.save except [voids.void_entry]
 claim never uses access.machines_to_mark except [machines.mark_mixed]
 claim never uses access.machines_for except [machines.save, machines.register]
-claim never uses machines.save except [machines.correct_machine, retirements.retire_machine]
+
+claim never uses machines.save except [
+  machines.correct_machine,
+  retirements.retire_machine,
+  retirements.reinstate_machine,
+]
+
 claim never uses access.retirements_for except [retirements.save]
 claim never uses retirements.save except [retirements.retire_machine]
+claim never uses access.reinstatements_for except [retirements.save_undoing]
+claim never uses retirements.save_undoing except [retirements.reinstate_machine]
 claim never uses access.policy_for except [policy.save]
 claim never uses access.past_limits_for except [policy.save]
 claim never uses policy.save except [policy.set_limit]
 
 // A case is only written by a review, or by closing it.
-claim never uses access.cases_to_open except [cases.review, cases.review_false_alarm]
+claim never uses access.cases_to_open except [cases.review, cases.review_unrepaired]
 claim never uses access.cases_for except [cases.save_closing]
 claim never uses cases.save_closing except [cases.close_case]
 

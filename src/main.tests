@@ -3,8 +3,8 @@ import server/access_test { Customer }
 import server/request_search
 import server/scenarios
 import ./scenes {
-  close, created, job, new_building, new_cylinder, new_machine, plan_recovery, retire, supervisor,
-  technician, weigh, with_server,
+  close, created, job, new_building, new_cylinder, new_machine, plan_recovery, reinstate, retire,
+  supervisor, technician, weigh, with_server,
 }
 
 with scenarios
@@ -25,7 +25,10 @@ fn set_up(name: Str) -> Customer {
   _ = boss.post("/cylinders/{cylinder}/reclaims", `{"before_g":21000,"after_g":20000}`)
   _ = person.post("/plans/{created(plan_recovery(person, cylinder, machine, 500))}/cancel", "")
   _ = created(plan_recovery(person, cylinder, machine, 500))
-  _ = retire(new_machine(new_building("Old {name}"), name))
+  spare = new_machine(new_building("Old {name}"), name)
+  _ = retire(spare)
+  _ = reinstate(spare)
+  _ = retire(spare)
 
   Customer {
     people: [boss, person],

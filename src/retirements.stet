@@ -20,6 +20,7 @@ import ./plans
 
 pub fn add_routes(edit router: http.Router<Text>) {
   router.change("POST /machines/:id/retire", retire_machine)
+  router.change("POST /machines/:id/reinstate", reinstate_machine)
 }
 
 pub data Retirement is Json, Row {
@@ -28,10 +29,13 @@ pub data Retirement is Json, Row {
   handed_over_g: Grams,  // A buyer or a contractor took this.
   retired_by: Int,
   replaced_by_id: Int?,  // It was converted, and goes on as this machine.
+  undone_at: Moment?,
+  undone_by: Int?,
+  undo_reason: Text?,
 }
 
 // It's never erased, so a repeated reply needs no id to look for.
-pub Retirement is row_ids.Searchable { skip reason }
+pub Retirement is row_ids.Searchable { skip reason, undo_reason }
 
 // The retirement that's in force, and what it comes to.
 pub data Retired is Json { sent: Flat<Retirement>, figures: Flat<FinalLoss> }
@@ -56,9 +60,22 @@ pub fn in_force(edit tx: Tx, machine: Machine, jobs: [Entry]) -> Retired? {
 
 // They're in the order in which they were recorded.
 fn of_machine(edit tx: Tx, machine: Machine) -> List<Retirement> {
-  tx.all<Retirement>(
-    "select * from {access.retirements()} where machine_id = {machine.id} order by id"
-  )
+  tx.all<Retirement>("""
+    select * from {access.retirements()}
+    left join {access.reinstatements()} on retirement_id = retirement.id
+    where machine_id = {machine.id} order by id
+    """)
+}
+
+// One that was undone has no figures.
+pub data HistoryLine is Json { sent: Flat<Retirement>, final_loss_g: Size?, surplus_g: Size? }
+
+pub fn history(edit tx: Tx, machine: Machine, jobs: [Entry]) -> List<HistoryLine> {
+  figures = in_force(edit tx, machine, jobs)?.figures.value
+  of_machine(edit tx, machine).map(sent => {
+    own: FinalLoss? = if sent.undone_at is none { figures } else { none }
+    HistoryLine { sent: Flat(sent), final_loss_g: own?.final_loss_g, surplus_g: own?.surplus_g }
+  })
 }
 
 pub fn already_retired() -> error.Error {
@@ -150,5 +167,58 @@ fn save(
     values ({machine_id}, {new.reason}, {retired_at}, {new.handed_over_g},
       {access.supervisor_id(supervisor)}, {replaced_by_id}, {new.convert_to?.gas},
       {new.convert_to?.full_charge_g})
+    """)
+}
+
+data Undoing is Json { reason: Note }
+
+fn reinstate_machine(
+  supervisor: Staff<Text>,
+  edit tx: Tx,
+  id: Int,
+  undoing: Undoing,
+) -> MachineView {
+  // Nothing about the machine changes, except that it's back in service.
+  claim before machines.save(_, _, machine, reinstated) {
+    machines.find(id: id) returned machine
+      and machine.retired_at is not none
+      and reinstated == Machine { ..machine, retired_at: none }
+      and machines.check_name(machine: reinstated) returned _
+  }
+
+  // Once that's saved, it's looked at again as it would be after a false alarm.
+  claim before cases.review_unrepaired(_, machine_id, now) {
+    machine_id == id
+      and machines.save returned _
+      and save_undoing(machine_id: id, reason: undoing.reason, now: now) returned _
+      and fields.now returned now
+  }
+
+  claim if succeeds { cases.review_unrepaired returned _ }
+
+  machine = machines.find(edit tx, id)
+  if machine.retired_at is none {
+    fail error.conflict("that machine is in service", code: "not_retired")
+  }
+
+  reinstated = Machine { ..machine, retired_at: none }
+  machines.check_name(edit tx, reinstated)
+  machines.save(edit tx, supervisor, machine, reinstated)
+  now = fields.now()
+  save_undoing(edit tx, supervisor, id, undoing.reason, now)
+  cases.review_unrepaired(edit tx, id, now)
+  machines.view(edit tx, reinstated, now)
+}
+
+fn save_undoing(edit tx: Tx, supervisor: Staff<Text>, machine_id: Int, reason: Note, now: Moment) {
+  id = row.required(
+    tx.one<Int>(
+      "select id from {access.retirements()} where machine_id = {machine_id} order by id desc limit 1"
+    )
+  )
+  tx.execute("""
+    insert into {access.reinstatements_for(supervisor)}
+      (retirement_id, undone_at, undone_by, undo_reason)
+    values ({id}, {now}, {access.supervisor_id(supervisor)}, {reason})
     """)
 }

@@ -218,6 +218,10 @@ pub fn retire(
   supervisor().post("/machines/{machine_id}/retire", body.finish())
 }
 
+pub fn reinstate(machine_id: Int) -> Reply {
+  supervisor().post("/machines/{machine_id}/reinstate", `{"reason":"Wrong machine."}`)
+}
+
 pub fn lost_g(machine_id: Int) -> Int {
   supervisor().get("/machines/{machine_id}").int_at("lost_g")
 }
