@@ -5,16 +5,26 @@ import random
 import server/scenarios { move_clock }
 import ./scenes {
   close, close_false_alarm, conflict, created, job, new_building, new_cylinder, new_machine,
-  plan_recovery, put_limit, supervisor, void, weigh, with_server,
+  plan_recovery, put_limit, reinstate, supervisor, void, weigh, with_server,
 }
 
 with scenarios
 
 // ## The model
-// Its times are whole days. Jobs are done at the start of a day, and all else later in it.
+// Its times are whole days. Jobs are done and machines are retired as of the start of a day, and
+// all else later in it.
 // Anything's id is its position plus one.
 
-data Unit { building: Int, starts_empty: Bool, charge_g: Int = 10_000, repaired_on: Int? = none }
+data Unit {
+  building: Int,
+  name: Text,
+  starts_empty: Bool,
+  charge_g: Int = 10_000,
+  repaired_on: Int? = none,
+  end: End? = none,
+}
+
+data End { day: Int, handed_over_g: Int, is_conversion: Bool }
 
 data Record {
   day: Int,
@@ -39,6 +49,7 @@ data Case {
 data Model {
   units: List<Unit>,
   largest_recovery_g: Int,
+  has_retirements: Bool,
   today: Int = 0,
   percents: List<(Int, Int)> = [],  // Each new limit's day and percentage.
   records: List<Record> = [],
@@ -53,8 +64,10 @@ fn Model.in_order(self) -> List<Record> {
   @records.filter(each => not each.is_void).sorted_by(each => each.day)
 }
 
-// Each loss, as its day and its grams.
-fn Model.losses(self, machine: Int) -> List<(Int, Int)> {
+fn Model.machines(self) -> List<Int> { List.filled_by(@units.size, at => at + 1) }
+
+// The loss of each job that has one, as its day and its grams, and the first fill's total.
+fn Model.top_ups(self, machine: Int) -> (List<(Int, Int)>, Int) {
   unit = @units[machine - 1]
   var losses = List<(Int, Int)>(), out_g = 0, filled_g = 0
   var began: Int? = none
@@ -75,6 +88,23 @@ fn Model.losses(self, machine: Int) -> List<(Int, Int)> {
 
     filled_g += fill_g
     if new_g > fill_g { losses.push((record.day, new_g - fill_g)) }
+  }
+
+  (losses, filled_g)
+}
+
+// A retired machine's final loss, or if it's negative, its surplus.
+fn Model.left_g(self, machine: Int, end: End) -> Int {
+  (unit, filled_g) = (@units[machine - 1], @top_ups(machine).1)
+  var left_g = max(unit.charge_g, filled_g)
+  if unit.starts_empty and filled_g == 0 { left_g = 0 }
+  left_g - @out_g(machine, @today) - end.handed_over_g
+}
+
+fn Model.losses(self, machine: Int) -> List<(Int, Int)> {
+  var losses = @top_ups(machine).0
+  if @units[machine - 1].end is some(end) and @left_g(machine, end) > 0 {
+    losses.push((end.day, @left_g(machine, end)))
   }
 
   losses
@@ -104,9 +134,13 @@ fn Model.has_case(self, machine: Int) -> Bool {
   @cases.any(case => case.is_open and case.machine == machine)
 }
 
+fn Model.can_get_case(self, machine: Int) -> Bool {
+  not @has_case(machine) and (@units[machine - 1].end?.is_conversion else true)
+}
+
 // Opens the cases that the change from `was` calls for. It took effect on the day `since`.
 fn Model.open_cases(edit self, was: Model, since: Int) {
-  for machine in 1..=@units.size {
+  for machine in was.machines() {
     // Each is a day, and the day whose limit applies.
     times =
       @losses(machine).map(loss => (loss.0, loss.0 - 1)) + @percents.map(each => (each.0, each.0))
@@ -115,7 +149,7 @@ fn Model.open_cases(edit self, was: Model, since: Int) {
       (lost_g, known_g, limit_g) =
         (@lost_g(machine, day), was.lost_g(machine, day), @limit_g(machine, limit_day))
       is_news = known_g <= was.limit_g(machine, limit_day) or lost_g > known_g
-      if lost_g > limit_g and is_news and not @has_case(machine) {
+      if lost_g > limit_g and is_news and @can_get_case(machine) {
         @cases.push(Case { machine, day, lost_g, limit_g })
       }
     }
@@ -159,9 +193,9 @@ fn Model.step(edit self, edit rng: random.Rng) {
   @today += days
 
   was = copy self
-  (cylinder, machine) = (pick(edit rng, [1, 2]), pick(edit rng, [1, 2, 3]))
+  (cylinder, machine) = (pick(edit rng, [1, 2]), pick(edit rng, @machines()))
   var since = @today
-  match rng.below(16) {
+  match rng.below(if @has_retirements { 20 } else { 16 }) {
     0..=5 => since = @record(edit rng, cylinder, machine)
     6 => since = @record(edit rng, cylinder, none)
     7 | 8 => if not @records.is_empty() { since = @void(rng.below(@records.size)) }
@@ -175,9 +209,11 @@ fn Model.step(edit self, edit rng: random.Rng) {
       room_g = max(@room_g(cylinder), 1)
       @plan(cylinder, machine, pick(edit rng, [1_000, 2_000, room_g, room_g + 1]))
     }
-    else => if @open_plans.pop() is some(plan) {
+    15 => if @open_plans.pop() is some(plan) {
       expect supervisor().post("/plans/{plan.id}/cancel", "").status() == 200
     }
+    16 | 17 => since = @retire(edit rng, machine)
+    else => @reinstate(machine)
   }
 
   @open_cases(was, since)
@@ -192,6 +228,11 @@ fn Model.record(edit self, edit rng: random.Rng, cylinder: Int, machine: Int?) -
     after_g += pick(edit rng, [-2_000, -1_000, -500, -500, -1, 0, 500, @largest_recovery_g])
     kind = if after_g < before_g { "add" } else { "recover" }
     reply = job(supervisor(), kind, cylinder, id, before_g, after_g, at)
+    if @units[id - 1].end is some(end) and day > end.day {
+      expect conflict(reply) == "retired"
+      return day
+    }
+
     is_too_much =
       after_g > before_g and @out_g(id, day) + after_g - before_g > @units[id - 1].charge_g
     expect reply.status() == 201 and reply.contains("over_full_charge") == is_too_much
@@ -239,6 +280,11 @@ fn Model.close(edit self, machine: Int, is_false_alarm: Bool) {
     return
   }
 
+  @look_again(machine)
+}
+
+fn Model.look_again(edit self, machine: Int) {
+  if not @can_get_case(machine) { return }
   (lost_g, limit_g) = (@lost_g(machine, @today), @limit_g(machine, @today))
   repaired_on = @units[machine - 1].repaired_on else Int.min_value()
   if lost_g > limit_g and @losses(machine).any(loss => loss.0 > repaired_on) {
@@ -248,12 +294,66 @@ fn Model.close(edit self, machine: Int, is_false_alarm: Bool) {
 
 fn Model.plan(edit self, cylinder: Int, machine: Int, grams: Int) {
   reply = plan_recovery(supervisor(), cylinder, machine, grams)
-  if grams > @room_g(cylinder) {
+  if @units[machine - 1].end is not none {
+    expect conflict(reply) == "retired"
+  } else if grams > @room_g(cylinder) {
     expect conflict(reply) == "over_fill_limit"
   } else if @open_plans.any(plan => plan.cylinder == cylinder and plan.machine == machine) {
     expect conflict(reply) == "already_planned"
   } else {
     @open_plans.push(Plan { id: created(reply), day: @today, cylinder, machine, grams })
+  }
+}
+
+// Returns the day as of which it's retired.
+fn Model.retire(edit self, edit rng: random.Rng, machine: Int) -> Int {
+  unit = @units[machine - 1]
+  end = End {
+    day: @today - pick(edit rng, [0, 0, 0, 1, 30, 364]),
+    handed_over_g: pick(edit rng, [0, 1_000, unit.charge_g - 500, unit.charge_g, 12_000]),
+    is_conversion: rng.below(2) == 0,
+  }
+
+  var body = json.object()
+    .put("reason", "Old.")
+    .put("retired_at", "{@time_of(end.day)}")
+    .put("handed_over_g", end.handed_over_g)
+  if end.is_conversion {
+    body = body.object("convert_to", json.object().put("gas", "R-410A").put("full_charge_g", 5_000))
+  }
+
+  reply = supervisor().post("/machines/{machine}/retire", body.finish())
+  if unit.end is not none {
+    expect conflict(reply) == "retired"
+  } else if @in_order().any(each => each.machine == machine and each.day > end.day) {
+    expect conflict(reply) == "later_jobs"
+  } else {
+    expect reply.status() == 200
+    @units[machine - 1].end = end
+    @open_plans.retain(plan => plan.machine != machine)
+    if end.is_conversion {
+      @units.push(Unit {
+        building: unit.building,
+        name: unit.name,
+        starts_empty: true,
+        charge_g: 5_000,
+      })
+    }
+  }
+
+  end.day
+}
+
+fn Model.reinstate(edit self, machine: Int) {
+  (unit, reply) = (@units[machine - 1], reinstate(machine))
+  if unit.end is none {
+    expect conflict(reply) == "not_retired"
+  } else if @units.any(other => other.end is none and other.name == unit.name) {
+    expect conflict(reply) == "name_taken"
+  } else {
+    expect reply.status() == 200
+    @units[machine - 1].end = none
+    @look_again(machine)
   }
 }
 
@@ -274,13 +374,28 @@ fn Model.check_cases(self) {
 }
 
 fn Model.is_listed(self, machine: Int) -> Bool {
-  @lost_g(machine, @today) > 0
-    or @has_case(machine)
-    or @out_g(machine, @today) > @units[machine - 1].charge_g
+  if @lost_g(machine, @today) > 0 or @has_case(machine) { return true }
+  unit = @units[machine - 1]
+  end = unit.end else return @out_g(machine, @today) > unit.charge_g
+  @left_g(machine, end) < 0 and end.day > @today - 365
+}
+
+fn Model.check_retirements(self) {
+  listed = supervisor().get("/machines?status=retired")
+  var at = 0
+  for machine in @machines() {
+    end = @units[machine - 1].end else continue
+    expect listed.int_at("items.{at}.id") == machine
+    expect listed.int_at("items.{at}.retirement.final_loss_g") == max(@left_g(machine, end), 0)
+    expect listed.int_at("items.{at}.retirement.surplus_g") == max(-@left_g(machine, end), 0)
+    at += 1
+  }
+
+  expect listed.int_at("items.size") == at
 }
 
 fn Model.check_losses(self) {
-  (report, all) = (supervisor().get("/reports/losses"), [1, 2, 3])
+  (report, all) = (supervisor().get("/reports/losses"), @machines())
   expect report.int_at("lost_g") == all.sum(machine => @lost_g(machine, @today))
   for at in 0..2 {
     building = report.int_at("buildings.{at}.id")
@@ -315,22 +430,24 @@ fn Model.check_cylinders(self) {
 
 test "the server agrees with a plain model after each of 80 steps" {
   // Large recoveries excuse most top-ups, which leaves few cases. So only some runs have them.
-  seed = each(0..12)
+  // Retired machines take few jobs, so the same goes for those.
+  seed = each(0..20)
   var rng = random.new(seed)
   set_time_limit(5m)
   with_server(() => {
     (library, gym) = (new_building("Library"), new_building("Gym"))
     var model = Model {
       units: [
-        Unit { building: library, starts_empty: false },
-        Unit { building: gym, starts_empty: false },
-        Unit { building: gym, starts_empty: true },
+        Unit { building: library, name: "A", starts_empty: false },
+        Unit { building: gym, name: "B", starts_empty: false },
+        Unit { building: gym, name: "C", starts_empty: true },
       ],
-      largest_recovery_g: if seed < 8 { 2_000 } else { 10_000 },
+      largest_recovery_g: if 8 <= seed < 15 { 10_000 } else { 2_000 },
+      has_retirements: seed >= 12,
     }
 
-    for at, unit in model.units {
-      _ = new_machine(unit.building, "Unit {at}", starts_empty: unit.starts_empty)
+    for unit in model.units {
+      _ = new_machine(unit.building, unit.name, starts_empty: unit.starts_empty)
     }
 
     for serial in ["C-1", "C-2"] { _ = new_cylinder(serial, opening_g) }
@@ -340,6 +457,7 @@ test "the server agrees with a plain model after each of 80 steps" {
       model.check_cases()
       model.check_losses()
       model.check_cylinders()
+      if model.has_retirements { model.check_retirements() }
     }
   })
 }
