@@ -283,7 +283,7 @@ pub fn save(edit tx: Tx, supervisor: Staff<Text>, machine: Machine, corrected: M
 }
 
 // A name only has to be unique among a building's machines in service.
-pub fn check_name(edit tx: Tx, machine: Machine) {
+fn check_name(edit tx: Tx, machine: Machine) {
   building = buildings.find(edit tx, machine.building_id)
   if machine.retired_at is not none { return }
   in_service = in_building(edit tx, building).filter(other => other.retired_at is none)
@@ -292,6 +292,6 @@ pub fn check_name(edit tx: Tx, machine: Machine) {
   }
 }
 
-fn name_taken() -> error.Error {
+pub fn name_taken() -> error.Error {
   error.conflict("another machine in that building has that name", code: "name_taken")
 }

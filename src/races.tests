@@ -4,14 +4,14 @@ import tasks
 import server/scenarios { Reply, kill, set_peer, start, wait }
 import ./scenes {
   close, close_false_alarm, correct, created, is_marked, new_building, job, new_cylinder,
-  new_machine, open_cases, plan_recovery, put_limit, supervisor, technician, void, with_server,
-  workshop,
+  new_machine, open_cases, plan_recovery, put_limit, machine_body, reinstate, retire, supervisor,
+  technician, void, with_server, workshop,
 }
 
 with scenarios
 
 const round_trip = 10ms
-const most_trips = 45
+const most_trips = 60
 
 // How many round trips go by before the second request starts. If it's negative, that starts first.
 fn each_lag() -> Int { each(-most_trips..=most_trips) }
@@ -178,4 +178,77 @@ test "a plan whose recovery is racing its cancellation ends just one way" {
     expect outcome == ((201, 409), "done") or outcome == ((201, 200), "canceled")
     expect ann.get("/cylinders/{cylinder}").int_at("room_g") == 5_000
   })
+}
+
+test "of a job and an earlier retirement that are racing, just one is recorded" {
+  lag = each_lag()
+  with_server(() => {
+    (ann, cylinder, machine) = workshop()
+    statuses = race(
+      lag,
+      () => job(ann, "recover", cylinder, machine, 20_000, 23_000),
+      () => retire(machine, days_ago: 1),
+    )
+    history = ann.get("/machines/{machine}/history")
+    outcome = (statuses, history.int_at("jobs.size"), history.int_at("retirements.size"))
+    expect outcome == ((201, 409), 1, 0) or outcome == ((409, 200), 0, 1)
+  })
+}
+
+test "a plan that's racing its machine's retirement is refused or canceled" {
+  lag = each_lag()
+  with_server(() => {
+    (ann, cylinder, machine) = workshop()
+    statuses = race(lag, () => plan_recovery(ann, cylinder, machine, 3_000), () => retire(machine))
+    expect statuses == (201, 200) or statuses == (409, 200)
+    expect ann.get("/plans?status=open").int_at("items.size") == 0
+  })
+}
+
+test "of two conversions that are racing, one registers a machine and the other is refused" {
+  lag = each_lag()
+  with_server(() => {
+    (ann, _, machine) = workshop()
+    statuses = race(
+      lag,
+      () => retire(machine, convert_to: "R-32"),
+      () => retire(machine, convert_to: "R-454B"),
+    )
+    expect statuses == (200, 409) or statuses == (409, 200)
+    expect ann.get("/machines").int_at("items.size") == 2 and open_cases() == 1
+  })
+}
+
+test "a late top-up that's racing its machine's reinstatement gets its case" {
+  lag = each_lag()
+  with_server(() => {
+    (ann, cylinder, machine) = workshop()
+    expect retire(machine).status() == 200
+    statuses = race(
+      lag,
+      () => job(ann, "add", cylinder, machine, 20_000, 18_500, "2027-02-01T00:00:00Z"),
+      () => reinstate(machine),
+    )
+    expect statuses == (201, 200) and open_cases() == 1
+  })
+}
+
+test "of a new machine and a reinstated one that are racing for a name, one gets it" {
+  lag = each_lag()
+  with_server(() => {
+    (ann, _, machine) = workshop()
+    expect retire(machine).status() == 200
+    statuses = race(
+      lag,
+      () => only_name_taken(supervisor().post("/machines", machine_body(1, "Roof"))),
+      () => only_name_taken(reinstate(machine)),
+    )
+    expect statuses == (201, 409) or statuses == (409, 200)
+    expect ann.get("/machines?status=in_service").int_at("items.size") == 1
+  })
+}
+
+fn only_name_taken(take reply: Reply) -> Reply {
+  if reply.status() == 409 { expect reply.text_at("code") == "name_taken" }
+  reply
 }

@@ -170,6 +170,8 @@ fn save(
     """)
 }
 
+const unique_violation: Str = "23505"  // Postgres's code for it
+
 data Undoing is Json { reason: Note }
 
 fn reinstate_machine(
@@ -183,7 +185,6 @@ fn reinstate_machine(
     machines.find(id: id) returned machine
       and machine.retired_at is not none
       and reinstated == Machine { ..machine, retired_at: none }
-      and machines.check_name(machine: reinstated) returned _
   }
 
   // Once that's saved, it's looked at again as it would be after a false alarm.
@@ -201,9 +202,12 @@ fn reinstate_machine(
     fail error.conflict("that machine is in service", code: "not_retired")
   }
 
+  // The index judges its name, since a read would miss a machine that's being registered meanwhile.
   reinstated = Machine { ..machine, retired_at: none }
-  machines.check_name(edit tx, reinstated)
-  machines.save(edit tx, supervisor, machine, reinstated)
+  tx.savepoint(same => machines.save(edit same, supervisor, machine, reinstated)) catch e {
+    fail if e.code == unique_violation { machines.name_taken() } else { e }
+  }
+
   now = fields.now()
   save_undoing(edit tx, supervisor, id, undoing.reason, now)
   cases.review_unrepaired(edit tx, id, now)
