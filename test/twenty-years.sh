@@ -82,3 +82,23 @@ unmarked=$(psql -At "$DATABASE_URL" -c "select count(*) from
   (select is_mixed from machine union all select is_mixed from cylinder) vessel where not is_mixed")
 [ "$unmarked" = 0 ]
 ask '"is_mixed":true' PATCH /cylinders/1 '{"gas":"R-22","is_mixed":false}'
+
+# The machine with the most jobs is retired, reinstated and converted.
+ask '"final_loss_g":0,"surplus_g":1}' POST /machines/2000/retire '{"reason":"Scrapped."}'
+ask '"surplus_g":1}]' GET /machines/2000/history
+ask '"lost_g":29999,' POST /machines/2000/reinstate '{"reason":"The wrong one."}'
+ask '"replaced_by_id":1001,' POST /machines/2000/retire \
+  '{"reason":"Converted.","convert_to":{"gas":"R-32","full_charge_g":9000}}'
+
+# Then so is every other that has had a job, with 1 g of its charge left.
+psql -q -v ON_ERROR_STOP=1 "$DATABASE_URL" <<'SQL'
+begin;
+insert into retirement (machine_id, reason, retired_at, handed_over_g, retired_by)
+  select id, 'Scrapped.', date_trunc('milliseconds', now()), 9999, 1 from machine where id <= 1000;
+update machine set retired_at = date_trunc('milliseconds', now()) where id <= 1000;
+commit;
+SQL
+
+ask '"final_loss_g":1,' GET /reports/losses
+ask '"final_loss_g":1,' GET "/machines?status=retired"
+ask '"percent":2' PUT /limit '{"percent":2}'
