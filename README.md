@@ -42,8 +42,8 @@ alone. Times are RFC 3339, and one that's left out is now. A `?` marks an option
 | `POST /plans` | `machine_id`, `cylinder_id`, `expected_g` |
 | `POST /plans/:id/cancel` | For its maker or a supervisor |
 | `GET /plans`, `/plans/:id` | `status?` (`open`, `done` or `canceled`), `cylinder_id?` |
-| `GET /machines`, `/machines/:id` | `building_id?`. Each has its last year's `lost_g`, its `limit_g`, and `out_g`, the recovered gas that hasn't gone back |
-| `GET /machines/:id/history` | Each job, split into returned gas, first fill and loss |
+| `GET /machines`, `/machines/:id` | `building_id?`, `status?` (`in_service` or `retired`). Each has its last year's `lost_g`, its `limit_g`, `out_g`, the recovered gas that hasn't gone back, and its `retirement` if it's retired |
+| `GET /machines/:id/history` | Each job, split into returned gas, first fill and loss, and its `retirements`, oldest first |
 | `GET /cylinders`, `/cylinders/:id` | Each has its `weight_g`, `contents_g`, `reserved_g` and `room_g` |
 | `GET /cylinders/:id/history` | Its balance, and each entry with the gap before it |
 | `GET /cases`, `/cases/:id` | `status?` (`open` or `closed`), `machine_id?` |
@@ -51,13 +51,15 @@ alone. Times are RFC 3339, and one that's left out is now. A `?` marks an option
 
 | Supervisors | Body or query |
 |-|-|
-| `GET /reports/losses` | The last year's losses, by building. It lists each machine that has a loss, an open case or an `out_g` over its full charge |
+| `GET /reports/losses` | The last year's losses, by building. It lists each machine that has a loss or an open case, each in service whose `out_g` is over its full charge, and each with a surplus whose `retired_at` is under a year old |
 | `GET /reports/vanished` | `since?`, which is a year ago by default. Each gap, and who weighed on each side of it |
 | `POST /cases/:id/close` | `resolution`, `false_alarm?`, which is false by default |
 | `PUT /limit` | `percent` of a machine's full charge |
 | `POST /buildings` | `name` |
 | `POST /machines` | `building_id`, `name`, `gas`, `full_charge_g`, `starts_empty`, `is_mixed?` |
 | `PATCH /machines/:id` | Any of those |
+| `POST /machines/:id/retire` | `reason`, `retired_at?`, `handed_over_g?`, which is 0 by default, and `convert_to?`, with a `gas` and a `full_charge_g` |
+| `POST /machines/:id/reinstate` | `reason` |
 | `POST /cylinders` | `serial`, `gas`, `tare_g`, `fill_limit_g`, `opening_g`, `opened_at?`. To enter past jobs, open it before them |
 | `PATCH /cylinders/:id` | Any of `serial`, `gas`, `tare_g`, `fill_limit_g` and `is_mixed` |
 | `POST /cylinders/:id/refills`, `/cylinders/:id/reclaims` | `before_g`, `after_g`, `done_at?`, for gas from a supplier or gas that's sent away |
@@ -76,7 +78,8 @@ alone. Times are RFC 3339, and one that's left out is now. A `?` marks an option
 - Every case shows `false_alarm`. Closing a false alarm opens a new case, with today's figures and a
   `passed_at` of now, if the machine is over its limit, unless it has been repaired and has no loss
   that's dated after its last repair was closed. So void the mistake before you close its case. Any
-  other closing, past ones included, is a repair, and opens nothing.
+  other closing, past ones included, is a repair, and opens nothing. Nor does any closing for a
+  machine that's retired and wasn't converted.
 - Lists have up to 100 `items`. Pass a reply's `next` as `after` for the following page.
 - Send an `Idempotency-Key` header with a write, so that a retry doesn't record it twice.
 - `GET /healthz` needs no token.
@@ -99,9 +102,11 @@ The marks have limits:
 - They err on the safe side, so what's marked may really be pure.
 - Relabeling a cylinder marks nothing else. A supervisor marks by hand the machines that a mislabeled
   cylinder filled.
+- A relabeling is judged once, by the weight that's on record then. So if a void or a late entry shows
+  that the cylinder wasn't empty, a supervisor marks it by hand.
 - A late job is judged by today's labels.
-- A correction applies to a machine's whole history. So a machine that's converted to another gas
-  should be registered anew.
+- A correction applies to a machine's whole history. So if a machine really changes to another gas,
+  convert it, as below.
 
 ## First fills
 
@@ -122,6 +127,35 @@ its loss and the report follow.
 Register a factory-charged unit as starting empty if its installation will add gas. Otherwise
 register it as already charged, or its first top-up will be taken for its first fill.
 
+## Retiring and converting
+
+Retiring and reinstating both reply with the machine. Its `retirement` has `reason`, `retired_at`,
+`handed_over_g` (gas that a buyer or a contractor took), `retired_by`, `final_loss_g` and `surplus_g`.
+
+A machine's charge is its full charge, or its first fill's total if that's more. One that starts empty
+and has had no first fill has none. Its final loss is that charge, less `out_g` and `handed_over_g`.
+If that's negative it's a surplus instead, which cancels no loss. Late jobs, voids and corrections
+rework both. The final loss is dated `retired_at`, and counts in `lost_g` and the report like any other.
+
+A final loss includes whatever the last recovery left behind, and is only as right as the full charge.
+
+- Retiring gets 409 `retired` if it's been done, or else `later_jobs` if an unvoided job was done
+  after `retired_at`.
+- It cancels the machine's open plans. New plans, and jobs that were done after `retired_at`, get 409
+  `retired`, ahead of any other 409. Earlier jobs are still recorded.
+- Its name is free, since names only have to be unique among a building's machines in service.
+- An open case stays until a supervisor closes it, and nothing opens a new one.
+- `convert_to` also registers a machine with the same building and name, unmarked and starting empty,
+  which the retirement shows as `replaced_by_id`. No credit or loss carries over. The pipework stays,
+  so the old machine does still get cases, and its final loss counts for them.
+- Reinstating puts the machine back in service, with no final loss. It gets 409 `not_retired`, or
+  `name_taken` if a machine in service there has its name. Plans stay canceled. It opens a case just
+  when closing a false alarm would. The history keeps the retirement, with `undone_at`, `undone_by`
+  and `undo_reason` in place of its two figures.
+
+When you upgrade from a build that has no retirements, stop its copies first. One that's still running
+can't register a machine, and doesn't know of final losses. One that's stopped won't start again.
+
 ## What's proved, and what isn't
 
 Proved, for any list of weighings:
@@ -132,6 +166,10 @@ Proved, for any list of weighings:
   its own gas back, and up to its full charge in those 30 days, has lost nothing. The yearly loss is
   the sum of the last 365 days, and the gas that's out is all that was recovered, less what counted
   as returned (src/loss.stet).
+- Every gram of a retired machine's charge counts exactly once, as out, handed over or finally lost,
+  and whatever is beyond the charge is its surplus. Over its whole life, its charge, its surplus and
+  the gas added beyond its first fill equal all that was recovered, handed over and lost
+  (src/loss.stet).
 - A change calls for a case if it takes the last year's loss over the limit, or adds to one that's
   over. So does one that does that to the year up to a loss or a new limit that's less than a year
   old and no earlier than the change took effect, and no other does. Each year is judged by the
@@ -149,19 +187,26 @@ Proved, for any list of weighings:
 - A building's loss and open cases are the totals of the machines that it's given, and the campus's
   loss is the total of its buildings'. A cylinder's vanished and appeared grams are all those
   between its weighings in the period, with neither offsetting the other, and the report's are the
-  totals of its cylinders'. Nothing with a loss, an open case, more than its full charge out or a
-  gap is dropped from a list, and the worst come first (src/reports.stet).
+  totals of its cylinders'. A list has just the machines that the table of routes says, or the
+  cylinders with a gap, and the worst come first (src/reports.stet).
 
 Proved of the routes:
 
-- A job, a void of a job, a correction to a machine and a new limit each succeed only after reviewing
-  the machine's case, or for a limit, that of every machine that was loaded. The review compares the
-  machine's loss and limit before the change with those after it, and sends the statement that opens
-  a case exactly when they call for one. Other code can't write an entry, a void, a machine, the
-  limit, a case or a plan without being listed in src/main.stet.
-- Closing a false alarm succeeds only after looking at its machine again, and sends the statement that
-  opens a case exactly when that calls for one. No other closing opens a case. Finding the last
-  repair is only tested.
+- A job, a void of a job, a correction to a machine, a retirement and a new limit each succeed only
+  after reviewing the machine's case, or for a limit, that of every machine that was loaded. The
+  review compares the machine's loss and limit before the change with those after it, and sends the
+  statement that opens a case exactly when they call for one. Other code can't write an entry, a void,
+  a machine, a retirement, the limit, a case or a plan without being listed in src/main.stet.
+- Closing a false alarm and reinstating a machine succeed only after looking at the machine again, and
+  send the statement that opens a case exactly when that calls for one. No other closing opens a case.
+  Finding the last repair is only tested.
+- The exception to those two is a machine that's retired and wasn't converted, for which that
+  statement is never sent.
+- A retired machine's losses are those of its jobs, split as they'd be in service, and its final loss
+  at `retired_at`. That's worked out from the jobs, the machine and the last retirement that were read.
+- A machine is only retired if it was in service, none of the jobs that were read is later, and the
+  function that cancels its plans was called. Retiring and reinstating save no other change to it, and
+  write no entry or void.
 - A cylinder is only saved with another gas if it's marked, or if the latest weight that was read
   shows it to be empty. That it isn't marked needlessly is only tested.
 - A correction to a machine has its jobs judged again exactly when its gas changes, and only after
@@ -171,7 +216,8 @@ Proved of the routes:
   succeed after calling the function that saves them.
 - Each loss that the losses report asks for is for the year up to one moment, which is its `until`.
 - `POST /plans` only saves a plan that's safe by the machine, the cylinder, the latest weight and the
-  reserved room that it read for that plan. If those show that it's safe, it does try to save it.
+  reserved room that it read for that plan, and whose machine is in service. If those show that, it
+  does try to save it.
 - The reports, and every write but a job, a check, a plan or its cancellation, are routes that ask
   for a supervisor.
 
@@ -185,6 +231,9 @@ Checked as it runs:
 - It refuses a second open case for a machine, erasing a case, and any change to one but closing it.
 - It refuses a new plan that would mix gases or pass the fill limit, by its own reading of the rows,
   and a plan can't be enlarged, moved or reopened.
+- It refuses an open plan or an unvoided later job for a retired machine, whichever is written last.
+- It refuses changing or erasing a retirement or its undoing, a machine whose `retired_at` isn't that
+  of its retirement in force, and two machines in service with one name in a building.
 - It refuses to store a token for the admin.
 - Sums are checked for overflow.
 
@@ -193,21 +242,24 @@ Only tested:
 - That the statements load the right rows in the right order, and save what they're given, and that
   the reports are given every machine and cylinder. src/model.tests compares the cases, the room in
   cylinders, the machines in the losses report and both reports' totals with a plain model, after
-  each of 960 random steps.
+  each of 1,600 random steps. The runs with 640 of those also retire, convert and reinstate machines,
+  and compare their final losses.
+- The machine that a conversion registers, the `retirements` in a history, and which 409 is given.
 - Keeping each past limit, and which job a case's `passed_at` is when several would do.
 - The spelling of gases, following mixtures, keeping when a mark was cleared, a job's warnings and a
   plan's `hazard`. So a plan is refused if either side is marked as mixed, but setting that mark is
   only tested, except on a relabeled cylinder. src/mixtures.tests does so with 92 drawn histories
   that are recorded out of order, 32 of them with a corrected machine and 12 with clearings.
 - Signing in, who may cancel a plan or list accounts and voids, retries and crashes.
-- Requests that race. src/races.tests tries eleven pairs at 91 offsets each, a round trip to the
+- Requests that race. src/races.tests tries sixteen pairs at 121 offsets each, a round trip to the
   database apart, from one request wholly first to the other. Three simulations also sample some
   orders, one of them with three plans at once. That isn't every possible order.
 - Size. test/campus.py sends 600 machines' jobs to two copies at once, out of order.
   test/twenty-years.sh has 1,000 machines and 200,000 jobs. With those, on four idle cores, either
-  report or a new limit took 0.6 to 1.2 s in an optimized build. The losses report took 1.9 s in a
+  report or a new limit took 0.6 to 1.7 s in an optimized build. The losses report took 1.9 s in a
   development build beside the other script, and about 3 s in one earlier run. All three read the
   whole history, so they slow as it grows. The script prints the times, and doesn't check them. It
   also sends a late job, a correction and a void for a machine with 30,000 top-ups in one year, and
   corrects a gas whose mixture reaches every machine and cylinder, which took 4 s in a development
-  build.
+  build. Last, it retires, reinstates and converts the machine with those top-ups, and asks for the
+  losses report with 1,000 machines retired.
