@@ -205,8 +205,8 @@ Proved of the routes:
 - A retired machine's losses are those of its jobs, split as they'd be in service, and its final loss
   at `retired_at`. That's worked out from the jobs, the machine and the last retirement that were read.
 - A machine is only retired if it was in service, none of the jobs that were read is later, and the
-  function that cancels its plans was called. Retiring and reinstating save no other change to it, and
-  write no entry or void.
+  function that cancels its plans was called. The machine that retiring or reinstating saves differs
+  only in its `retired_at`, and neither writes an entry or a void.
 - A cylinder is only saved with another gas if it's marked, or if the latest weight that was read
   shows it to be empty. That it isn't marked needlessly is only tested.
 - A correction to a machine has its jobs judged again exactly when its gas changes, and only after
