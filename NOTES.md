@@ -24,8 +24,8 @@
 5. A planned recovery is refused if it would mix gases or pass the cylinder's fill limit, even when
    several people plan at once. A cylinder that's relabeled with gas in it takes no plan until a
    supervisor clears its mark.
-6. A recorded weight or a void is never changed or erased. Nor is a case, except that an open one
-   can be closed, or what was sent for a retirement or its undoing.
+6. A recorded weight, a void, and what was sent for a retirement or its undoing are never changed or
+   erased. Nor is a case, except that an open one can be closed.
 7. Only supervisors see the reports, void an entry, record a refill or a reclaim, close a case,
    retire or reinstate a machine, or change the limit, a machine or a cylinder.
 8. Every gram of a retired machine's charge counts exactly once, as recovered, handed over or lost,
