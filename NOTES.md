@@ -2,11 +2,7 @@
 
 ## Open questions about the spec
 
-1. **Which of a machine's retirements is the oldest, if one is undone and the next is dated before
-   it?** Now they're listed in the order in which they were recorded, so the one in force is last.
-   The alternative is to go by `retired_at`.
-2. **Should undoing a conversion do anything to the machine that it registered?** Now it doesn't, so a
-   supervisor first renames or retires that one, and closes any case that the final loss opened.
+None.
 
 ## Rules that must always hold
 
@@ -26,13 +22,16 @@
    supervisor clears its mark.
 6. A recorded weight, a void, and what was sent for a retirement or its undoing are never changed or
    erased. Nor is a case, except that an open one can be closed.
-7. Only supervisors see the reports, void an entry, record a refill or a reclaim, close a case,
-   retire or reinstate a machine, or change the limit, a machine or a cylinder.
+7. Only supervisors see the reports, void an entry, correct a job, record a refill or a reclaim, close
+   a case, retire or reinstate a machine, or change the limit, a machine or a cylinder.
 8. Every gram of a retired machine's charge counts exactly once, as recovered, handed over or lost,
    whatever is entered, voided or corrected later.
 9. A retired machine has no open plan, and no unvoided job that was done after its `retired_at`, even
    when requests race.
 10. Retiring, converting or reinstating never changes a job's split or a cylinder's history.
+11. A job's correction happens whole or not at all, and a job is replaced at most once, even when
+    requests race.
+12. A corrected job's mistaken weights stay on record, among the voided entries.
 
 ## Other rules
 
@@ -45,9 +44,15 @@
   and drops out exactly a year later.
 - Recovered gas is credited to its machine by weight. It may come back from any cylinder, at any
   later time. It never cancels an earlier top-up.
-- Entries count in the order of `done_at`, and then in the order in which they were recorded. None
-  can be in the future, before its cylinder's `opened_at`, or under its tare. Those two times are
-  kept to the millisecond.
+- Entries count in the order of `done_at`, and then in the order in which they were recorded, except
+  that a corrected job's replacement takes its place. None can be in the future, before its
+  cylinder's `opened_at`, or under its tare. Those two times are kept to the millisecond.
+- A replacement keeps its job's `done_at` exactly, even if a copy of the server whose clock is ahead
+  gave it that.
+- A job's correction that's malformed, as with a blank reason or a negative weight, gets its 400 ahead
+  of any 404 or 409.
+- The vanished report names a replacement's weighings by its own id, and by the supervisor who
+  recorded it. Who first recorded the job is among the voided entries.
 - A job warns of `over_fill_limit` if it leaves its cylinder over that, even if it took gas out. A
   refill gives no warning.
 - A job may move 0 g. That mixes nothing, and doesn't begin a first fill. It's still a job that can't
@@ -57,11 +62,16 @@
   machine is retired.
 - A retired machine can still be corrected, and may be given any name, even one that's in service.
 - A conversion's new machine takes jobs of any date, like any other.
+- A machine's retirements are listed in the order in which they were recorded, so the one in force is
+  last.
+- Undoing a conversion does nothing to the machine that it registered. So a supervisor first renames
+  or retires that one, and closes any case that the final loss opened.
 - Every gram between two weighings is a gap. There's no allowance for the scale.
 - A loss that's exactly at the limit opens no case, and a plan may exactly reach the fill limit.
 - A job, a void, a correction, a conversion or a new limit opens a case if it takes a machine over the
   limit, or adds to the loss of one that's over. So a repaired machine only gets another if it loses
-  more.
+  more. A job's correction is one change, from the old weights to the new, and its void isn't judged
+  alone.
 - A late job also opens a case if the machine passed the limit on any day since then, going back at
   most a year. A new limit only applies from when it's set, so each day is judged by the limit that
   it had. But a limit that's set before any job is recorded applies to all the past, and so does the
@@ -73,11 +83,12 @@
 - A loss that's dated at the very millisecond when a repair was closed isn't after that repair.
 - A plan has no expiry. A machine and a cylinder have at most one open plan, which ends with the
   next recovery between them that was done after it was made. Voiding that job doesn't reopen it, so
-  until the job is entered again, another plan can take the room that its gas fills.
+  until the job is entered again, another plan can take the room that its gas fills. If that job is
+  corrected, the plan's `job_id` is still the old one.
 - A job is judged by the gases and the marks that its machine and cylinder have when it's recorded,
   and by its source's last clearing. If it's late and brings in another gas, it also marks whatever
   that has reached since, even if a supervisor has cleared it in the meantime. Voiding a job doesn't
-  clear its marks, so a supervisor clears each one.
+  clear its marks, and nor does correcting it, so a supervisor clears each one.
 - A job that's done at the very millisecond of a clearing isn't before it. A mark that was cleared
   from the side that took the gas in doesn't count. No reply shows when a mark was cleared.
 - A gas's name is compared without its case, hyphens and spaces, and shown as `R410A`.
