@@ -331,5 +331,12 @@ pub Migrations is db.Schema {
             and not exists (select 1 from reinstatement where retirement_id = retirement.id))
         """,
     ),
+    db.step(
+      "correct_jobs",
+      """
+        alter table entry add corrects_id bigint references entry;
+        create unique index job_is_replaced_once on entry (corrects_id) where corrects_id is not null
+        """,
+    ),
   ]
 }

@@ -16,6 +16,7 @@ pub data NewEntry {
   after_g: Grams,
   done_at: Moment?,
   machine: Machine? = none,
+  replaces: Entry? = none,  // A voided job, whose time it has in place of `done_at`.
 }
 
 // An entry may be recorded late, and then takes its place by when it was done.
@@ -28,7 +29,7 @@ pub fn record(edit tx: Tx, by: SignedIn<Text>, cylinder: Cylinder, new: NewEntry
   }
 
   cylinders.check_not_under_tare(min(new.before_g, new.after_g), cylinder.tare_g)
-  done_at = fields.past_or_now("done_at", new.done_at)
+  done_at = new.replaces?.done_at else fields.past_or_now("done_at", new.done_at)
   if done_at < cylinder.opened_at {
     fail error.bad_request(
       "that's before the cylinder's history was opened",
@@ -42,9 +43,9 @@ pub fn record(edit tx: Tx, by: SignedIn<Text>, cylinder: Cylinder, new: NewEntry
 
   row.required(tx.execute_one<Entry>("""
     insert into {access.entries_to_add()}
-      (kind, cylinder_id, machine_id, before_g, after_g, done_at, recorded_by)
+      (kind, cylinder_id, machine_id, before_g, after_g, done_at, recorded_by, corrects_id)
     values ({new.kind}, {cylinder.id}, {new.machine?.id}, {new.before_g}, {new.after_g},
-      {done_at}, {access.account_id(by)})
+      {done_at}, {access.account_id(by)}, {new.replaces?.id})
     returning *
     """))
 }

@@ -1,21 +1,27 @@
-// Technicians record their jobs, by what the cylinder weighed before and after.
+// Technicians record their jobs, by what the cylinder weighed before and after, and supervisors
+// correct those weights.
+import error
 import format { Flat }
 import json { Json }
 import server/db { Tx }
-import server/http { Created, SignedIn }
+import server/http { Created, SignedIn, Staff }
 import server/verbs { Verbs }
 import ./cases
 import ./cylinders { Cylinder }
 import ./entries { NewEntry }
-import ./fields { Grams }
+import ./fields { Grams, Note }
 import ./ledger { Entry, Kind }
 import ./loss
 import ./machines { Machine }
 import ./mixtures
 import ./plans
 import ./recovery
+import ./voids
 
-pub fn add_routes(edit router: http.Router<Text>) { router.change("POST /jobs", record_job) }
+pub fn add_routes(edit router: http.Router<Text>) {
+  router.change("POST /jobs", record_job)
+  router.change("POST /entries/:id/correct", correct_job)
+}
 
 table JobKind | in_ledger: Kind {
   add         | :add
@@ -77,14 +83,58 @@ fn record_job(caller: SignedIn<Text>, edit tx: Tx, new: NewJob) -> Created<Recor
 
   after = machines.standing(edit tx, machine)
   cases.review(edit tx, new.machine_id, before, after, since: job.done_at)
+  Created(follow_up(edit tx, job, cylinder, machine, after.jobs))
+}
+
+data Correction is Json { reason: Note, before_g: Grams, after_g: Grams }
+
+// Voids a job, and records another in its place. The machine's case is only reviewed once both are
+// done, since without the job it may seem to have leaked.
+fn correct_job(
+  supervisor: Staff<Text>,
+  edit tx: Tx,
+  id: Int,
+  new: Correction,
+) -> Created<RecordedJob> {
+  mistake = voids.find(edit tx, supervisor, id)
+  machine_id =
+    mistake.machine_id else fail error.conflict("that entry isn't a job", code: "not_a_job")
+
+  cylinder = cylinders.find(edit tx, mistake.cylinder_id)
+  machine = machines.find(edit tx, machine_id)
+  before = machines.standing(edit tx, machine)
+  voids.save(edit tx, supervisor, id, new.reason)
+  job = entries.record(edit tx, http.caller_of_staff(supervisor), cylinder, NewEntry {
+    kind: mistake.kind,
+    machine,
+    before_g: new.before_g,
+    after_g: new.after_g,
+    done_at: none,
+    replaces: mistake,
+  })
+
+  after = machines.standing(edit tx, machine)
+  cases.review(edit tx, machine_id, before, after, since: mistake.done_at)
+  Created(follow_up(edit tx, job, cylinder, machine, after.jobs))
+}
+
+// Finishes a new job's plan, sets its marks and works out its reply. `history` is its machine's,
+// with the job in it.
+fn follow_up(
+  edit tx: Tx,
+  job: Entry,
+  cylinder: Cylinder,
+  machine: Machine,
+  history: [Entry],
+) -> RecordedJob {
   plans.finish(edit tx, job)
   var warnings = note_hazards(edit tx, job, cylinder, machine)
-  if takes_out_too_much(job, machine, after.jobs) { warnings.push(:over_full_charge) }
-  Created(RecordedJob {
+  if takes_out_too_much(job, machine, history) { warnings.push(:over_full_charge) }
+  RecordedJob {
     job: Flat(job),
     warnings,
-    open_case_id: cases.open_case_id(edit tx, new.machine_id),
-  })
+    open_case_id: cases.open_case_id(edit tx, machine.id.value),
+  }
 }
 
 // A job has already happened, so one that no plan would have allowed is still recorded. If it mixed

@@ -34,6 +34,7 @@ pub data Entry is Json, Row {
   done_at: Moment,
   recorded_by: Int,
   recorded_at: Moment,
+  corrects_id: Int? = none,  // The job that it replaced.
 } where kind.allows(before_g, after_g)
 
 pub fn Entry.moved_g(self) -> Grams {

@@ -29,9 +29,9 @@ import ./voids
 // the machine's case, except `register`, whose machine has no jobs yet. Give a new one such
 // claims before you list it here.
 claim never uses access.entries_to_add except [entries.record]
-claim never uses entries.record except [jobs.record_job, stock.record]
+claim never uses entries.record except [jobs.record_job, jobs.correct_job, stock.record]
 claim never uses access.voids_for except [voids.save]
-claim never uses voids.save except [voids.void_entry]
+claim never uses voids.save except [voids.void_entry, jobs.correct_job]
 claim never uses access.machines_to_mark except [machines.mark_mixed]
 claim never uses access.machines_for except [machines.save, machines.register]
 

@@ -3,8 +3,8 @@ import server/access_test { Customer }
 import server/request_search
 import server/scenarios
 import ./scenes {
-  close, created, job, new_building, new_cylinder, new_machine, plan_recovery, reinstate, retire,
-  supervisor, technician, weigh, with_server,
+  close, correct_job, created, job, new_building, new_cylinder, new_machine, plan_recovery,
+  reinstate, retire, supervisor, technician, weigh, with_server,
 }
 
 with scenarios
@@ -16,7 +16,9 @@ fn set_up(name: Str) -> Customer {
   _ = created(plan_recovery(person, cylinder, machine, 500))
   _ = created(job(person, "recover", cylinder, machine, 20_000, 20_500))
   _ = close(job(person, "add", cylinder, machine, 20_400, 18_000).int_at("open_case_id"))
-  _ = created(job(person, "add", cylinder, machine, 18_000, 17_900))
+  typo = created(job(person, "add", cylinder, machine, 18_000, 17_800))
+  _ = created(correct_job(typo, 18_000, 17_900))
+  _ = created(job(person, "add", cylinder, machine, 17_900, 17_900))
   _ = boss.post(
     "/entries/{created(weigh(person, cylinder, 17_000))}/void",
     `{"reason":"Mistyped."}`,

@@ -166,6 +166,11 @@ pub fn void(id: Int) -> Reply {
   supervisor().post("/entries/{id}/void", `{"reason":"Mistyped."}`)
 }
 
+pub fn correct_job(id: Int, before_g: Int, after_g: Int, by: TestClient? = none) -> Reply {
+  body = json.object().put("reason", "Misread.").put("before_g", before_g).put("after_g", after_g)
+  (by else supervisor()).post("/entries/{id}/correct", body.finish())
+}
+
 // `path` is a machine's or a cylinder's.
 pub fn is_marked(path: Str) -> Bool { supervisor().get(path).json_at("is_mixed") == "true" }
 

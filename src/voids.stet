@@ -57,11 +57,11 @@ fn void_entry(supervisor: Staff<Text>, edit tx: Tx, id: Int, new: NewVoid) {
   cases.review(edit tx, machine_id, before, after, since: entry.done_at)
 }
 
-fn find(edit tx: Tx, supervisor: Staff<Text>, id: Int) -> Entry {
+pub fn find(edit tx: Tx, supervisor: Staff<Text>, id: Int) -> Entry {
   error.found(tx.find<Entry>(access.entries_ever_made(supervisor), id))
 }
 
-fn save(edit tx: Tx, supervisor: Staff<Text>, entry_id: Int, reason: Note) {
+pub fn save(edit tx: Tx, supervisor: Staff<Text>, entry_id: Int, reason: Note) {
   added = tx.execute_and_count("""
     insert into {access.voids_for(supervisor)} (entry_id, reason, voided_by, voided_at)
     values ({entry_id}, {reason}, {access.supervisor_id(supervisor)}, {fields.now()})
