@@ -3,8 +3,8 @@ import sql { Sql }
 import server/scenarios { Reply, TestClient }
 import ./scenes {
   close, conflict, correct, correct_job, created, cylinder_body, is_marked, job, lost_g,
-  final_figures, new_building, new_machine, open_cases, plan_recovery, retire, supervisor,
-  technician, void, weigh, with_saved_rows, with_server,
+  final_figures, new_building, new_cylinder, new_machine, open_cases, plan_recovery, retire,
+  supervisor, technician, void, weigh, with_saved_rows, with_server,
 }
 
 with scenarios
@@ -235,5 +235,82 @@ test "a job that was dated by a clock that's ahead can be corrected, and keeps t
 
   with_saved_rows(saved, () => {
     expect correct_job(1, 15_000, 14_600).text_at("done_at") == "2027-03-01T09:30:00.000Z"
+  })
+}
+
+// ## Entries with the same `done_at`
+
+// The ids in the machine's history, and in the cylinder's.
+fn orders() -> (List<Int>, List<Int>) {
+  (ids_in(machine_history(), "jobs"), ids_in(cylinder_history(), "entries"))
+}
+
+fn ids_in(history: Reply, list: Str) -> List<Int> {
+  List.filled_by(history.int_at("{list}.size"), at => history.int_at("{list}.{at}.id"))
+}
+
+test "a replacement takes its job's place in a visit, however often it's corrected" {
+  with_server(() => {
+    (ann, at) = (set_up(), days_ago(10))
+    first = job(ann, "recover", cylinder, machine, 15_000, 23_800, at)
+    add = created(job(ann, "add", cylinder, machine, 23_300, 14_600, at))
+    expect cylinder_history().int_at("balance.vanished_g") == 500
+
+    second = correct_job(created(first), 15_000, 23_300)
+    expect second.int_at("corrects_id") == created(first)
+    expect second.text_at("done_at") == first.text_at("done_at")
+    expect orders() == ([created(second), add], [created(second), add])
+    expect lost_g(machine) == 400 and out_g() == 0 and cases_ever_opened() == 0
+    expect weight_g() == 14_600 and cylinder_history().int_at("balance.vanished_g") == 0
+    expect cylinder_history().int_at("balance.appeared_g") == 0
+    expect supervisor().get("/entries/voided").int_at("items.0.entry.after_g") == 23_800
+
+    third = correct_job(created(second), 15_000, 23_400)
+    expect third.int_at("corrects_id") == created(second) and not third.contains("original_id")
+    expect orders() == ([created(third), add], [created(third), add])
+    expect lost_g(machine) == 300 and cylinder_history().int_at("balance.vanished_g") == 100
+    for earlier in [first, second] {
+      expect conflict(correct_job(created(earlier), 15_000, 23_300)) == "already_void"
+    }
+  })
+}
+
+test "a replacement stays between its neighbors, and is warned about at that place" {
+  with_server(() => {
+    (ann, at) = (set_up(), days_ago(10))
+    before = created(job(ann, "recover", cylinder, machine, 15_000, 21_000, at))
+    typo = created(job(ann, "recover", cylinder, machine, 21_000, 22_000, at))
+    after = created(job(ann, "add", cylinder, machine, 25_001, 15_001, at))
+
+    reply = correct_job(typo, 21_000, 25_001)
+    expect reply.json_at("warnings") == `["over_full_charge"]`
+    again = created(correct_job(before, 15_000, 21_000))
+    expect orders() == ([again, created(reply), after], [again, created(reply), after])
+  })
+}
+
+test "a replacement's mixture reaches what came after its job in a visit, and nothing before" {
+  with_server(() => {
+    (ann, at) = (set_up(), days_ago(10))
+    (old_unit, earlier) = (new_machine(1, "Old unit", "R-22"), new_machine(1, "Attic"))
+    before = created(job(ann, "add", cylinder, earlier, 15_100, 15_000, at))
+    typo = created(job(ann, "recover", cylinder, old_unit, 15_000, 15_000, at))
+    _ = created(job(ann, "add", cylinder, machine, 15_500, 15_400, at))
+
+    _ = created(correct_job(before, 15_200, 15_000))
+    _ = created(correct_job(typo, 15_000, 15_500))
+    expect is_marked("/machines/{machine}") and not is_marked("/machines/{earlier}")
+  })
+}
+
+test "a plan's room goes by a visit's last job, even if an earlier one was corrected" {
+  with_server(() => {
+    (ann, at) = (set_up(), days_ago(10))
+    typo = created(job(ann, "recover", cylinder, machine, 15_000, 23_800, at))
+    _ = created(job(ann, "add", cylinder, machine, 23_300, 14_600, at))
+    _ = created(correct_job(typo, 15_000, 23_300))
+
+    expect conflict(plan_recovery(ann, cylinder, machine, 13_401)) == "over_fill_limit"
+    _ = created(plan_recovery(ann, cylinder, machine, 13_400))
   })
 }

@@ -338,5 +338,37 @@ pub Migrations is db.Schema {
         create unique index job_is_replaced_once on entry (corrects_id) where corrects_id is not null
         """,
     ),
+
+    // Among entries with the same `done_at`, a replacement goes by its original's id. An older
+    // build would count it last, and find leaks and gaps that aren't there.
+    db.step(
+      "keep_corrected_places",
+      """
+        alter table entry add original_id bigint references entry;
+        drop index entry_by_cylinder, entry_by_machine;
+        create index entry_by_cylinder on entry (cylinder_id, done_at, coalesce(original_id, id));
+        create index entry_by_machine on entry (machine_id, done_at, coalesce(original_id, id));
+        create or replace function check_new_plan() returns trigger language plpgsql as $$
+        begin
+          if not exists (
+            select 1 from cylinder join machine on machine.id = new.machine_id
+            where cylinder.id = new.cylinder_id
+              and cylinder.gas = machine.gas and not cylinder.is_mixed and not machine.is_mixed
+              and cylinder.tare_g + cylinder.fill_limit_g
+                >= coalesce(
+                    (select after_g from entry
+                      where cylinder_id = new.cylinder_id
+                        and not exists (select 1 from entry_void where entry_id = entry.id)
+                      order by done_at desc, coalesce(original_id, id) desc limit 1),
+                    cylinder.opening_g)
+                  + (select coalesce(sum(expected_g), 0) from plan
+                      where cylinder_id = new.cylinder_id and status = 'open'))
+          then
+            raise 'that plan would mix gases or pass the fill limit';
+          end if;
+          return null;
+        end $$
+        """,
+    ).block_rollback(),
   ]
 }

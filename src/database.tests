@@ -6,8 +6,8 @@ import server/db { Db }
 import server/scenarios
 import server/test_db
 import ./scenes {
-  close, created, job, new_cylinder, new_machine, plan_recovery, reinstate, retire, supervisor,
-  void, weigh, with_server, workshop,
+  close, correct_job, created, job, new_cylinder, new_machine, plan_recovery, reinstate, retire,
+  supervisor, void, weigh, with_server, workshop,
 }
 
 with scenarios
@@ -84,6 +84,17 @@ test "the database refuses a plan that doesn't fit beside the latest weight and 
 
     expect refuses_plan(cylinder, machine, 5_001) and not refuses_plan(cylinder, machine, 5_000)
     expect ann.get("/cylinders/{cylinder}").int_at("room_g") == 0
+  })
+}
+
+test "the database judges a plan by the last weight, and not by an earlier job's replacement" {
+  with_server(() => {
+    (ann, cylinder, machine) = workshop()
+    at: Str = "2027-01-01T00:00:00Z"
+    typo = created(job(ann, "add", cylinder, machine, 20_000, 19_500, at))
+    _ = created(job(ann, "recover", cylinder, machine, 19_400, 25_000, at))
+    _ = created(correct_job(typo, 20_000, 19_400))
+    expect refuses_plan(cylinder, machine, 3_001) and not refuses_plan(cylinder, machine, 3_000)
   })
 }
 

@@ -1,5 +1,6 @@
 // The stored weighings. Rows are only ever added, and everything else is worked out from them.
 import error
+import sql { Sql }
 import server/db { Tx }
 import server/http { SignedIn }
 import server/row
@@ -16,8 +17,11 @@ pub data NewEntry {
   after_g: Grams,
   done_at: Moment?,
   machine: Machine? = none,
-  replaces: Entry? = none,  // A voided job, whose time it has in place of `done_at`.
+  replaces: Entry? = none,  // A voided job, whose time and place it takes. `done_at` isn't used.
 }
+
+// `Entry.place`, for a statement.
+const place: Sql = "coalesce(original_id, id)"
 
 // An entry may be recorded late, and then takes its place by when it was done.
 pub fn record(edit tx: Tx, by: SignedIn<Text>, cylinder: Cylinder, new: NewEntry) -> Entry {
@@ -43,22 +47,23 @@ pub fn record(edit tx: Tx, by: SignedIn<Text>, cylinder: Cylinder, new: NewEntry
 
   row.required(tx.execute_one<Entry>("""
     insert into {access.entries_to_add()}
-      (kind, cylinder_id, machine_id, before_g, after_g, done_at, recorded_by, corrects_id)
+      (kind, cylinder_id, machine_id, before_g, after_g, done_at, recorded_by, corrects_id,
+        original_id)
     values ({new.kind}, {cylinder.id}, {new.machine?.id}, {new.before_g}, {new.after_g},
-      {done_at}, {access.account_id(by)}, {new.replaces?.id})
+      {done_at}, {access.account_id(by)}, {new.replaces?.id}, {new.replaces?.place()})
     returning *
     """))
 }
 
 pub fn of_cylinder(edit tx: Tx, cylinder: Cylinder) -> List<Entry> {
   tx.all<Entry>(
-    "select * from {access.entries()} where cylinder_id = {cylinder.id} order by done_at, id"
+    "select * from {access.entries()} where cylinder_id = {cylinder.id} order by done_at, {place}"
   )
 }
 
 pub fn of_machine(edit tx: Tx, machine: Machine) -> List<Entry> {
   tx.all<Entry>(
-    "select * from {access.entries()} where machine_id = {machine.id} order by done_at, id"
+    "select * from {access.entries()} where machine_id = {machine.id} order by done_at, {place}"
   )
 }
 
@@ -66,7 +71,7 @@ pub fn of_machine(edit tx: Tx, machine: Machine) -> List<Entry> {
 pub fn latest_weight(edit tx: Tx, cylinder: Cylinder) -> Grams {
   latest = tx.one<Grams>("""
     select after_g from {access.entries()} where cylinder_id = {cylinder.id}
-    order by done_at desc, id desc limit 1
+    order by done_at desc, {place} desc limit 1
     """)
   latest else cylinder.opening_g
 }

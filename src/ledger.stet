@@ -24,7 +24,7 @@ pub fn Kind.allows(self, before_g: Grams, after_g: Grams) -> Bool {
 }
 
 // One use of a cylinder, with what the scale read before and after it.
-pub data Entry is Json, Row {
+pub data Entry is Row {
   id: Int,
   kind: Kind,
   cylinder_id: Int,
@@ -35,7 +35,13 @@ pub data Entry is Json, Row {
   recorded_by: Int,
   recorded_at: Moment,
   corrects_id: Int? = none,  // The job that it replaced.
+  original_id: Int? = none,  // The first in that line of replacements.
 } where kind.allows(before_g, after_g)
+
+pub Entry is Json { skip original_id }
+
+// Entries with the same `done_at` count in the order of this.
+pub fn Entry.place(self) -> Int { @original_id else @id }
 
 pub fn Entry.moved_g(self) -> Grams {
   claim result == @before_g - @after_g or result == @after_g - @before_g

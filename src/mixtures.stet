@@ -12,7 +12,9 @@ fn receiver(job: Entry) -> Vessel {
   :machine(job.machine_id else panic("every job has a machine"))
 }
 
-fn is_before(one: Entry, other: Entry) -> Bool { (one.done_at, one.id) < (other.done_at, other.id) }
+fn is_before(one: Entry, other: Entry) -> Bool {
+  (one.done_at, one.place()) < (other.done_at, other.place())
+}
 
 // Once a machine's gas is corrected, its jobs with cylinders of any other gas turn out to have
 // mixed the two.
