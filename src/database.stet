@@ -370,5 +370,27 @@ pub Migrations is db.Schema {
         end $$
         """,
     ).block_rollback(),
+
+    // This is a plain trigger for the same reason as `new_plan_is_safe`.
+    db.step(
+      "replacement_matches_its_job",
+      """
+        create function check_replacement() returns trigger language plpgsql as $$
+        begin
+          if not exists (
+            select 1 from entry join entry_void on entry_id = entry.id
+            where entry.id = new.corrects_id
+              and (kind, machine_id, cylinder_id, done_at, coalesce(original_id, entry.id))
+                = (new.kind, new.machine_id, new.cylinder_id, new.done_at, new.original_id))
+          then
+            raise 'a replacement has to take the place of a voided job';
+          end if;
+          return null;
+        end $$;
+        create trigger replacement_matches_its_job after insert on entry
+          for each row when (num_nonnulls(new.corrects_id, new.original_id) > 0)
+          execute function check_replacement()
+        """,
+    ),
   ]
 }

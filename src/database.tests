@@ -182,3 +182,48 @@ test "the database refuses to retire a machine that has an open plan or a later 
     }
   })
 }
+
+data Replacement {
+  corrects_id: Int? = 1,
+  original_id: Int? = 1,
+  kind: Text = "add",
+  cylinder_id: Int = 1,
+  machine_id: Int? = 1,
+  done_at: Text = "2027-01-01T00:00:00Z",
+}
+
+// Returns the code of the refusal, if there's one.
+fn save_replacement(new: Replacement) -> Text? {
+  refused = refusal("""
+    insert into entry (kind, cylinder_id, machine_id, before_g, after_g, done_at, recorded_by,
+      corrects_id, original_id)
+    values ({new.kind}, {new.cylinder_id}, {new.machine_id}, 20000, 20000,
+      {new.done_at}::text::timestamptz, 1, {new.corrects_id}, {new.original_id})
+    """)
+  refused.map(e => "{e.code}")
+}
+
+test "the database only lets a voided job be replaced, once, and by one that takes its place" {
+  with_server(() => {
+    (ann, cylinder, machine) = workshop()
+    id = created(job(ann, "add", cylinder, machine, 20_000, 19_500, "2027-01-01T00:00:00Z"))
+    check_id = created(weigh(ann, cylinder, 19_500, "2027-01-01T00:00:00Z"))
+    expect save_replacement(Replacement {}) == "P0001"
+
+    expect void(id).status() == 204 and void(check_id).status() == 204
+    wrong = [
+      Replacement { kind: "recover" },
+      Replacement { cylinder_id: new_cylinder("C-2", 8_000) },
+      Replacement { machine_id: new_machine(1, "Attic") },
+      Replacement { done_at: "2027-01-01T00:00:01Z" },
+      Replacement { corrects_id: none },
+      Replacement { original_id: none },
+      Replacement { original_id: check_id },
+      Replacement { corrects_id: check_id, original_id: check_id, kind: "check", machine_id: none },
+    ]
+    for new in wrong { expect save_replacement(new) == "P0001" }
+
+    // 23505 is the code of a unique index.
+    expect save_replacement(Replacement {}) is none and save_replacement(Replacement {}) == "23505"
+  })
+}
