@@ -1,6 +1,7 @@
 // A supervisor corrects a job's weights.
 import sql { Sql }
 import server/scenarios { Reply, TestClient }
+import server/test_db
 import ./scenes {
   close, conflict, correct, correct_job, created, cylinder_body, is_marked, job, lost_g,
   final_figures, new_building, new_cylinder, new_machine, open_cases, plan_recovery, retire,
@@ -312,5 +313,24 @@ test "a plan's room goes by a visit's last job, even if an earlier one was corre
 
     expect conflict(plan_recovery(ann, cylinder, machine, 13_401)) == "over_fill_limit"
     _ = created(plan_recovery(ann, cylinder, machine, 13_400))
+  })
+}
+
+// ## Failures
+
+test "a correction's void, job and case are saved together, and once, whatever fails" {
+  set_time_limit(5m)
+  with_server(() => {
+    typo = created(job(set_up(), "add", cylinder, machine, 15_000, 14_500))
+    retrying = supervisor().with_header("idempotency-key", "k")
+    _ = simulate(() => correct_job(typo, 15_000, 13_500, by: retrying))
+    counts = test_db.rows("""
+      select (select count(*) from entry_void), (select count(*) - 1 from entry),
+        (select count(*) from repair_case)
+      """)
+    expect counts[0][0] == counts[0][1] and counts[0][1] == counts[0][2]
+
+    expect correct_job(typo, 15_000, 13_500, by: retrying).int_at("corrects_id") == typo
+    expect lost_g(machine) == 1_500 and cases_ever_opened() == 1
   })
 }

@@ -3,9 +3,9 @@
 import tasks
 import server/scenarios { Reply, kill, set_peer, start, wait }
 import ./scenes {
-  close, close_false_alarm, correct, created, is_marked, new_building, job, new_cylinder,
-  new_machine, open_cases, plan_recovery, put_limit, machine_body, reinstate, retire, supervisor,
-  technician, void, with_server, workshop,
+  close, close_false_alarm, correct, correct_job, created, lost_g, is_marked, new_building, job,
+  new_cylinder, new_machine, open_cases, plan_recovery, put_limit, machine_body, reinstate, retire,
+  supervisor, technician, void, with_server, workshop,
 }
 
 with scenarios
@@ -250,5 +250,67 @@ test "of a new machine and a reinstated one that are racing for a name, one gets
 
 fn only_name_taken(take reply: Reply) -> Reply {
   if reply.status() == 409 { expect reply.text_at("code") == "name_taken" }
+  reply
+}
+
+test "of two corrections of a job that are racing, one replaces it and the other is refused" {
+  lag = each_lag()
+  with_server(() => {
+    (ann, cylinder, machine) = workshop()
+    id = created(job(ann, "add", cylinder, machine, 20_000, 19_500))
+    statuses = race(
+      lag,
+      () => only_already_void(correct_job(id, 20_000, 19_600)),
+      () => only_already_void(correct_job(id, 20_000, 19_700)),
+    )
+    outcome = (statuses, lost_g(machine))
+    expect outcome == ((201, 409), 400) or outcome == ((409, 201), 300)
+  })
+}
+
+test "of a job's correction and its void that are racing, just one is recorded" {
+  lag = each_lag()
+  with_server(() => {
+    (ann, cylinder, machine) = workshop()
+    id = created(job(ann, "add", cylinder, machine, 20_000, 19_500))
+    statuses = race(
+      lag,
+      () => only_already_void(correct_job(id, 20_000, 19_600)),
+      () => only_already_void(void(id)),
+    )
+    outcome =
+      (statuses, lost_g(machine), supervisor().get("/entries/voided").text_at("items.0.reason"))
+    expect outcome == ((201, 409), 400, "Misread.") or outcome == ((409, 204), 0, "Mistyped.")
+  })
+}
+
+test "a top-up that's racing its recovery's correction gets a case only if it's really over" {
+  (lag, leaked_g) = (each_lag(), each(1_000, 1_001))
+  set_time_limit(5m)
+  with_server(() => {
+    (ann, cylinder, machine) = workshop()
+    id = created(job(ann, "recover", cylinder, machine, 20_000, 25_000))
+    statuses = race(
+      lag,
+      () => job(ann, "add", cylinder, machine, 24_000, 20_000 - leaked_g),
+      () => correct_job(id, 20_000, 24_000),
+    )
+    expect statuses == (201, 201) and lost_g(machine) == leaked_g
+    expect open_cases() == if leaked_g > 1_000 { 1 } else { 0 }
+  })
+}
+
+test "a job that's being corrected still stops an earlier retirement" {
+  lag = each_lag()
+  with_server(() => {
+    (ann, cylinder, machine) = workshop()
+    id = created(job(ann, "add", cylinder, machine, 20_000, 19_500))
+    statuses = race(lag, () => correct_job(id, 20_000, 19_600), () => retire(machine, days_ago: 1))
+    expect statuses == (201, 409)
+  })
+}
+
+fn only_already_void(take reply: Reply) -> Reply {
+  if reply.status() == 409 { expect reply.text_at("code") == "already_void" }
   reply
 }
