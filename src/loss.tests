@@ -1,3 +1,5 @@
+import random
+
 // Gas that goes into the machine is positive, and gas that comes out is negative. There's one job
 // a day.
 fn jobs_of(flows: [Int]) -> List<Entry> {
@@ -88,6 +90,29 @@ test "once a machine is full again or retired, its loss is what really leaked" (
     // If it were retired now, and its gas handed over, every leak would show.
     end = final_loss(600, starts_empty, jobs_of(flows), inside_g)
     expect reported_g + end.final_loss_g == leaked_g and end.surplus_g == 0
+  }
+}
+
+// So a repaired machine can't get another case from it, even if its first fill's beginning moves.
+test "a top-up that's corrected downward adds to no job's loss" {
+  var rng = random.new(each(0..2_000))
+  flows = List.filled_by(8, _ => [-300, 0, 1, 200, 400, 700][rng.below(6)])
+  var jobs = jobs_of(flows), at = Moment.epoch()
+  for edit job in jobs {
+    at += 12h * [0, 1, 2, 58][rng.below(4)]
+    job.done_at = at
+  }
+
+  for first_charge_g in [0, 600] {
+    known = split_jobs(first_charge_g, jobs)
+    for place, flow in flows {
+      if flow <= 0 { continue }
+      var corrected = copy jobs
+      corrected[place] = Entry { ..jobs[place], after_g: 50_000 - [0, flow / 2][rng.below(2)] }
+      for n, split in split_jobs(first_charge_g, corrected) {
+        expect split.lost_g <= known[n].lost_g
+      }
+    }
   }
 }
 

@@ -4,8 +4,8 @@ import json
 import random
 import server/scenarios { move_clock }
 import ./scenes {
-  close, close_false_alarm, conflict, created, job, new_building, new_cylinder, new_machine,
-  plan_recovery, put_limit, reinstate, supervisor, void, weigh, with_server,
+  close, close_false_alarm, conflict, correct_job, created, job, new_building, new_cylinder,
+  new_machine, plan_recovery, put_limit, reinstate, supervisor, void, weigh, with_server,
 }
 
 with scenarios
@@ -32,6 +32,8 @@ data Record {
   machine: Int?,
   before_g: Int,
   after_g: Int,
+  is_add: Bool,
+  turn: Int,  // Its order within its day.
   is_void: Bool = false,
 }
 
@@ -50,6 +52,7 @@ data Model {
   units: List<Unit>,
   largest_recovery_g: Int,
   has_retirements: Bool,
+  has_replacements: Bool,
   today: Int = 0,
   percents: List<(Int, Int)> = [],  // Each new limit's day and percentage.
   records: List<Record> = [],
@@ -61,7 +64,7 @@ const opening_g = 20_000
 const heaviest_g = 28_000  // a cylinder's tare and its fill limit
 
 fn Model.in_order(self) -> List<Record> {
-  @records.filter(each => not each.is_void).sorted_by(each => each.day)
+  @records.filter(each => not each.is_void).sorted_by(each => (each.day, each.turn))
 }
 
 fn Model.machines(self) -> List<Int> { List.filled_by(@units.size, at => at + 1) }
@@ -195,6 +198,10 @@ fn Model.step(edit self, edit rng: random.Rng) {
   was = copy self
   (cylinder, machine) = (pick(edit rng, [1, 2]), pick(edit rng, @machines()))
   var since = @today
+  if @has_replacements and not @records.is_empty() and rng.below(3) == 0 {
+    return @open_cases(was, since: @replace_job(edit rng))
+  }
+
   match rng.below(if @has_retirements { 20 } else { 16 }) {
     0..=5 => since = @record(edit rng, cylinder, machine)
     6 => since = @record(edit rng, cylinder, none)
@@ -243,8 +250,31 @@ fn Model.record(edit self, edit rng: random.Rng, cylinder: Int, machine: Int?) -
     _ = created(weigh(supervisor(), cylinder, before_g, at))
   }
 
-  @records.push(Record { day, cylinder, machine, before_g, after_g })
+  is_add = after_g < before_g
+  @records.push(Record { day, cylinder, machine, before_g, after_g, is_add, turn: @records.size })
   day
+}
+
+// Tries to correct the weights of one of the latest records, and returns its day.
+fn Model.replace_job(edit self, edit rng: random.Rng) -> Int {
+  at = @records.size - 1 - rng.below(min(@records.size, 8))
+  (mistake, before_g) = (@records[at], pick(edit rng, [19_000, 20_000, 24_000]))
+  moved_g = pick(edit rng, [-1, 0, 499, 500, 1_000, 2_000, @largest_recovery_g])
+  after_g = if mistake.is_add { before_g - moved_g } else { before_g + moved_g }
+  reply = correct_job(at + 1, before_g, after_g)
+  if mistake.machine is none {
+    expect conflict(reply) == "not_a_job"
+  } else if mistake.is_void {
+    expect conflict(reply) == "already_void"
+  } else if moved_g < 0 {
+    expect reply.status() == 400
+  } else {
+    @records.push(Record { ..mistake, before_g, after_g })
+    @records[at].is_void = true
+    expect created(reply) == @records.size and reply.int_at("corrects_id") == at + 1
+  }
+
+  mistake.day
 }
 
 // Returns the record's day.
@@ -430,8 +460,8 @@ fn Model.check_cylinders(self) {
 
 test "the server agrees with a plain model after each of 80 steps" {
   // Large recoveries excuse most top-ups, which leaves few cases. So only some runs have them.
-  // Retired machines take few jobs, so the same goes for those.
-  seed = each(0..20)
+  // Retired machines take few jobs, so the same goes for those. The last runs also correct jobs.
+  seed = each(0..28)
   var rng = random.new(seed)
   set_time_limit(5m)
   with_server(() => {
@@ -443,7 +473,8 @@ test "the server agrees with a plain model after each of 80 steps" {
         Unit { building: gym, name: "C", starts_empty: true },
       ],
       largest_recovery_g: if 8 <= seed < 15 { 10_000 } else { 2_000 },
-      has_retirements: seed >= 12,
+      has_retirements: 12 <= seed < 24,
+      has_replacements: seed >= 20,
     }
 
     for unit in model.units {
