@@ -6,6 +6,7 @@ import json { Json }
 import server/db { Tx }
 import server/http { Created, SignedIn, Staff }
 import server/verbs { Verbs }
+import ./access
 import ./cases
 import ./cylinders { Cylinder }
 import ./entries { NewEntry }
@@ -68,6 +69,7 @@ fn record_job(caller: SignedIn<Text>, edit tx: Tx, new: NewJob) -> Created<Recor
     cylinders.find(id: new.cylinder_id) returned cylinder
       and entry.kind == (if new.kind == :add { Kind.add } else { Kind.recover })
       and (entry.before_g, entry.after_g, entry.done_at) == (new.before_g, new.after_g, new.done_at)
+      and entry.replaces is none
   }
 
   cylinder = cylinders.find(edit tx, new.cylinder_id)
@@ -96,6 +98,45 @@ fn correct_job(
   id: Int,
   new: Correction,
 ) -> Created<RecordedJob> {
+  // That job is voided, with the reason that was sent, and then replaced just once.
+  claim before voids.save(_, _, entry_id, reason) { entry_id == id and reason == new.reason }
+  claim before entries.record(_, by, cylinder, entry) {
+    voids.save returned _
+      and not entries.record called
+      and by == http.caller_of_staff(supervisor)
+      and (entry.before_g, entry.after_g) == (new.before_g, new.after_g)
+      and last voids.find(id: id) returned mistake
+      and entry.replaces == mistake
+      and entry.kind == mistake.kind
+      and cylinders.find(id: mistake.cylinder_id) returned cylinder
+      and mistake.machine_id is some(machine_id)
+      and entry.machine is some(machine)
+      and machines.find(id: machine_id) returned machine
+  }
+
+  // Its machine's case is reviewed, by its standing before the void and after the new job. It's
+  // never looked at in between, so the void can't raise an alarm.
+  claim before machines.standing(_, machine) {
+    (not voids.save called or entries.record returned _)
+      and last voids.find(id: id) returned mistake
+      and mistake.machine_id is some(machine_id)
+      and machines.find(id: machine_id) returned machine
+  }
+
+  claim before voids.save { machines.standing.calls.size == 1 }
+  claim before cases.review(_, machine_id, before, after, since) {
+    cases.are_both_standings(before, after)
+      and last voids.find(id: id) returned mistake
+      and mistake.machine_id == machine_id
+      and since == mistake.done_at
+  }
+
+  claim if succeeds {
+    entries.record returned _ and after entries.record returned _ { cases.review called }
+  }
+
+  claim never uses access.cases_to_open except [cases.review]
+
   mistake = voids.find(edit tx, supervisor, id)
   machine_id =
     mistake.machine_id else fail error.conflict("that entry isn't a job", code: "not_a_job")

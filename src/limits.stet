@@ -201,3 +201,18 @@ pub proof fn never_passes_unnoticed(
     find_breach(before, after, since, now) is not none
   }
 }
+
+// Putting paperwork right raises no alarm, unless it shows more loss in some year.
+pub proof fn no_case_without_more_loss(
+  before: Standing,
+  after: Standing,
+  since: Moment,
+  now: Moment,
+) {
+  require after.limit_g == before.limit_g, after.past_limits == before.past_limits
+  require every end: Moment {
+    lost_in_year(after.leaks, end) <= lost_in_year(before.leaks, end)
+  }
+
+  claim find_breach(before, after, since, now) is none
+}
