@@ -228,7 +228,10 @@ fn Model.step(edit self, edit rng: random.Rng) {
 
 // Records a job, or a check if there's no machine, and returns its day.
 fn Model.record(edit self, edit rng: random.Rng, cylinder: Int, machine: Int?) -> Int {
-  day = @today - pick(edit rng, [0, 0, 0, 1, 1, 2, 30, 200, 364, 365])
+  var day = @today - pick(edit rng, [0, 0, 0, 1, 1, 2, 30, 200, 364, 365])
+
+  // A replacement's place only matters among records that have the same time.
+  if @has_replacements and @records.last() is some(last) and rng.below(3) > 0 { day = last.day }
   (at, before_g) = ("{@time_of(day)}", pick(edit rng, [19_000, 20_000, 24_000]))
   var after_g = before_g
   if machine is some(id) {
