@@ -61,6 +61,14 @@ curl -s --fail-with-body "$URL/entries/300001/void" -H "Authorization: Bearer $A
   --json '{"reason":"Sent by mistake."}'
 ask '"lost_g":29999,"limit_g":100000}' GET /machines/2000
 
+# One of its first top-ups is corrected, and then corrected back.
+ask '"corrects_id":300002,"warnings":[]}' POST /entries/300002/correct \
+  '{"reason":"Misread.","before_g":20000,"after_g":19000}'
+ask '"lost_g":30998,' GET /machines/2000
+job_id=$(psql -At "$DATABASE_URL" -c "select id from entry where corrects_id = 300002")
+ask '"warnings":[]}' POST "/entries/$job_id/correct" \
+  '{"reason":"It was right.","before_g":20000,"after_g":19999}'
+
 # A smaller charge gives it a case, and closing that as a false alarm opens another.
 ask '"full_charge_g":10000,' PATCH /machines/2000 '{"full_charge_g":10000}'
 case_id=$(psql -At "$DATABASE_URL" -c "select id from repair_case where machine_id = 2000")
@@ -82,6 +90,13 @@ unmarked=$(psql -At "$DATABASE_URL" -c "select count(*) from
   (select is_mixed from machine union all select is_mixed from cylinder) vessel where not is_mixed")
 [ "$unmarked" = 0 ]
 ask '"is_mixed":true' PATCH /cylinders/1 '{"gas":"R-22","is_mixed":false}'
+
+# So does correcting an even earlier job, which turns out to have put another gas into it.
+ask '"warnings":[]' POST /jobs '{"kind":"add","cylinder_id":2,"machine_id":1,
+  "before_g":500000,"after_g":500000,"done_at":"2000-01-01T12:00:00Z"}'
+job_id=$(psql -At "$DATABASE_URL" -c "select id from entry order by done_at limit 1")
+ask '"warnings":["mixed_gases"]' POST "/entries/$job_id/correct" \
+  '{"reason":"Misread.","before_g":500001,"after_g":500000}'
 
 # The machine with the most jobs is retired, reinstated and converted.
 ask '"final_loss_g":0,"surplus_g":1}' POST /machines/2000/retire '{"reason":"Scrapped."}'
