@@ -64,6 +64,7 @@ alone. Times are RFC 3339, and one that's left out is now. A `?` marks an option
 | `PATCH /cylinders/:id` | Any of `serial`, `gas`, `tare_g`, `fill_limit_g` and `is_mixed` |
 | `POST /cylinders/:id/refills`, `/cylinders/:id/reclaims` | `before_g`, `after_g`, `done_at?`, for gas from a supplier or gas that's sent away |
 | `POST /entries/:id/void` | `reason`, for a mistaken job, check, refill or reclaim |
+| `POST /entries/:id/correct` | `reason`, `before_g`, `after_g`, for a job whose weights were mistyped |
 | `GET /entries/voided` | |
 | `POST /accounts`, `GET /accounts` | `name`, `role` (`technician` or `supervisor`) |
 | `POST /accounts/:id/token`, `DELETE /accounts/:id/token` | Issues a bearer token in place of the last, or revokes it. The admin's gets 409: restart with another ADMIN_TOKEN |
@@ -74,15 +75,33 @@ alone. Times are RFC 3339, and one that's left out is now. A `?` marks an option
   Whatever took in another gas is marked `is_mixed`, until a supervisor clears that.
 - A recovery that moves gas, and leaves more than the full charge out at its place in the history,
   warns `over_full_charge`, after any other warnings. It's still credited, since a machine can really
-  be overcharged, so void it if it was mistyped. Plans are unaffected.
+  be overcharged, so correct it if it was mistyped. Plans are unaffected.
 - Every case shows `false_alarm`. Closing a false alarm opens a new case, with today's figures and a
   `passed_at` of now, if the machine is over its limit, unless it has been repaired and has no loss
-  that's dated after its last repair was closed. So void the mistake before you close its case. Any
-  other closing, past ones included, is a repair, and opens nothing. Nor does any closing for a
-  machine that's retired and wasn't converted.
+  that's dated after its last repair was closed. So void or correct the mistake before you close
+  its case. Any other closing, past ones included, is a repair, and opens nothing. Nor does any closing
+  for a machine that's retired and wasn't converted.
 - Lists have up to 100 `items`. Pass a reply's `next` as `after` for the following page.
 - Send an `Idempotency-Key` header with a write, so that a retry doesn't record it twice.
 - `GET /healthz` needs no token.
+
+## Correcting a job
+
+One step voids the job, with that reason, and records a new one with those weights and the same kind,
+machine, cylinder and `done_at`. The reply is that of `POST /jobs`.
+
+- The new job is recorded by that supervisor, and has `corrects_id`, the id of the job that it replaced.
+  Other entries have none. Among entries with the same `done_at`, it takes that job's place.
+- The void opens no case. The machine's loss with the new weights is compared with what it was with
+  the old, so a repaired machine gets no new case for a top-up that's corrected downward.
+- Otherwise it's like any late job, with the same checks, warnings and marks. So if its source has
+  been marked since, it marks whatever took its gas in, even if the weights are the same as before.
+- It can be corrected in its turn, or voided, which doesn't bring the old one back.
+- A check, refill or reclaim gets 409 `not_a_job`, even if it's void, and a voided job gets 409
+  `already_void`. Those come ahead of a 400 for weights that the cylinder or the kind of job rules out.
+
+When you upgrade from a build that can't correct a job, stop its copies first. One that's still running
+counts a replacement last among entries with its `done_at`. One that's stopped won't start again.
 
 ## Marks
 
@@ -105,8 +124,8 @@ The marks have limits:
 - A relabeling is judged once, by the weight that's on record then. So if a void or a late entry shows
   that the cylinder wasn't empty, a supervisor marks it by hand.
 - A late job is judged by today's labels.
-- A correction applies to a machine's whole history. So if a machine really changes to another gas,
-  convert it, as below.
+- A correction to a machine applies to its whole history. So if a machine really changes to another
+  gas, convert it, as below.
 
 ## First fills
 
@@ -175,7 +194,8 @@ Proved, for any list of weighings:
   old and no earlier than the change took effect, and no other does. Each year is judged by the
   limit that applied at its end. The case's `passed_at` is that year's end, and never in the future.
   If no job is dated after a change, a machine that the change leaves under its limit can't pass it
-  just as time goes by (src/limits.stet).
+  just as time goes by. A change that leaves the limits alone, and adds to no year's loss, calls for
+  none (src/limits.stet).
 - A false alarm calls for a new case if its machine is over today's limit, and has no repair or has a
   loss dated after it. That case has the last year's loss and today's limit, and its `passed_at` is
   now. Otherwise it calls for none, unless such a machine is over at a time that's ahead of this
@@ -192,8 +212,8 @@ Proved, for any list of weighings:
 
 Proved of the routes:
 
-- A job, a void of a job, a correction to a machine, a retirement and a new limit each succeed only
-  after reviewing the machine's case, or for a limit, that of every machine that was loaded. The
+- A job, its void or correction, a correction to a machine, a retirement and a new limit each succeed
+  only after reviewing the machine's case, or for a limit, that of every machine that was loaded. The
   review compares the machine's loss and limit before the change with those after it, and sends the
   statement that opens a case exactly when they call for one. Other code can't write an entry, a void,
   a machine, a retirement, the limit, a case or a plan without being listed in src/main.stet.
@@ -214,6 +234,11 @@ Proved of the routes:
 - A job is recorded with the cylinder, the machine, the kind, the weights and the time that were sent.
   That's proved up to the function that checks and saves an entry. A void and a new limit only
   succeed after calling the function that saves them.
+- A job's correction only succeeds after voiding that job, with the reason that was sent, and then
+  recording one replacement, by that supervisor, with the weights that were sent and the job's kind,
+  machine and cylinder. That's proved up to the functions that save a void and an entry. Its review
+  compares the machine before the void with the machine after the replacement, and never looks in
+  between. That lowering a top-up adds to no job's loss is only tested.
 - Each loss that the losses report asks for is for the year up to one moment, which is its `until`.
 - `POST /plans` only saves a plan that's safe by the machine, the cylinder, the latest weight and the
   reserved room that it read for that plan, and whose machine is in service. If those show that, it
@@ -228,6 +253,8 @@ Checked as it runs:
 
 - The database refuses a weight that moves the wrong way, any change to an opening weight, and
   changing or erasing an entry or a void.
+- It refuses a second replacement for a job, one for a job that isn't void, and one whose kind,
+  machine, cylinder, `done_at` or place isn't that job's.
 - It refuses a second open case for a machine, erasing a case, and any change to one but closing it.
 - It refuses a new plan that would mix gases or pass the fill limit, by its own reading of the rows,
   and a plan can't be enlarged, moved or reopened.
@@ -242,8 +269,9 @@ Only tested:
 - That the statements load the right rows in the right order, and save what they're given, and that
   the reports are given every machine and cylinder. src/model.tests compares the cases, the room in
   cylinders, the machines in the losses report and both reports' totals with a plain model, after
-  each of 1,600 random steps. The runs with 640 of those also retire, convert and reinstate machines,
-  and compare their final losses.
+  each of 2,240 random steps. The runs with 960 of those also retire, convert and reinstate machines,
+  and compare their final losses, and the runs with 640 correct jobs.
+- That a job's correction is saved whole or not at all, when it's refused or the server crashes.
 - The machine that a conversion registers, the `retirements` in a history, and which 409 is given.
 - Keeping each past limit, and which job a case's `passed_at` is when several would do.
 - The spelling of gases, following mixtures, keeping when a mark was cleared, a job's warnings and a
@@ -251,7 +279,7 @@ Only tested:
   only tested, except on a relabeled cylinder. src/mixtures.tests does so with 92 drawn histories
   that are recorded out of order, 32 of them with a corrected machine and 12 with clearings.
 - Signing in, who may cancel a plan or list accounts and voids, retries and crashes.
-- Requests that race. src/races.tests tries sixteen pairs at 121 offsets each, a round trip to the
+- Requests that race. src/races.tests tries twenty pairs at 121 offsets each, a round trip to the
   database apart, from one request wholly first to the other. Three simulations also sample some
   orders, one of them with three plans at once. That isn't every possible order.
 - Size. test/campus.py sends 600 machines' jobs to two copies at once, out of order.
@@ -259,7 +287,7 @@ Only tested:
   report or a new limit took 0.6 to 1.7 s in an optimized build. The losses report took 1.9 s in a
   development build beside the other script, and about 3 s in one earlier run. All three read the
   whole history, so they slow as it grows. The script prints the times, and doesn't check them. It
-  also sends a late job, a correction and a void for a machine with 30,000 top-ups in one year, and
-  corrects a gas whose mixture reaches every machine and cylinder, which took 4 s in a development
-  build. Last, it retires, reinstates and converts the machine with those top-ups, and asks for the
-  losses report with 1,000 machines retired.
+  also corrects a machine with 30,000 top-ups in one year, and records, voids and corrects its jobs. It
+  corrects a gas, and then a job, whose mixture reaches every machine and cylinder, and each took 4 s
+  in a development build. Last, it retires, reinstates and converts the machine with those top-ups,
+  and asks for the losses report with 1,000 machines retired.
