@@ -181,25 +181,27 @@ Proved, for any list of weighings:
 
 - Gas that's added counts first as returned, up to what's still out of the machine, then as its
   first fill, by the table above, and the rest as loss. Nothing in a first fill's first 24 hours is
-  a leak, and from 30 days on every gram is returned gas or loss. A machine that never got more than
-  its own gas back, and up to its full charge in those 30 days, has lost nothing. The yearly loss is
-  the sum of the last 365 days, and the gas that's out is all that was recovered, less what counted
-  as returned (src/loss.stet).
+  a leak, and from 30 days on every gram is returned gas or loss (src/loss.stet).
+- A machine that only ever got its own gas back has lost nothing. If it started empty, it may also
+  get up to its full charge in those 30 days (src/loss.stet).
+- The yearly loss is the sum of the last 365 days. The gas that's out is all that was recovered, less
+  what counted as returned (src/loss.stet).
 - Every gram of a retired machine's charge counts exactly once, as out, handed over or finally lost,
   and whatever is beyond the charge is its surplus. Over its whole life, its charge, its surplus and
   the gas added beyond its first fill equal all that was recovered, handed over and lost
   (src/loss.stet).
-- A change calls for a case if it takes the last year's loss over the limit, or adds to one that's
-  over. So does one that does that to the year up to a loss or a new limit that's less than a year
-  old and no earlier than the change took effect, and no other does. Each year is judged by the
-  limit that applied at its end. The case's `passed_at` is that year's end, and never in the future.
-  If no job is dated after a change, a machine that the change leaves under its limit can't pass it
-  just as time goes by. A change that leaves the limits alone, and adds to no year's loss, calls for
-  none (src/limits.stet).
-- A false alarm calls for a new case if its machine is over today's limit, and has no repair or has a
-  loss dated after it. That case has the last year's loss and today's limit, and its `passed_at` is
-  now. Otherwise it calls for none, unless such a machine is over at a time that's ahead of this
-  server's clock, because another copy dated a job or a limit then (src/limits.stet).
+- A change calls for a case exactly when it takes a year's loss over the limit, or adds to a year
+  that's already over. The years that count are the one that ends now, and each that ended with a loss
+  or a new limit, since the change took effect and less than a year ago. Each is judged by the limit
+  at its end. That end is the case's `passed_at`, which is never in the future (src/limits.stet).
+- A change that leaves the limits alone, and adds to no year's loss, calls for no case. A machine
+  that's under its limit, with no loss dated in the future, can't pass it just as time goes by
+  (src/limits.stet).
+- A false alarm calls for a new case if its machine is over today's limit, and either was never
+  repaired or has lost gas since. That case has the last year's loss and today's limit, and its
+  `passed_at` is now. Otherwise it calls for none, even if an earlier year was over. The exception is
+  such a machine that's over at a time ahead of this server's clock, because another copy dated a job
+  or a limit then (src/limits.stet).
 - A cylinder's opening weight, its entries and its gaps add up to its last weight, and each gap is
   exactly the difference between two weighings in a row (src/ledger.stet).
 - A recovery passes its check exactly when both sides have the same unmixed gas, and it fits beside
@@ -212,16 +214,17 @@ Proved, for any list of weighings:
 
 Proved of the routes:
 
-- A job, its void or correction, a correction to a machine, a retirement and a new limit each succeed
-  only after reviewing the machine's case, or for a limit, that of every machine that was loaded. The
-  review compares the machine's loss and limit before the change with those after it, and sends the
-  statement that opens a case exactly when they call for one. Other code can't write an entry, a void,
-  a machine, a retirement, the limit, a case or a plan without being listed in src/main.stet.
+- Whenever a job is recorded, voided or corrected, or a machine is corrected or retired, that machine's
+  case is reviewed. A new limit reviews every machine that was loaded. The review compares the loss and
+  the limit before the change with those after it, and sends the statement that opens a case exactly
+  when they call for one.
 - Closing a false alarm and reinstating a machine succeed only after looking at the machine again, and
   send the statement that opens a case exactly when that calls for one. No other closing opens a case.
   Finding the last repair is only tested.
-- The exception to those two is a machine that's retired and wasn't converted, for which that
-  statement is never sent.
+- The exception to both rules is a machine that's retired and wasn't converted. Nothing opens a case
+  for it.
+- No other code can write an entry, a void, a machine, a retirement, the limit, a case or a plan
+  without being listed in src/main.stet.
 - A retired machine's losses are those of its jobs, split as they'd be in service, and its final loss
   at `retired_at`. That's worked out from the jobs, the machine and the last retirement that were read.
 - A machine is only retired if it was in service, none of the jobs that were read is later, and the
@@ -231,14 +234,13 @@ Proved of the routes:
   shows it to be empty. That it isn't marked needlessly is only tested.
 - A correction to a machine has its jobs judged again exactly when its gas changes, and only after
   it's saved. What that marks is only tested.
-- A job is recorded with the cylinder, the machine, the kind, the weights and the time that were sent.
-  That's proved up to the function that checks and saves an entry. A void and a new limit only
-  succeed after calling the function that saves them.
+- If `POST /jobs` records a job, it has the cylinder, the machine, the kind, the weights and the time
+  that were sent. That every job that gets 201 was recorded is only tested. A void and a new limit
+  only succeed after calling the function that saves them.
 - A job's correction only succeeds after voiding that job, with the reason that was sent, and then
   recording one replacement, by that supervisor, with the weights that were sent and the job's kind,
-  machine and cylinder. That's proved up to the functions that save a void and an entry. Its review
-  compares the machine before the void with the machine after the replacement, and never looks in
-  between. That lowering a top-up adds to no job's loss is only tested.
+  machine and cylinder. Its review compares the machine before the void with the machine after the
+  replacement, and never looks in between. That lowering a top-up adds to no job's loss is only tested.
 - Each loss that the losses report asks for is for the year up to one moment, which is its `until`.
 - `POST /plans` only saves a plan that's safe by the machine, the cylinder, the latest weight and the
   reserved room that it read for that plan, and whose machine is in service. If those show that, it
@@ -246,8 +248,8 @@ Proved of the routes:
 - The reports, and every write but a job, a check, a plan or its cancellation, are routes that ask
   for a supervisor.
 
-The proofs stop at the SQL. They don't know which rows a statement reads or writes, or that
-transactions are kept apart. Nor do they cover writing a reply as JSON, or a request that panics.
+The proofs stop at the functions that load and save. They don't know which rows those read or write,
+or that transactions are kept apart. Nor do they cover writing a reply as JSON, or a request that panics.
 
 Checked as it runs:
 
@@ -271,6 +273,7 @@ Only tested:
   cylinders, the machines in the losses report and both reports' totals with a plain model, after
   each of 2,240 random steps. The runs with 960 of those also retire, convert and reinstate machines,
   and compare their final losses, and the runs with 640 correct jobs.
+- That a machine's or a cylinder's history shows the proved figures, each beside its own entry.
 - That a job's correction is saved whole or not at all, when it's refused or the server crashes.
 - The machine that a conversion registers, the `retirements` in a history, and which 409 is given.
 - Keeping each past limit, and which job a case's `passed_at` is when several would do.
