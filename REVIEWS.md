@@ -60,3 +60,71 @@ charge of 10,000 g, and the limit is 10%.
 - A PATCH that gives a machine a name, or a cylinder a serial, while a POST takes the same one gets 409
   "it already exists" with no `code`, in place of `name_taken` or `serial_taken`. That was 299 of 300
   races. Nothing wrong is saved.
+
+## 2027-01-07, of 6b3ca2c
+
+**One bug found, a small one.** The code is the same as in the review above, so I looked where that
+didn't. Everything was seen over HTTP, in a development build. Machines have a full charge of 10,000 g,
+and the limit is 10%.
+
+### Bug: correcting a repaired machine's full charge opens a case for the leak that was repaired
+
+- **Input.** On a machine that's already charged, add 960 g 100 days ago and 540 g 50 days ago. A case
+  opens for 1,500 g. Close it as a repair. Then send `PATCH /machines/:id` with `{"full_charge_g": 9500}`.
+- **The right answer** is no new case. The machine was over its limit already, its `lost_g` is still
+  1500, and all of that came before the repair. NOTES.md says that "a repaired machine only gets another
+  if it loses more". If the same 1,500 g went in as one top-up, even a full charge of 8,000 g opens none.
+- **The program** opens a second case, with `lost_g` 960, `limit_g` 950 and a `passed_at` 100 days ago.
+  So someone is sent to repair part of a leak that has been repaired.
+
+This differs from gap 6 above, since it takes one honest correction, and the machine is never under its
+limit in between. README.md's proved rule on which years count does allow it.
+
+### What I tried
+
+- 4,800 random jobs, checks, refills, reclaims, corrections, voids, corrected gases, retirements,
+  reinstatements and plans, out of order and with ties, against a model written apart. Each plan's answer
+  and both reports' losses and gaps agreed, and all that really held a mixture was marked. No cylinder
+  was relabeled and no mark cleared in those.
+- Upgrading the data of two older builds (99ddf55 and bc1d2a7), with three copies starting at once, and
+  then correcting each job to its own weights. Figures, cases, a token and a retry's key were all kept.
+  `pg_dump` and `pg_restore` then kept the histories and cases too.
+- Cutting the database's connections several times a second during 1,640 jobs, corrections and
+  conversions. There were 96 replies of 503, and each write had one effect once it was retried.
+- 200 races each of a job against closing a false alarm, a relabeling, a smaller full charge and a late
+  mixture, and of a check against a new tare.
+- With 800 machines and 100,000 jobs: 30 of either report at once, 100 jobs at once, four new limits at
+  once, and 3,000 past limits. All succeeded. One report alone took under 2 s.
+- Nulls and repeated fields in a PATCH, another account's key, a retry with a revoked token, and eight
+  new tokens for one account at once.
+
+I didn't try copies whose clocks differ, or a release build.
+
+### For the owner to decide
+
+These follow the documents' rules, but could hurt a user. The worst is first.
+
+1. **A time that's typed to the minute can free room that isn't there.** Check a cylinder at 15,000 g.
+   Seconds later, record a recovery from 15,000 to 27,000 g, with that minute as its `done_at`. It counts
+   before the check, so `weight_g` stays 15000 and 12,000 g shows as vanished. A plan for 12,000 g gets
+   201, with only 1,000 g of real room.
+2. **Four ways for a mixture to take a plan.** Each ends in a 201.
+   - Recover a machine into a cylinder, and then mark the machine as mixed by hand. The cylinder isn't
+     marked. README.md doesn't say that a mark by hand isn't followed.
+   - Empty an R-22 cylinder and relabel it R-410A. Then enter an earlier top-up from it to an R-410A
+     machine. There's no warning, and the machine isn't marked.
+   - Recover an "R-410A" machine into an R-410A cylinder, empty that into a second machine, and relabel
+     it R-22. Then correct the first machine to R-22. The second isn't marked.
+   - Mistype a check as the tare, relabel the cylinder, and void the check. It has 7,000 g of the old gas.
+3. **A final loss can be gas that the machine never had.** Give an empty machine a first fill of 8,500 g,
+   recover all 8,500 g, and convert it. It has a final loss of 1,500 g, and gets a case.
+4. **Some paperwork still raises an alarm.**
+   - A recovery to 20,000 g and the add that followed, from 20,000 to 14,600 g, should both say 19,000 g.
+     Correcting the recovery first opens a case for 1,400 g. After both, the machine has lost 400 g.
+   - A job's date can't be corrected. Void a repaired machine's 1,500 g top-up and enter it a day earlier,
+     and a second case opens.
+   - On a machine that starts empty, add 500 g 800 days ago and 12,000 g 700 days ago. Recover 8,000 g,
+     convert it, and close its case as a repair. Correcting the 500 g down to 0 moves the first fill, so the
+     final loss goes from 2,000 to 4,000 g, and a second case opens.
+5. **`410A` and `HFC-410A` are accepted as other gases than `R-410A`.** A top-up from an R-410A cylinder
+   marks a `410A` machine as mixed, and it stays marked once its spelling is corrected.
