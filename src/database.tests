@@ -98,6 +98,23 @@ test "the database judges a plan by the last weight, and not by an earlier job's
   })
 }
 
+test "the database judges a plan by a heavier entry that may really have come last" {
+  with_server(() => {
+    (ann, cylinder, machine) = workshop()
+    at = Clock.now() - 24h
+    typo = created(job(ann, "recover", cylinder, machine, 20_000, 27_000, "{at - 1m}"))
+    _ = created(weigh(ann, cylinder, 20_000, "{at}"))
+    _ = created(weigh(ann, cylinder, 25_000, "{at - 1h + 1ms}"))
+
+    // None of these counts.
+    _ = created(correct_job(typo, 20_000, 27_500))
+    _ = created(weigh(ann, cylinder, 26_000, "{at - 1h}"))
+    _ = created(weigh(ann, new_cylinder("C-2", 20_000), 26_000, "{at}"))
+    expect void(created(weigh(ann, cylinder, 26_000, "{at - 1m}"))).status() == 204
+    expect refuses_plan(cylinder, machine, 3_001) and not refuses_plan(cylinder, machine, 3_000)
+  })
+}
+
 test "the database refuses a plan that would mix gases" {
   with_server(() => {
     (_, cylinder, machine) = workshop()

@@ -1,5 +1,7 @@
 // A cylinder's room, when typed times can't settle which of its entries came last.
-import server/scenarios { Reply }
+import json
+import random
+import server/scenarios { Reply, move_clock }
 import ./scenes {
   conflict, correct_job, created, job, new_building, new_cylinder, new_machine, plan_recovery,
   supervisor, void, weigh, with_server,
@@ -74,5 +76,83 @@ test "a replacement counts as recorded when its original was" {
     _ = created(job(supervisor(), "add", cylinder, machine, 23_300, 14_600, at))
     _ = created(correct_job(typo, 15_000, 23_300))
     expect room_g() == 13_400
+  })
+}
+
+// ## Drawn histories
+
+// Records a check, a job, a refill or a reclaim that takes the cylinder from one weight to another.
+fn send(edit rng: random.Rng, before_g: Int, after_g: Int, done_at: Moment) -> Reply {
+  if after_g == before_g { return weigh(supervisor(), cylinder, after_g, "{done_at}") }
+  (kind, list) = if after_g > before_g { ("recover", "refills") } else { ("add", "reclaims") }
+  if rng.below(3) > 0 {
+    return job(supervisor(), kind, cylinder, machine, before_g, after_g, "{done_at}")
+  }
+
+  body = json.object().put("before_g", before_g).put("after_g", after_g).put("done_at", "{done_at}")
+  supervisor().post("/cylinders/{cylinder}/{list}", body.finish())
+}
+
+fn draw_weight(edit rng: random.Rng) -> Int { 9_000 + 2_000 * rng.below(10) }
+
+// This follows the real gas, and knows nothing of how the room is worked out.
+test "no plan overfills a cylinder, however its entries' times are rounded within the hour" {
+  var rng = random.new(each(0..6))
+  with_server(() => {
+    set_up()
+    var real_g = 15_000
+    for _ in 0..25 {
+      move_clock(20s * rng.below(60))
+      after_g = if rng.below(3) == 0 { real_g } else { draw_weight(edit rng) }
+      rounding = [1ms, 1m, 15m, 1h][rng.below(4)]
+      _ = created(send(edit rng, real_g, after_g, Clock.now().round_down(rounding)))
+      real_g = after_g
+
+      too_much = plan_recovery(supervisor(), cylinder, other_machine, 28_001 - real_g)
+      expect conflict(too_much) == "over_fill_limit"
+    }
+  })
+}
+
+// An unvoided entry. `turn` is when it, or its original, was recorded.
+data Weighing { id: Int, turn: Int, done_at: Moment, after_g: Int, is_recovery: Bool }
+
+test "the room goes by the last entry, or a heavier one that was recorded since and done near it" {
+  var rng = random.new(each(0..8))
+  with_server(() => {
+    set_up()
+    var on_record = List<Weighing>(), latest = Clock.now().round_down(1h) - 24h * 9
+    for turn in 0..30 {
+      after_g = draw_weight(edit rng)
+      at = on_record.size - 1 - rng.below(4)
+      match rng.below(6) {
+        0 if at >= 0 => expect void(on_record.remove(at).id).status() == 204
+        1 | 2 if at >= 0 and on_record[at].is_recovery => {
+          id = created(correct_job(on_record[at].id, 8_000, after_g))
+          on_record[at] = Weighing { ..on_record[at], id, after_g }
+        }
+        else => {
+          if rng.below(4) == 0 { latest += 30m }
+          done_at = latest - [0s, 0s, 1ms, 30m, 1h - 1ms, 1h, 2h][rng.below(7)]
+          reply = send(edit rng, draw_weight(edit rng), after_g, done_at)
+          is_recovery = reply.text_at("kind") == "recover"
+          on_record.push(Weighing { id: created(reply), turn, done_at, after_g, is_recovery })
+        }
+      }
+
+      var weight_g = 15_000, heaviest_g = 15_000
+      if on_record.max_by(each => (each.done_at, each.turn)) is some(last) {
+        (weight_g, heaviest_g) = (last.after_g, last.after_g)
+        for other in on_record {
+          if other.turn > last.turn and last.done_at - other.done_at < 1h {
+            heaviest_g = max(heaviest_g, other.after_g)
+          }
+        }
+      }
+
+      expect shown().int_at("weight_g") == weight_g and room_g() == 28_000 - heaviest_g
+      plan = created(plan_recovery(supervisor(), cylinder, other_machine, 28_000 - heaviest_g))
+      expect supervisor().post("/plans/{plan}/cancel", "").status() == 200
+    }
   })
 }
