@@ -2,7 +2,9 @@
 
 ## Open questions about the spec
 
-None.
+- Should relabeling a cylinder go by its heaviest weight too? It goes by its latest, since the owner
+  only named `room_g`, plans and hazards. So if a cylinder is checked at its tare, and a recovery is
+  then typed as just before that check, relabeling it doesn't mark it.
 
 ## Rules that must always hold
 

@@ -71,8 +71,14 @@ alone. Times are RFC 3339, and one that's left out is now. A `?` marks an option
 
 - A plan that isn't safe gets 409, with the `code` `mixed_gases` or `over_fill_limit`. One that's
   accepted holds its room in the cylinder, and shows a `hazard` if a later job spoils it.
-- A finished job is recorded even if it did either of those, and its reply has them in `warnings`.
-  Whatever took in another gas is marked `is_mixed`, until a supervisor clears that.
+- Typed times can't settle which entry came last. So `room_g`, new plans and a `hazard` go by the
+  heaviest `after_g` among the cylinder's last entry and any unvoided ones that were recorded after it
+  and done less than an hour before it. A replacement counts as recorded when its original was.
+  `weight_g`, `contents_g` and the history go by the times alone. Weighing the cylinder again settles
+  it. An entry whose time is an hour or more before the last one's takes up no room, even if it really
+  came later.
+- A finished job is recorded even if it mixed gases or passed the fill limit, and its reply has those
+  in `warnings`. Whatever took in another gas is marked `is_mixed`, until a supervisor clears that.
 - A recovery that moves gas, and leaves more than the full charge out at its place in the history,
   warns `over_full_charge`, after any other warnings. It's still credited, since a machine can really
   be overcharged, so correct it if it was mistyped. Plans are unaffected.
@@ -242,7 +248,7 @@ Proved of the routes:
   machine and cylinder. Its review compares the machine before the void with the machine after the
   replacement, and never looks in between. That lowering a top-up adds to no job's loss is only tested.
 - Each loss that the losses report asks for is for the year up to one moment, which is its `until`.
-- `POST /plans` only saves a plan that's safe by the machine, the cylinder, the latest weight and the
+- `POST /plans` only saves a plan that's safe by the machine, the cylinder, the heaviest weight and the
   reserved room that it read for that plan, and whose machine is in service. If those show that, it
   does try to save it.
 - The reports, and every write but a job, a check, a plan or its cancellation, are routes that ask
@@ -273,6 +279,8 @@ Only tested:
   cylinders, the machines in the losses report and both reports' totals with a plain model, after
   each of 2,240 random steps. The runs with 960 of those also retire, convert and reinstate machines,
   and compare their final losses, and the runs with 640 correct jobs.
+- Finding the heaviest weight. src/room.tests compares the room with a plain model on 8 drawn
+  histories, and with the real gas on 6 whose times are rounded.
 - That a machine's or a cylinder's history shows the proved figures, each beside its own entry.
 - That a job's correction is saved whole or not at all, when it's refused or the server crashes.
 - The machine that a conversion registers, the `retirements` in a history, and which 409 is given.

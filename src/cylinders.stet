@@ -55,7 +55,7 @@ pub fn Cylinder.contents(self) -> Contents { Contents { gas: @gas, is_mixed: @is
 
 pub fn space(edit tx: Tx, cylinder: Cylinder) -> Space {
   Space {
-    weight_g: entries.latest_weight(edit tx, cylinder),
+    heaviest_g: entries.heaviest_weight(edit tx, cylinder),
     tare_g: cylinder.tare_g,
     fill_limit_g: cylinder.fill_limit_g,
     reserved_g: plans.reserved_in(edit tx, cylinder.id.value),
@@ -81,11 +81,11 @@ data CylinderView is Json {
 }
 
 fn view(edit tx: Tx, cylinder: Cylinder) -> CylinderView {
-  now = space(edit tx, cylinder)
+  (weight_g, now) = (entries.latest_weight(edit tx, cylinder), space(edit tx, cylinder))
   CylinderView {
     cylinder: Flat(cylinder),
-    weight_g: now.weight_g,
-    contents_g: now.weight_g - now.tare_g,
+    weight_g,
+    contents_g: weight_g - cylinder.tare_g,
     reserved_g: now.reserved_g,
     room_g: now.room_g(),
   }

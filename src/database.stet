@@ -392,5 +392,40 @@ pub Migrations is db.Schema {
           execute function check_replacement()
         """,
     ),
+
+    // This finds the weight as `entries.heaviest_weight` does.
+    db.step(
+      "plan_fits_heaviest_weight",
+      """
+        create or replace function check_new_plan() returns trigger language plpgsql as $$
+        declare
+          last_at timestamptz;
+          last_place bigint;
+        begin
+          select done_at, coalesce(original_id, id) into last_at, last_place from entry
+          where cylinder_id = new.cylinder_id
+            and not exists (select 1 from entry_void where entry_id = entry.id)
+          order by done_at desc, coalesce(original_id, id) desc limit 1;
+          if not exists (
+            select 1 from cylinder join machine on machine.id = new.machine_id
+            where cylinder.id = new.cylinder_id
+              and cylinder.gas = machine.gas and not cylinder.is_mixed and not machine.is_mixed
+              and cylinder.tare_g + cylinder.fill_limit_g
+                >= coalesce(
+                    (select max(after_g) from entry
+                      where cylinder_id = new.cylinder_id
+                        and not exists (select 1 from entry_void where entry_id = entry.id)
+                        and done_at > last_at - interval '1 hour'
+                        and coalesce(original_id, id) >= last_place),
+                    cylinder.opening_g)
+                  + (select coalesce(sum(expected_g), 0) from plan
+                      where cylinder_id = new.cylinder_id and status = 'open'))
+          then
+            raise 'that plan would mix gases or pass the fill limit';
+          end if;
+          return null;
+        end $$
+        """,
+    ),
   ]
 }

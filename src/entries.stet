@@ -75,3 +75,19 @@ pub fn latest_weight(edit tx: Tx, cylinder: Cylinder) -> Grams {
     """)
   latest else cylinder.opening_g
 }
+
+// The most that the cylinder may weigh now. Times are typed, so an entry that was recorded after
+// the last one, and done less than an hour before it, may really have come later. The database's
+// `check_new_plan` has the same rule.
+pub fn heaviest_weight(edit tx: Tx, cylinder: Cylinder) -> Grams {
+  heaviest = tx.one<Grams>("""
+    select after_g from {access.entries()}, (
+      select done_at as last_at, {place} as last_place from {access.entries()}
+      where cylinder_id = {cylinder.id} order by done_at desc, {place} desc limit 1
+    ) last
+    where cylinder_id = {cylinder.id}
+      and done_at > last_at - interval '1 hour' and {place} >= last_place
+    order by after_g desc limit 1
+    """)
+  heaviest else cylinder.opening_g
+}

@@ -71,7 +71,7 @@ data NewPlan is Json { machine_id: Int, cylinder_id: Int, expected_g: PositiveGr
 spec fn was_found_safe(plan: NewPlan) -> Bool {
   last machines.find(id: plan.machine_id) returned machine
     and last cylinders.find(id: plan.cylinder_id) returned cylinder
-    and last entries.latest_weight(cylinder: cylinder) returned weight_g
+    and last entries.heaviest_weight(cylinder: cylinder) returned weight_g
     and last reserved_in(cylinder_id: cylinder.id.value) returned reserved_g
     and machine.retired_at is none
     and machine.gas == cylinder.gas

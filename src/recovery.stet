@@ -10,11 +10,12 @@ pub fn would_mix(one: Contents, other: Contents) -> Bool {
   one.gas != other.gas or one.is_mixed or other.is_mixed
 }
 
-// `weight_g` is what the cylinder last weighed, and `reserved_g` is promised to other plans.
-pub data Space { weight_g: Grams, tare_g: Grams, fill_limit_g: Grams, reserved_g: Size }
+// `heaviest_g` is the most that the cylinder may weigh, and `reserved_g` is promised to other
+// plans.
+pub data Space { heaviest_g: Grams, tare_g: Grams, fill_limit_g: Grams, reserved_g: Size }
 
 // This is negative if the cylinder is overfilled, or more is promised than it can take.
-pub fn Space.room_g(self) -> Int { @fill_limit_g - (@weight_g - @tare_g) - @reserved_g }
+pub fn Space.room_g(self) -> Int { @fill_limit_g - (@heaviest_g - @tare_g) - @reserved_g }
 
 pub type Hazard = mixed_gases | over_fill_limit
 pub Hazard is Json
@@ -27,7 +28,7 @@ pub fn find_hazard(
   grams: PositiveGrams,
 ) -> Hazard? {
   spec is_one_gas = machine.gas == cylinder.gas and not machine.is_mixed and not cylinder.is_mixed
-  spec fits = space.weight_g + space.reserved_g + grams <= space.tare_g + space.fill_limit_g
+  spec fits = space.heaviest_g + space.reserved_g + grams <= space.tare_g + space.fill_limit_g
   claim (result is none) == (is_one_gas and fits)
   claim (result == :mixed_gases) == not is_one_gas
 
@@ -46,6 +47,6 @@ pub proof fn never_overfills(
 ) {
   require arrived_g <= space.reserved_g + grams
   claim if find_hazard(machine, cylinder, space, grams) is none {
-    space.weight_g + arrived_g - space.tare_g <= space.fill_limit_g
+    space.heaviest_g + arrived_g - space.tare_g <= space.fill_limit_g
   }
 }
