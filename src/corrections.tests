@@ -182,6 +182,37 @@ test "a replacement marks what it mixed, and clears no mark" {
   })
 }
 
+test "correcting a job that moved gas marks nothing, whatever has been marked or cleared since" {
+  with_server(() => {
+    (ann, path) = (set_up(), "/cylinders/{cylinder}")
+    top_up = created(job(ann, "add", cylinder, machine, 15_000, 14_500, days_ago(100)))
+    old_unit = new_machine(1, "Old unit", "R-22")
+    recovery = created(job(ann, "recover", cylinder, old_unit, 14_500, 15_500, days_ago(5)))
+    expect is_marked(path)
+
+    expect correct_job(top_up, 15_000, 14_490).json_at("warnings") == "[]"
+    expect not is_marked("/machines/{machine}") and is_marked(path)
+    _ = created(plan_recovery(ann, new_cylinder("C-2", 15_000), machine, 1_000))
+
+    _ = created(supervisor().post("{path}/reclaims", `{"before_g":15500,"after_g":8000}`))
+    expect not correct(path, `{"is_mixed":false}`)
+    expect correct_job(recovery, 14_500, 15_510).json_at("warnings") == "[]" and not is_marked(path)
+  })
+}
+
+test "a job of 0 g is judged when it's first corrected to move gas, and not again" {
+  with_server(() => {
+    (ann, other_gas) = (set_up(), new_cylinder("C-2", 15_000, "R-22"))
+    typo = created(job(ann, "add", other_gas, machine, 15_000, 15_000, days_ago(10)))
+    expect not is_marked("/machines/{machine}") and not is_marked("/cylinders/{other_gas}")
+
+    first = correct_job(typo, 15_000, 14_500)
+    expect first.json_at("warnings") == `["mixed_gases"]` and is_marked("/machines/{machine}")
+    expect correct_job(created(first), 15_000, 14_400).json_at("warnings") == "[]"
+    expect is_marked("/machines/{machine}")
+  })
+}
+
 test "a corrected recovery's plan stays done, and a later plan stays open" {
   with_server(() => {
     ann = set_up()
