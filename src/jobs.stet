@@ -137,6 +137,12 @@ fn correct_job(
 
   claim never uses access.cases_to_open except [cases.review]
 
+  // Correcting a job that moved gas changes no mark, and doesn't warn of one. By main.stet's
+  // claims, these are its only ways to write a machine or a cylinder.
+  claim before machines.mark_mixed { moved_nothing(id) }
+  claim before cylinders.mark_mixed { moved_nothing(id) }
+  claim if succeeds and result.value.warnings.has(:mixed_gases) { moved_nothing(id) }
+
   mistake = voids.find(edit tx, supervisor, id)
   machine_id =
     mistake.machine_id else fail error.conflict("that entry isn't a job", code: "not_a_job")
@@ -157,6 +163,10 @@ fn correct_job(
   after = machines.standing(edit tx, machine)
   cases.review(edit tx, machine_id, before, after, since: mistake.done_at)
   Created(follow_up(edit tx, job, cylinder, machine, after.jobs))
+}
+
+spec fn moved_nothing(entry_id: Int) -> Bool {
+  last voids.find(id: entry_id) returned mistake and mistake.before_g == mistake.after_g
 }
 
 // Finishes a new job's plan, sets its marks and works out its reply. `history` is its machine's,
