@@ -34,6 +34,7 @@
 11. A job's correction happens whole or not at all, and a job is replaced at most once, even when
     requests race.
 12. A corrected job's mistaken weights stay on record, among the voided entries.
+13. Correcting a job that moved gas never changes a mark.
 
 ## Other rules
 

@@ -100,8 +100,9 @@ machine, cylinder and `done_at`. The reply is that of `POST /jobs`.
   Other entries have none. Among entries with the same `done_at`, it takes that job's place.
 - The void opens no case. The machine's loss with the new weights is compared with what it was with
   the old, so a repaired machine gets no new case for a top-up that's corrected downward.
-- Otherwise it's like any late job, with the same checks, warnings and marks. So if its source has
-  been marked since, it marks whatever took its gas in, even if the weights are the same as before.
+- If the old job moved gas, the correction sets no mark, clears none, and never warns `mixed_gases`.
+- Otherwise it's like any late job, with the same checks and warnings. So correcting a job of 0 g can
+  set marks, even if that job is itself a replacement.
 - It can be corrected in its turn, or voided, which doesn't bring the old one back.
 - A check, refill or reclaim gets 409 `not_a_job`, even if it's void, and a voided job gets 409
   `already_void`. Those come ahead of a 400 for weights that the cylinder or the kind of job rules out.
@@ -129,6 +130,8 @@ The marks have limits:
   cylinder filled.
 - A relabeling is judged once, by the weight that's on record then. So if a void or a late entry shows
   that the cylinder wasn't empty, a supervisor marks it by hand.
+- A mark that's set by hand doesn't follow gas that has already moved. A supervisor marks by hand
+  whatever took that gas in, too.
 - A late job is judged by today's labels.
 - A correction to a machine applies to its whole history. So if a machine really changes to another
   gas, convert it, as below.
@@ -247,6 +250,8 @@ Proved of the routes:
   recording one replacement, by that supervisor, with the weights that were sent and the job's kind,
   machine and cylinder. Its review compares the machine before the void with the machine after the
   replacement, and never looks in between. That lowering a top-up adds to no job's loss is only tested.
+- Correcting a job that moved gas writes no mark, and doesn't warn `mixed_gases`. That correcting a
+  job of 0 g can do both is only tested.
 - Each loss that the losses report asks for is for the year up to one moment, which is its `until`.
 - `POST /plans` only saves a plan that's safe by the machine, the cylinder, the heaviest weight and the
   reserved room that it read for that plan, and whose machine is in service. If those show that, it

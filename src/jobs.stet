@@ -85,7 +85,8 @@ fn record_job(caller: SignedIn<Text>, edit tx: Tx, new: NewJob) -> Created<Recor
 
   after = machines.standing(edit tx, machine)
   cases.review(edit tx, new.machine_id, before, after, since: job.done_at)
-  Created(follow_up(edit tx, job, cylinder, machine, after.jobs))
+  mixed_gases = note_mixing(edit tx, job, cylinder, machine)
+  Created(follow_up(edit tx, job, cylinder, machine, after.jobs, mixed_gases))
 }
 
 data Correction is Json { reason: Note, before_g: Grams, after_g: Grams }
@@ -162,24 +163,30 @@ fn correct_job(
 
   after = machines.standing(edit tx, machine)
   cases.review(edit tx, machine_id, before, after, since: mistake.done_at)
-  Created(follow_up(edit tx, job, cylinder, machine, after.jobs))
+
+  // A job that moved gas has been judged already, and its weights don't change which gas that was.
+  mixed_gases = mistake.moved_g() == 0 and note_mixing(edit tx, job, cylinder, machine)
+  Created(follow_up(edit tx, job, cylinder, machine, after.jobs, mixed_gases))
 }
 
 spec fn moved_nothing(entry_id: Int) -> Bool {
   last voids.find(id: entry_id) returned mistake and mistake.before_g == mistake.after_g
 }
 
-// Finishes a new job's plan, sets its marks and works out its reply. `history` is its machine's,
-// with the job in it.
+// Finishes a new job's plan and works out its reply. `history` is its machine's, with the job in
+// it. A job has already happened, so one that no plan would have allowed is still recorded.
 fn follow_up(
   edit tx: Tx,
   job: Entry,
   cylinder: Cylinder,
   machine: Machine,
   history: [Entry],
+  mixed_gases: Bool,
 ) -> RecordedJob {
   plans.finish(edit tx, job)
-  var warnings = note_hazards(edit tx, job, cylinder, machine)
+  var warnings = List<Warning>()
+  if mixed_gases { warnings.push(:mixed_gases) }
+  if job.after_g - cylinder.tare_g > cylinder.fill_limit_g { warnings.push(:over_fill_limit) }
   if takes_out_too_much(job, machine, history) { warnings.push(:over_full_charge) }
   RecordedJob {
     job: Flat(job),
@@ -188,21 +195,15 @@ fn follow_up(
   }
 }
 
-// A job has already happened, so one that no plan would have allowed is still recorded. If it mixed
-// gases, whichever side took them in is marked, and no recovery can be planned with it.
-fn note_hazards(edit tx: Tx, job: Entry, cylinder: Cylinder, machine: Machine) -> List<Warning> {
-  var hazards = List<Warning>()
+// Returns whether a job mixed gases. Whichever side took another gas in is marked, and no recovery
+// can be planned with it.
+fn note_mixing(edit tx: Tx, job: Entry, cylinder: Cylinder, machine: Machine) -> Bool {
+  if job.moved_g() == 0 { return false }
   is_from_mixture = draws_on_mixture(job, cylinder, machine)
-  if job.moved_g() > 0
-      and (is_from_mixture or recovery.would_mix(machine.contents(), cylinder.contents())) {
-    hazards.push(:mixed_gases)
 
-    // Pure gas that goes into a mixture starts no new one.
-    if is_from_mixture or machine.gas != cylinder.gas { mixtures.mark_from(edit tx, [job]) }
-  }
-
-  if job.after_g - cylinder.tare_g > cylinder.fill_limit_g { hazards.push(:over_fill_limit) }
-  hazards
+  // Pure gas that goes into a mixture starts no new one.
+  if is_from_mixture or machine.gas != cylinder.gas { mixtures.mark_from(edit tx, [job]) }
+  is_from_mixture or recovery.would_mix(machine.contents(), cylinder.contents())
 }
 
 // A mark that has been cleared still counts for a job that was done before then.
