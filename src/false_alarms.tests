@@ -2,8 +2,8 @@
 import sql { Sql }
 import server/scenarios { move_clock }
 import ./scenes {
-  add_gas, close, close_false_alarm, created, large_cylinder, new_building, new_machine, open_cases,
-  recover_gas, supervisor, void, with_server, with_upgrade,
+  add_gas, close, close_false_alarm, created, large_cylinder, lost_g, new_building, new_machine,
+  open_cases, recover_gas, retire, supervisor, void, with_server, with_upgrade,
 }
 
 with scenarios
@@ -80,6 +80,48 @@ test "closing a false alarm opens nothing for a machine that's exactly at its li
     id = mistype(cylinder, machine, 5_000, days_ago: 10)
     _ = created(add_gas(cylinder, machine, 1_000, days_ago: 5))
     expect close_false_alarm(id).status() == 200 and open_cases() == 0
+  })
+}
+
+test "a false alarm doesn't swallow a year that a late job took over the limit" {
+  with_server(() => {
+    (cylinder, machine) = set_up()
+    _ = created(add_gas(cylinder, machine, 800, days_ago: 400))
+    id = mistype(cylinder, machine, 5_000, days_ago: 1)
+    late = add_gas(cylinder, machine, 800, days_ago: 100)
+    expect close_false_alarm(id).status() == 200 and lost_g(machine) == 800 and open_cases() == 1
+
+    open = supervisor().get("/cases?status=open")
+    expect open.int_at("items.0.lost_g") == 1_600 and open.int_at("items.0.limit_g") == 1_000
+    expect open.text_at("items.0.passed_at") == late.text_at("done_at")
+
+    // Once that's repaired, the next false alarm doesn't bring it back.
+    expect close(open.int_at("items.0.id")).status() == 200
+    expect close_false_alarm(mistype(cylinder, machine, 5_000)).status() == 200
+    expect open_cases() == 0
+  })
+}
+
+test "a false alarm opens nothing for a year that a late job only took up to the limit" {
+  with_server(() => {
+    (cylinder, machine) = set_up()
+    _ = created(add_gas(cylinder, machine, 800, days_ago: 400))
+    id = mistype(cylinder, machine, 5_000, days_ago: 1)
+    _ = created(add_gas(cylinder, machine, 200, days_ago: 100))
+    expect close_false_alarm(id).status() == 200 and open_cases() == 0
+  })
+}
+
+test "a past year only gets its case from a false alarm if its machine wasn't scrapped" {
+  convert_to: Str? = each(none, "R-32")
+  with_server(() => {
+    (cylinder, machine) = set_up()
+    _ = created(add_gas(cylinder, machine, 800, days_ago: 400))
+    id = mistype(cylinder, machine, 5_000, days_ago: 1)
+    _ = created(add_gas(cylinder, machine, 800, days_ago: 100))
+    expect retire(machine, handed_over_g: 10_000, convert_to: convert_to).status() == 200
+    expect close_false_alarm(id).status() == 200
+    expect open_cases() == if convert_to is none { 0 } else { 1 }
   })
 }
 

@@ -37,6 +37,19 @@ test "a reinstated machine has no final loss, and gets the case that it missed" 
   })
 }
 
+test "a mistaken retirement doesn't swallow a year that a late job took over the limit" {
+  with_server(() => {
+    (cylinder, machine) = set_up()
+    _ = created(add_gas(cylinder, machine, 800, days_ago: 400))
+    expect retire(machine).status() == 200
+    late = add_gas(cylinder, machine, 800, days_ago: 100)
+
+    case = supervisor().get("/cases/{reinstate(machine).int_at("open_case_id")}")
+    expect case.int_at("lost_g") == 1_600 and case.int_at("limit_g") == 1_000
+    expect case.text_at("passed_at") == late.text_at("done_at") and open_cases() == 1
+  })
+}
+
 test "reinstating opens no case for a machine that has lost nothing since its repair" {
   with_server(() => {
     (cylinder, machine) = set_up()
