@@ -166,6 +166,12 @@ pub fn find_unrepaired(standing: Standing, repaired_at: Moment?, now: Moment) ->
     }
   }
 
+  // No year that's over the limit is forgotten, just because its first leaks have since dropped
+  // out.
+  claim every leak in standing.leaks {
+    if needs_case(standing, leak, repaired_at, now) { result is not none }
+  }
+
   if repaired_at is some(at) and not standing.leaks.any(leak => leak.grams > 0 and leak.at > at) {
     return none
   }
@@ -184,6 +190,15 @@ pub fn find_unrepaired(standing: Standing, repaired_at: Moment?, now: Moment) ->
 spec fn is_unrepaired(standing: Standing, repaired_at: Moment?) -> Bool {
   at = repaired_at else return true
   any leak in standing.leaks { leak.grams > 0 and leak.at.micros() > at.micros() }
+}
+
+// Whether a loss is recent and unrepaired, and its year was over both its own limit and today's.
+spec fn needs_case(standing: Standing, leak: Leak, repaired_at: Moment?, now: Moment) -> Bool {
+  leak.grams > 0
+    and now.micros() - leak.at.micros() < 365 * 86_400_000_000
+    and (if repaired_at is some(at) { leak.at.micros() > at.micros() } else { true })
+    and is_over(standing, leak.at, now)
+    and lost_in_year(standing.leaks, leak.at) > standing.limit_g
 }
 
 // Time alone never takes a machine over its limit, so it's enough to look when something changes.

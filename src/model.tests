@@ -53,6 +53,7 @@ data Model {
   largest_recovery_g: Int,
   has_retirements: Bool,
   has_replacements: Bool,
+  is_about_cases: Bool,
   today: Int = 0,
   percents: List<(Int, Int)> = [],  // Each new limit's day and percentage.
   records: List<Record> = [],
@@ -202,7 +203,14 @@ fn Model.step(edit self, edit rng: random.Rng) {
     return @open_cases(was, since: @replace_job(edit rng))
   }
 
-  match rng.below(if @has_retirements { 20 } else { 16 }) {
+  // Most runs have few closings, and soon leave their machines far over the limit.
+  kind = if @is_about_cases {
+    pick(edit rng, [0, 0, 0, 7, 7, 9, 10, 11, 11, 11, 11, 16, 18, 18])
+  } else {
+    rng.below(if @has_retirements { 20 } else { 16 })
+  }
+
+  match kind {
     0..=5 => since = @record(edit rng, cylinder, machine)
     6 => since = @record(edit rng, cylinder, none)
     7 | 8 => if not @records.is_empty() { since = @void(rng.below(@records.size)) }
@@ -228,7 +236,12 @@ fn Model.step(edit self, edit rng: random.Rng) {
 
 // Records a job, or a check if there's no machine, and returns its day.
 fn Model.record(edit self, edit rng: random.Rng, cylinder: Int, machine: Int?) -> Int {
-  var day = @today - pick(edit rng, [0, 0, 0, 1, 1, 2, 30, 200, 364, 365])
+  var day = @today
+    - if @is_about_cases {
+      pick(edit rng, [0, 200, 300, 364, 400, 400])
+    } else {
+      pick(edit rng, [0, 0, 0, 1, 1, 2, 30, 200, 364, 365])
+    }
 
   // A replacement's place only matters among records that have the same time.
   if @has_replacements and @records.last() is some(last) and rng.below(3) > 0 { day = last.day }
@@ -321,7 +334,14 @@ fn Model.look_again(edit self, machine: Int) {
   (lost_g, limit_g) = (@lost_g(machine, @today), @limit_g(machine, @today))
   repaired_on = @units[machine - 1].repaired_on else Int.min_value()
   if lost_g > limit_g and @losses(machine).any(loss => loss.0 > repaired_on) {
-    @cases.push(Case { machine, day: @today, lost_g, limit_g })
+    return @cases.push(Case { machine, day: @today, lost_g, limit_g })
+  }
+
+  for (day, _) in @losses(machine).sorted() {
+    (year_g, then_g) = (@lost_g(machine, day), @limit_g(machine, day - 1))
+    if day > @today - 365 and day > repaired_on and year_g > then_g and year_g > limit_g {
+      return @cases.push(Case { machine, day, lost_g: year_g, limit_g: then_g })
+    }
   }
 }
 
@@ -463,8 +483,9 @@ fn Model.check_cylinders(self) {
 
 test "the server agrees with a plain model after each of 80 steps" {
   // Large recoveries excuse most top-ups, which leaves few cases. So only some runs have them.
-  // Retired machines take few jobs, so the same goes for those. The last runs also correct jobs.
-  seed = each(0..28)
+  // Retired machines take few jobs, so the same goes for those. Later runs also correct jobs, and
+  // the last are about cases, with jobs that are very late.
+  seed = each(0..36)
   var rng = random.new(seed)
   set_time_limit(5m)
   with_server(() => {
@@ -476,8 +497,9 @@ test "the server agrees with a plain model after each of 80 steps" {
         Unit { building: gym, name: "C", starts_empty: true },
       ],
       largest_recovery_g: if 8 <= seed < 15 { 10_000 } else { 2_000 },
-      has_retirements: 12 <= seed < 24,
-      has_replacements: seed >= 20,
+      has_retirements: 12 <= seed < 24 or seed >= 28,
+      has_replacements: 20 <= seed < 28,
+      is_about_cases: seed >= 28,
     }
 
     for unit in model.units {
