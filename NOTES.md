@@ -16,8 +16,9 @@
 3. A machine whose loss over a year passes the limit gets a repair case, and never has two open.
    If it's only over because an upgrade reads its saved jobs by a new rule, its next loss opens one.
    Closing a false alarm never leaves a machine that's over its limit, and has lost gas since its
-   last repair, without an open case, and nor does reinstating it. The exception is a machine that's
-   retired and wasn't converted, for which nothing opens a case.
+   last repair, without an open case, and nor does reinstating it. The same goes for one that was over
+   both that time's limit and today's at a loss that's under a year old and since its last repair. The
+   exception is a machine that's retired and wasn't converted, for which nothing opens a case.
 4. Every cylinder's history balances to the gram, and weight that vanished between jobs shows in it.
 5. A planned recovery is refused if it would mix gases or pass the cylinder's fill limit, even when
    several people plan at once. A cylinder that's relabeled with gas in it takes no plan until a

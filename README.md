@@ -87,6 +87,9 @@ alone. Times are RFC 3339, and one that's left out is now. A `?` marks an option
   that's dated after its last repair was closed. So void or correct the mistake before you close
   its case. Any other closing, past ones included, is a repair, and opens nothing. Nor does any closing
   for a machine that's retired and wasn't converted.
+- If that opens no case, closing a false alarm looks at the machine's losses that are under a year old
+  and dated after any last repair was closed. A case opens for the earliest whose year was over both
+  the limit of that time and today's, with that loss's date, that year's loss and that time's limit.
 - Lists have up to 100 `items`. Pass a reply's `next` as `after` for the following page.
 - Send an `Idempotency-Key` header with a write, so that a retry doesn't record it twice.
 - `GET /healthz` needs no token.
@@ -208,9 +211,11 @@ Proved, for any list of weighings:
   (src/limits.stet).
 - A false alarm calls for a new case if its machine is over today's limit, and either was never
   repaired or has lost gas since. That case has the last year's loss and today's limit, and its
-  `passed_at` is now. Otherwise it calls for none, even if an earlier year was over. The exception is
-  such a machine that's over at a time ahead of this server's clock, because another copy dated a job
-  or a limit then (src/limits.stet).
+  `passed_at` is now. It also calls for one if such a machine is over at a time ahead of this server's
+  clock, because another copy dated a job or a limit then (src/limits.stet).
+- Otherwise a false alarm calls for a case exactly when a loss that's under a year old, and after any
+  last repair, ended a year that was over both the limit of that time and today's. The case has the
+  earliest such loss's date, its year's loss and its time's limit (src/limits.stet).
 - A cylinder's opening weight, its entries and its gaps add up to its last weight, and each gap is
   exactly the difference between two weighings in a row (src/ledger.stet).
 - A recovery passes its check exactly when both sides have the same unmixed gas, and it fits beside
@@ -282,7 +287,7 @@ Only tested:
 - That the statements load the right rows in the right order, and save what they're given, and that
   the reports are given every machine and cylinder. src/model.tests compares the cases, the room in
   cylinders, the machines in the losses report and both reports' totals with a plain model, after
-  each of 2,240 random steps. The runs with 960 of those also retire, convert and reinstate machines,
+  each of 2,880 random steps. The runs with 1,600 of those also retire, convert and reinstate machines,
   and compare their final losses, and the runs with 640 correct jobs.
 - Finding the heaviest weight. src/room.tests compares the room with a plain model on 8 drawn
   histories, and with the real gas on 6 whose times are rounded.

@@ -138,9 +138,29 @@ fn Standing.times_to_look(self, since: Moment, now: Moment) -> List<Moment> {
   times.filter(end => end >= since and now - end < loss.year).sorted()
 }
 
-// The breach that still needs a case when a false alarm is closed, if there's one. A repaired
-// machine keeps its old leak in its total for a year, so it has to have lost more since.
+// The breach that still needs a case when a false alarm is closed, if there's one.
 pub fn find_unrepaired(standing: Standing, repaired_at: Moment?, now: Moment) -> Breach? {
+  claim result
+    == (find_still_over(standing, repaired_at, now) else find_missed(standing, repaired_at, now))
+
+  // No year that's over the limit is forgotten, just because its first leaks have since dropped
+  // out.
+  claim every leak in standing.leaks {
+    if needs_case(standing, leak, repaired_at, now) { result is not none }
+  }
+
+  // Nobody is sent back to a machine that's repaired, or to one that today's limit would excuse.
+  claim if result is some(breach) {
+    is_unrepaired(standing, repaired_at)
+      and breach.lost_g > standing.limit_g
+      and 0 <= now.micros() - breach.passed_at.micros() < 365 * 86_400_000_000
+  }
+
+  find_still_over(standing, repaired_at, now) else find_missed(standing, repaired_at, now)
+}
+
+// A repaired machine keeps its old leak in its total for a year, so it has to have lost more since.
+fn find_still_over(standing: Standing, repaired_at: Moment?, now: Moment) -> Breach? {
   // A leaking machine isn't left without a case, and nobody is sent back to one that's repaired.
   claim if is_over(standing, now, now) and is_unrepaired(standing, repaired_at) {
     result is some(breach) and breach.lost_g == lost_in_year(standing.leaks, now)
@@ -166,12 +186,6 @@ pub fn find_unrepaired(standing: Standing, repaired_at: Moment?, now: Moment) ->
     }
   }
 
-  // No year that's over the limit is forgotten, just because its first leaks have since dropped
-  // out.
-  claim every leak in standing.leaks {
-    if needs_case(standing, leak, repaired_at, now) { result is not none }
-  }
-
   if repaired_at is some(at) and not standing.leaks.any(leak => leak.grams > 0 and leak.at > at) {
     return none
   }
@@ -190,6 +204,39 @@ pub fn find_unrepaired(standing: Standing, repaired_at: Moment?, now: Moment) ->
 spec fn is_unrepaired(standing: Standing, repaired_at: Moment?) -> Bool {
   at = repaired_at else return true
   any leak in standing.leaks { leak.grams > 0 and leak.at.micros() > at.micros() }
+}
+
+// A late job may have passed the limit together with a leak that has since dropped out.
+fn find_missed(standing: Standing, repaired_at: Moment?, now: Moment) -> Breach? {
+  claim every leak in standing.leaks {
+    if needs_case(standing, leak, repaired_at, now) {
+      result is some(breach) and breach.passed_at <= leak.at
+    }
+  }
+
+  claim if result is some(breach) {
+    any leak in standing.leaks {
+      needs_case(standing, leak, repaired_at, now)
+        and breach.passed_at == leak.at
+        and breach.lost_g == lost_in_year(standing.leaks, leak.at)
+        and breach.limit_g == standing.limit_at(leak.at, now)
+    }
+  }
+
+  lost = RunningLoss(standing.leaks)
+  missed = standing.leaks.filter(leak => {
+    is_since_repair(leak, repaired_at)
+      and now - leak.at < loss.year
+      and lost.in_year(leak.at) > max(standing.limit_at(leak.at, now), standing.limit_g)
+  })
+
+  passed_at = try missed.min_by(leak => leak.at)?.at
+  Breach { passed_at, lost_g: lost.in_year(passed_at), limit_g: standing.limit_at(passed_at, now) }
+}
+
+// Whether any gas was lost, and that was after the last repair if there has been one.
+fn is_since_repair(leak: Leak, repaired_at: Moment?) -> Bool {
+  leak.grams > 0 and not (repaired_at is some(at) and leak.at <= at)
 }
 
 // Whether a loss is recent and unrepaired, and its year was over both its own limit and today's.

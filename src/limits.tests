@@ -76,7 +76,7 @@ test "only a loss that's dated after a repair is unrepaired" {
     == Breach { passed_at: on_day(9), lost_g: 151, limit_g: 100 }
 }
 
-test "a false alarm's machine is judged by today's year and today's limit" {
+test "a false alarm's machine isn't judged by a loss that's a year old, or by an old limit alone" {
   expect find_unrepaired(standing([(0, 150)]), none, on_day(364))?.lost_g == 150
   expect find_unrepaired(standing([(0, 150)]), none, on_day(365)) is none
   expect find_unrepaired(standing([(1, 60)], 100, [(5, 50)]), none, on_day(9)) is none
@@ -85,4 +85,23 @@ test "a false alarm's machine is judged by today's year and today's limit" {
 test "a leak from a clock that's ahead isn't lost with a false alarm" {
   expect find_unrepaired(standing([(10, 150)]), none, on_day(9))
     == Breach { passed_at: on_day(9), lost_g: 150, limit_g: 100 }
+}
+
+test "a false alarm's missed case is for the earliest loss whose year was over, in any order" {
+  leaks: List<(Int, Grams)> = [(300, 5), (0, 80), (200, 30), (200, 1), (100, 20)]
+  expect find_unrepaired(standing(leaks), none, on_day(400))
+    == Breach { passed_at: on_day(200), lost_g: 131, limit_g: 100 }
+  expect find_unrepaired(standing(leaks), on_day(200), on_day(400))?.passed_at == on_day(300)
+  expect find_unrepaired(standing(leaks), on_day(300), on_day(400)) is none
+  expect find_unrepaired(standing(leaks), none, on_day(664))?.passed_at == on_day(300)
+  expect find_unrepaired(standing(leaks), none, on_day(665)) is none
+}
+
+test "a missed year has to be over both the limit of its time and today's" {
+  leaks: List<(Int, Grams)> = [(0, 80), (300, 80)]
+  expect find_unrepaired(standing(leaks, 160, [(350, 100)]), none, on_day(400)) is none
+  expect find_unrepaired(standing(leaks, 100, [(350, 160)]), none, on_day(400)) is none
+  expect find_unrepaired(standing(leaks, 100, [(350, 159)]), none, on_day(400))
+    == Breach { passed_at: on_day(300), lost_g: 160, limit_g: 159 }
+  expect find_unrepaired(standing(leaks, 159, [(350, 50)]), none, on_day(400))?.limit_g == 50
 }
