@@ -41,6 +41,12 @@ pub fn review(edit tx: Tx, machine_id: Int, before: Standing, after: Standing, s
     id == machine_id and limits.find_breach(before, after, since, now) returned some(breach)
   }
 
+  // Nobody is sent back to a leak that has been repaired.
+  claim before open {
+    last last_repaired_at(machine_id: machine_id) returned repaired_at
+      and not limits.is_only_repaired_loss(before, after, repaired_at)
+  }
+
   claim if after.is_scrapped() { open never called }
   claim after.is_scrapped() or any fields.now() returned now {
     limits.find_breach(before, after, since, now) returned none or open(now: now) returned _

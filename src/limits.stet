@@ -248,6 +248,16 @@ spec fn needs_case(standing: Standing, leak: Leak, repaired_at: Moment?, now: Mo
     and lost_in_year(standing.leaks, leak.at) > standing.limit_g
 }
 
+// Whether a machine has lost nothing since its last repair, and a change has added to none of its
+// losses.
+pub spec fn is_only_repaired_loss(before: Standing, after: Standing, repaired_at: Moment?) -> Bool {
+  not is_unrepaired(after, repaired_at)
+    and after.leaks.size == before.leaks.size
+    and every at in 0..after.leaks.size {
+      after.leaks[at].at == before.leaks[at].at and after.leaks[at].grams <= before.leaks[at].grams
+    }
+}
+
 // Time alone never takes a machine over its limit, so it's enough to look when something changes.
 // If a change finds no breach, the machine is under its limit from then on, or was over already.
 pub proof fn never_passes_unnoticed(

@@ -142,9 +142,25 @@ fn Model.can_get_case(self, machine: Int) -> Bool {
   not @has_case(machine) and (@units[machine - 1].end?.is_conversion else true)
 }
 
+// Whether it has been repaired, has no loss since, and has no loss that's larger than it was.
+fn Model.is_at_rest(self, was: Model, machine: Int) -> Bool {
+  repaired_on = @units[machine - 1].repaired_on else return false
+  var known = was.losses(machine)
+  for (day, grams) in @losses(machine) {
+    at = known.find_where(each => each.0 == day and each.1 >= grams) else return false
+    if day > repaired_on { return false }
+    _ = known.remove(at)
+  }
+
+  true
+}
+
 // Opens the cases that the change from `was` calls for. It took effect on the day `since`.
-fn Model.open_cases(edit self, was: Model, since: Int) {
+// `is_setting` is for a new limit, or a correction to a machine.
+fn Model.open_cases(edit self, was: Model, since: Int, is_setting: Bool = false) {
   for machine in was.machines() {
+    if is_setting and @is_at_rest(was, machine) { continue }
+
     // Each is a day, and the day whose limit applies.
     times =
       @losses(machine).map(loss => (loss.0, loss.0 - 1)) + @percents.map(each => (each.0, each.0))
@@ -231,7 +247,7 @@ fn Model.step(edit self, edit rng: random.Rng) {
     else => @reinstate(machine)
   }
 
-  @open_cases(was, since)
+  @open_cases(was, since, is_setting: kind is 9 | 10)
 }
 
 // Records a job, or a check if there's no machine, and returns its day.
