@@ -15,6 +15,8 @@
    after a first fill began, every gram that's added is either returned gas or loss.
 3. A machine whose loss over a year passes the limit gets a repair case, and never has two open.
    If it's only over because an upgrade reads its saved jobs by a new rule, its next loss opens one.
+   A machine that has lost nothing since its last repair gets none from a new limit, or from a
+   correction to the machine that adds to none of its losses.
    Closing a false alarm never leaves a machine that's over its limit, and has lost gas since its
    last repair, without an open case, and nor does reinstating it. The same goes for one that was over
    both that time's limit and today's at a loss that's under a year old and since its last repair. The
@@ -73,9 +75,10 @@
 - Every gram between two weighings is a gap. There's no allowance for the scale.
 - A loss that's exactly at the limit opens no case, and a plan may exactly reach the fill limit.
 - A job, a void, a correction, a conversion or a new limit opens a case if it takes a machine over the
-  limit, or adds to the loss of one that's over. So a repaired machine only gets another if it loses
-  more. A job's correction is one change, from the old weights to the new, and its void isn't judged
-  alone.
+  limit, or adds to the loss of one that's over, except as rule 3 says. So a repaired machine only gets
+  another if it has lost gas since, or one of its losses is new or larger. A corrected machine is
+  judged by the losses that it has once it's corrected. A job's correction is one change, from the
+  old weights to the new, and its void isn't judged alone.
 - A late job also opens a case if the machine passed the limit on any day since then, going back at
   most a year. A new limit only applies from when it's set, so each day is judged by the limit that
   it had. But a limit that's set before any job is recorded applies to all the past, and so does the

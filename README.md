@@ -90,6 +90,8 @@ alone. Times are RFC 3339, and one that's left out is now. A `?` marks an option
 - If that opens no case, closing a false alarm looks at the machine's losses that are under a year old
   and dated after any last repair was closed. A case opens for the earliest whose year was over both
   the limit of that time and today's, with that loss's date, that year's loss and that time's limit.
+- If a machine has been repaired, and has no loss that's dated after its last repair was closed, a new
+  limit opens no case for it. Nor does a correction to the machine that adds to none of its losses.
 - Lists have up to 100 `items`. Pass a reply's `next` as `after` for the following page.
 - Send an `Idempotency-Key` header with a write, so that a retry doesn't record it twice.
 - `GET /healthz` needs no token.
@@ -209,6 +211,9 @@ Proved, for any list of weighings:
 - A change that leaves the limits alone, and adds to no year's loss, calls for no case. A machine
   that's under its limit, with no loss dated in the future, can't pass it just as time goes by
   (src/limits.stet).
+- A machine stays repaired exactly when it has no loss since its last repair, and a change leaves its
+  losses on their dates with none larger. That never hides more loss in any year, and never keeps a
+  case from a change that leaves the limits alone, as jobs and voids do (src/limits.stet).
 - A false alarm calls for a new case if its machine is over today's limit, and either was never
   repaired or has lost gas since. That case has the last year's loss and today's limit, and its
   `passed_at` is now. It also calls for one if such a machine is over at a time ahead of this server's
@@ -231,7 +236,7 @@ Proved of the routes:
 - Whenever a job is recorded, voided or corrected, or a machine is corrected or retired, that machine's
   case is reviewed. A new limit reviews every machine that was loaded. The review compares the loss and
   the limit before the change with those after it, and sends the statement that opens a case exactly
-  when they call for one.
+  when they call for one and the machine doesn't stay repaired.
 - Closing a false alarm and reinstating a machine succeed only after looking at the machine again, and
   send the statement that opens a case exactly when that calls for one. No other closing opens a case.
   Finding the last repair is only tested.
@@ -300,7 +305,7 @@ Only tested:
   only tested, except on a relabeled cylinder. src/mixtures.tests does so with 92 drawn histories
   that are recorded out of order, 32 of them with a corrected machine and 12 with clearings.
 - Signing in, who may cancel a plan or list accounts and voids, retries and crashes.
-- Requests that race. src/races.tests tries twenty pairs at 121 offsets each, a round trip to the
+- Requests that race. src/races.tests tries 21 pairs at 121 offsets each, a round trip to the
   database apart, from one request wholly first to the other. Three simulations also sample some
   orders, one of them with three plans at once. That isn't every possible order.
 - Size. test/campus.py sends 600 machines' jobs to two copies at once, out of order.

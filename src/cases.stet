@@ -36,7 +36,8 @@ data Case is Json, Row {
 // in the same transaction as any change to a machine's loss or its limit. `since` is when that took
 // effect.
 pub fn review(edit tx: Tx, machine_id: Int, before: Standing, after: Standing, since: Moment) {
-  // A case is opened exactly when there's a breach, for that machine and with that breach.
+  // A case is opened exactly when there's a breach that isn't just a repaired leak, for that
+  // machine and with that breach.
   claim before open(_, id, breach, now) {
     id == machine_id and limits.find_breach(before, after, since, now) returned some(breach)
   }
@@ -48,13 +49,17 @@ pub fn review(edit tx: Tx, machine_id: Int, before: Standing, after: Standing, s
   }
 
   claim if after.is_scrapped() { open never called }
-  claim after.is_scrapped() or any fields.now() returned now {
-    limits.find_breach(before, after, since, now) returned none or open(now: now) returned _
+  claim fails or after.is_scrapped() or any fields.now() returned now {
+    limits.find_breach(before, after, since, now) returned none
+      or open(now: now) returned _
+      or (last last_repaired_at(machine_id: machine_id) returned repaired_at
+        and limits.is_only_repaired_loss(before, after, repaired_at))
   }
 
   if after.is_scrapped() { return }
   now = fields.now()
   breach = limits.find_breach(before, after, since, now) else return
+  if limits.stays_repaired(before, after, last_repaired_at(edit tx, machine_id)) { return }
   open(edit tx, machine_id, breach, now)
 }
 

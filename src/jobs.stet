@@ -61,7 +61,7 @@ fn record_job(caller: SignedIn<Text>, edit tx: Tx, new: NewJob) -> Created<Recor
   }
 
   claim if succeeds {
-    after entries.record returned _ { cases.review called }
+    after entries.record returned _ { cases.review returned _ }
   }
 
   // The job that's recorded is the one that was sent.
@@ -133,7 +133,7 @@ fn correct_job(
   }
 
   claim if succeeds {
-    entries.record returned _ and after entries.record returned _ { cases.review called }
+    entries.record returned _ and after entries.record returned _ { cases.review returned _ }
   }
 
   claim never uses access.cases_to_open except [cases.review]

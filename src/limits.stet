@@ -249,7 +249,21 @@ spec fn needs_case(standing: Standing, leak: Leak, repaired_at: Moment?, now: Mo
 }
 
 // Whether a machine has lost nothing since its last repair, and a change has added to none of its
-// losses.
+// losses. Any breach is then just its old leak, against another limit.
+pub fn stays_repaired(before: Standing, after: Standing, repaired_at: Moment?) -> Bool {
+  claim result == is_only_repaired_loss(before, after, repaired_at)
+
+  if repaired_at is none or after.leaks.size != before.leaks.size { return false }
+  for at, leak in after.leaks {
+    known = before.leaks[at]
+    if is_since_repair(leak, repaired_at) or leak.at != known.at or leak.grams > known.grams {
+      return false
+    }
+  }
+
+  true
+}
+
 pub spec fn is_only_repaired_loss(before: Standing, after: Standing, repaired_at: Moment?) -> Bool {
   not is_unrepaired(after, repaired_at)
     and after.leaks.size == before.leaks.size
@@ -287,4 +301,23 @@ pub proof fn no_case_without_more_loss(
   }
 
   claim find_breach(before, after, since, now) is none
+}
+
+// A repair never hides more loss. Nor does it keep a case from a job, a void or a job's correction,
+// since those leave the limits alone.
+pub proof fn repair_hides_no_loss(
+  before: Standing,
+  after: Standing,
+  repaired_at: Moment?,
+  since: Moment,
+  now: Moment,
+) {
+  require stays_repaired(before, after, repaired_at)
+  claim every end: Moment {
+    lost_in_year(after.leaks, end) <= lost_in_year(before.leaks, end)
+  }
+
+  claim if after.limit_g == before.limit_g and after.past_limits == before.past_limits {
+    find_breach(before, after, since, now) is none
+  }
 }

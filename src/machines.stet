@@ -227,7 +227,7 @@ fn correct_machine(
     }
   }
 
-  claim if succeeds { cases.review called }
+  claim if succeeds { cases.review returned _ }
 
   // Its jobs are judged again exactly when its gas has changed, and the save can't undo the marks.
   claim before mixtures.mark_after_correction(_, judged) {

@@ -31,7 +31,8 @@ data Limit is Json { percent: Percent }
 
 fn show_limit(_: SignedIn<Text>, edit tx: Tx) -> Limit { Limit { percent: limit_percent(edit tx) } }
 
-// A machine that's over the new limit, and wasn't over the old one, gets its case at once.
+// A machine that's over the new limit, and wasn't over the old one, gets its case at once, unless
+// it has lost nothing since a repair.
 fn set_limit(supervisor: Staff<Text>, edit tx: Tx, new: Limit) -> Limit {
   // Every machine's case is reviewed, by its standing under the old limit and under the new one.
   claim before machines.standing(_, machine) {
@@ -52,7 +53,7 @@ fn set_limit(supervisor: Staff<Text>, edit tx: Tx, new: Limit) -> Limit {
 
   claim if succeeds {
     last machines.all returned all
-      and every machine in all { cases.review(machine_id: machine.id.value) called }
+      and every machine in all { cases.review(machine_id: machine.id.value) returned _ }
   }
 
   now = fields.now()

@@ -70,6 +70,18 @@ test "a top-up that's racing a lower limit gets its case" {
   })
 }
 
+test "a repaired machine's top-up that's racing the return of its limit gets its case" {
+  lag = each_lag()
+  with_server(() => {
+    (ann, cylinder, machine) = workshop()
+    id = job(ann, "add", cylinder, machine, 20_000, 18_500).int_at("open_case_id")
+    expect close(id).status() == 200 and put_limit(20).status() == 200
+    statuses =
+      race(lag, () => job(ann, "add", cylinder, machine, 18_500, 18_400), () => put_limit(10))
+    expect statuses == (201, 200) and open_cases() == 1
+  })
+}
+
 test "a top-up that's racing a correction to the machine's charge gets its case" {
   lag = each_lag()
   with_server(() => {

@@ -119,7 +119,7 @@ fn retire_machine(
       and save(machine_id: id, new: new, retired_at: since) returned _
   }
 
-  claim if succeeds { cases.review called }
+  claim if succeeds { cases.review returned _ }
 
   machine = machines.find(edit tx, id)
   retired_at = fields.past_or_now("retired_at", new.retired_at)

@@ -41,7 +41,7 @@ fn void_entry(supervisor: Staff<Text>, edit tx: Tx, id: Int, new: NewVoid) {
 
   claim if succeeds {
     last find(id: id) returned entry
-      and (entry.machine_id is none or after save returned _ { cases.review called })
+      and (entry.machine_id is none or after save returned _ { cases.review returned _ })
   }
 
   claim if succeeds { save returned _ }
