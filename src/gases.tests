@@ -1,9 +1,11 @@
 // The names by which people know one gas.
+import json
+import random
 import sql { Sql }
 import server/scenarios
 import ./scenes {
   add_gas, correct, created, is_marked, new_building, new_cylinder, new_machine, plan_recovery,
-  supervisor, with_server, with_upgrade,
+  retire, supervisor, with_server, with_upgrade,
 }
 
 with scenarios
@@ -56,5 +58,71 @@ test "a name that was saved before the upgrade is respelled, which sets and clea
     }
 
     _ = created(plan_recovery(supervisor(), 1, 1, 100))
+  })
+}
+
+// ## Every kind of name
+
+const families: List<Text> = ["", "R", "CFC", "HCFC", "HFC", "HFO", "HC"]
+
+const near_misses: List<Text> = [
+  "RC", "RE", "RR", "RHFC", "H", "HF", "FC", "HCFO", "HFCR", "CO", "(",
+]
+
+// Returns the name in any case, with hyphens and spaces anywhere.
+fn retype(edit rng: random.Rng, name: Str) -> Text {
+  var typed = ""
+  for at in 0..name.size {
+    typed.add(["", "", "-", " "][rng.below(4)])
+    typed.add(if rng.below(2) == 0 { name[at..at + 1].lower_ascii() } else { name[at..at + 1] })
+  }
+
+  typed
+}
+
+test "names are one gas just when they have the same number, and other names keep their letters" {
+  var rng = random.new(each(0..200))
+  var number = "{rng.below(10)}"
+  for _ in 0..rng.below(6) { number.add(["0", "14", "A", "R", "HC", "(E)"][rng.below(6)]) }
+  for prefix in families + near_misses {
+    expected = if families.has(prefix) { "R{number}" } else { prefix + number }
+    name = GasName.of(retype(edit rng, prefix + number)) else panic("it's short enough")
+    expect standard_spelling(name) == expected
+  }
+}
+
+test "every route and the upgrade spell a name alike, even one of the longest" {
+  (prefix, is_longest) = (each(families + near_misses), each(false, true))
+  number = if is_longest { "2".repeat(40 - prefix.size) } else { "22" }
+  name = prefix + number
+  expected = if families.has(prefix) { "R{number}" } else { name }
+  saved: List<Sql> = [
+    "insert into building (name) values ('Library')",
+    """
+      insert into machine (building_id, name, gas, full_charge_g, starts_empty)
+      values (1, 'Saved', {name}, 10000, false)
+      """,
+    """
+      insert into cylinder (serial, gas, tare_g, fill_limit_g, opening_g, opened_at)
+      values ('Saved', {name}, 8000, 20000, 15000, '2024-01-01Z')
+      """,
+  ]
+
+  with_upgrade(from_step: respelling, saved, () => {
+    _ = (new_machine(1, "New", name), new_cylinder("New", 15_000, name))
+    _ = (new_machine(1, "Corrected", "R-32"), new_cylinder("Corrected", 8_000, "R-32"))
+    for list in ["/machines", "/cylinders"] {
+      expect not correct("{list}/3", json.object().put("gas", name).finish())
+      for id in 1..=3 {
+        expect not correct("{list}/{id}", `{"is_mixed":false}`)
+        expect gas_of("{list}/{id}") == expected
+      }
+
+      too_long = json.object().put("gas", name.pad_end(41, '2')).finish()
+      expect supervisor().patch("{list}/1", too_long).status() == 400
+    }
+
+    converted = retire(3, convert_to: name).int_at("retirement.replaced_by_id")
+    expect gas_of("/machines/{converted}") == expected
   })
 }
