@@ -98,7 +98,8 @@
   clear its marks, and nor does correcting it, so a supervisor clears each one.
 - A job that's done at the very millisecond of a clearing isn't before it. A mark that was cleared
   from the side that took the gas in doesn't count. No reply shows when a mark was cleared.
-- A gas's name is compared without its case, hyphens and spaces, and shown as `R410A`.
+- A gas's name that's sent needs a digit, and has at most 40 characters. With its `R` added, it may be
+  shown with 41.
 - A correction to a machine applies to its whole history. A cylinder's opening weight can't be
   corrected, so a wrong one shows once as a gap.
 - Only the two reports are kept from technicians. They can read each machine's loss and each

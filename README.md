@@ -115,6 +115,16 @@ machine, cylinder and `done_at`. The reply is that of `POST /jobs`.
 When you upgrade from a build that can't correct a job, stop its copies first. One that's still running
 counts a replacement last among entries with its `done_at`. One that's stopped won't start again.
 
+## Gases
+
+Case, hyphens and spaces aside, a name that begins with a digit, or with `R`, `CFC`, `HCFC`, `HFC`, `HFO`
+or `HC` and then a digit, is the gas `R` followed by all from that digit on. So `410A`, `hfc-410a` and
+`R 410A` are all shown as `R410A`. Other names are compared as before, without their case, hyphens and
+spaces, so `CO2` is another gas than `R-744`.
+
+Upgrading respells the saved names, which sets and clears no mark. A copy of an older build that's still
+running can't save a name like `410A`, so stop those first.
+
 ## Marks
 
 Besides a job that mixes gases, three things can mark a machine or a cylinder as `is_mixed`.
@@ -284,6 +294,7 @@ Checked as it runs:
 - It refuses an open plan or an unvoided later job for a retired machine, whichever is written last.
 - It refuses changing or erasing a retirement or its undoing, a machine whose `retired_at` isn't that
   of its retirement in force, and two machines in service with one name in a building.
+- It refuses a machine's or a cylinder's gas that's saved as `410A` or `HFC410A` in place of `R410A`.
 - It refuses to store a token for the admin.
 - Sums are checked for overflow.
 

@@ -27,7 +27,7 @@ pub fn add_routes(edit router: http.Router<Text>) {
 pub data Cylinder is Row {
   id: Id<Cylinders>,
   serial: Name,
-  gas: GasName,
+  gas: Text,                   // It's in its standard spelling.
   is_mixed: Bool,              // Some other gas has gone into it.
   cleared_at: Moment? = none,  // When a supervisor last cleared that mark.
   tare_g: Grams,
@@ -167,7 +167,7 @@ fn correct_cylinder(
   cylinder = find(edit tx, id)
   new = patch.applied_to(Details {
     serial: cylinder.serial,
-    gas: cylinder.gas,
+    gas: gases.name_for(cylinder.gas),
     is_mixed: cylinder.is_mixed,
     tare_g: cylinder.tare_g,
     fill_limit_g: cylinder.fill_limit_g,

@@ -427,5 +427,26 @@ pub Migrations is db.Schema {
         end $$
         """,
     ),
+
+    // Saved names follow `gases.standard_spelling`. The checks keep an older build that's still
+    // running from saving one in its own way, which would pass for another gas.
+    db.step(
+      "respell_machine_gases",
+      """
+        alter table machine add constraint machine_gas_is_standard
+          check (gas !~ '^(CFC|HCFC|HFC|HFO|HC)?[0-9]') not valid;
+        update machine set gas = 'R' || substring(gas from '[0-9].*')
+        where gas ~ '^(CFC|HCFC|HFC|HFO|HC)?[0-9]'
+        """,
+    ),
+    db.step(
+      "respell_cylinder_gases",
+      """
+        alter table cylinder add constraint cylinder_gas_is_standard
+          check (gas !~ '^(CFC|HCFC|HFC|HFO|HC)?[0-9]') not valid;
+        update cylinder set gas = 'R' || substring(gas from '[0-9].*')
+        where gas ~ '^(CFC|HCFC|HFC|HFO|HC)?[0-9]'
+        """,
+    ),
   ]
 }

@@ -127,6 +127,19 @@ test "the database refuses a plan that would mix gases" {
   })
 }
 
+test "the database refuses a gas that's spelled as an older build would save it" {
+  with_server(() => {
+    _ = workshop()
+    for gas in ["410A", "CFC12", "HCFC22", "HFC410A", "HFO1234YF", "HC290"] {
+      expect refusal("update machine set gas = {gas}") is not none
+      expect refusal("update cylinder set gas = {gas}") is not none
+    }
+
+    expect refusal("update machine set gas = 'CO2'") is none
+    expect refusal("update cylinder set gas = 'CO2'") is none
+  })
+}
+
 test "the database refuses to enlarge, move or reopen a plan" {
   with_server(() => {
     (ann, cylinder, machine) = workshop()

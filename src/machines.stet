@@ -33,7 +33,7 @@ pub data Machine is Row {
   id: Id<Machines>,
   building_id: Int,
   name: Name,
-  gas: GasName,
+  gas: Text,                   // It's in its standard spelling.
   is_mixed: Bool,              // Some other gas has gone into it.
   cleared_at: Moment? = none,  // When a supervisor last cleared that mark.
   full_charge_g: PositiveGrams,
@@ -245,7 +245,7 @@ fn correct_machine(
   new = patch.applied_to(Details {
     building_id: machine.building_id,
     name: machine.name,
-    gas: machine.gas,
+    gas: gases.name_for(machine.gas),
     full_charge_g: machine.full_charge_g,
     starts_empty: machine.starts_empty,
     is_mixed: machine.is_mixed,
