@@ -326,5 +326,6 @@ Only tested:
   whole history, so they slow as it grows. The script prints the times, and doesn't check them. It
   also corrects a machine with 30,000 top-ups in one year, and records, voids and corrects its jobs. It
   corrects a gas, and then a job, whose mixture reaches every machine and cylinder, and each took 4 s
-  in a development build. Last, it retires, reinstates and converts the machine with those top-ups,
-  and asks for the losses report with 1,000 machines retired.
+  in a development build. Then it retires, reinstates and converts the machine with those top-ups,
+  and asks for the losses report with 1,000 machines retired. It also plans into a cylinder with 30,000
+  checks in one hour, and finds a missed year among 30,000 top-ups.

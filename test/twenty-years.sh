@@ -117,3 +117,33 @@ SQL
 ask '"final_loss_g":1,' GET /reports/losses
 ask '"final_loss_g":1,' GET "/machines?status=retired"
 ask '"percent":2' PUT /limit '{"percent":2}'
+
+# A cylinder has 30,000 checks in one hour, which were recorded latest first. A machine had 30,000
+# top-ups, and enough have dropped out that it's under its limit today.
+psql -q -v ON_ERROR_STOP=1 "$DATABASE_URL" <<'SQL'
+insert into cylinder (id, serial, gas, tare_g, fill_limit_g, opening_g, opened_at)
+  values (200, 'Crowded', 'R410A', 8000, 50000, 20000, '2000-01-01Z');
+insert into entry (id, kind, cylinder_id, before_g, after_g, done_at, recorded_by)
+  select 500000 + n, 'check', 200, 20000 + n, 20000 + n, now() - n * interval '0.1 seconds', 1
+  from generate_series(1, 30000) n;
+insert into machine (id, building_id, name, gas, full_charge_g, starts_empty)
+  values (3000, 1, 'Missed', 'R410A', 200000, false);
+insert into entry (id, kind, cylinder_id, machine_id, before_g, after_g, done_at, recorded_by)
+  select 600000 + n, 'add', 200, 3000, 20000, 19999,
+    now() - interval '480 days' + n * interval '10 minutes', 1
+  from generate_series(1, 30000) n;
+SQL
+
+ask '"weight_g":20001,"contents_g":12001,"reserved_g":0,"room_g":8000}' GET /cylinders/200
+ask '"status":"open"' POST /plans '{"cylinder_id":200,"machine_id":3000,"expected_g":8000}'
+ask '"status":"open"' GET "/plans?cylinder_id=200"
+
+# Reinstating it finds the year that was over. Once that's repaired, a smaller charge opens nothing.
+ask '"percent":10' PUT /limit '{"percent":10}'
+ask '"final_loss_g":200000,' POST /machines/3000/retire '{"reason":"Scrapped."}'
+ask '"open_case_id"' POST /machines/3000/reinstate '{"reason":"The wrong one."}'
+ask '"lost_g":20001,"limit_g":20000,' GET "/cases?machine_id=3000"
+case_id=$(psql -At "$DATABASE_URL" -c "select id from repair_case where machine_id = 3000")
+ask '"false_alarm":false' POST "/cases/$case_id/close" '{"resolution":"Brazed."}'
+ask '"full_charge_g":10000,' PATCH /machines/3000 '{"full_charge_g":10000}'
+ask '"items":[]' GET "/cases?status=open&machine_id=3000"
