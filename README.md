@@ -105,9 +105,9 @@ machine, cylinder and `done_at`. The reply is that of `POST /jobs`.
   Other entries have none. Among entries with the same `done_at`, it takes that job's place.
 - The void opens no case. The machine's loss with the new weights is compared with what it was with
   the old, so a repaired machine gets no new case for a top-up that's corrected downward.
-- If the old job moved gas, the correction sets no mark, clears none, and never warns `mixed_gases`.
-- Otherwise it's like any late job, with the same checks and warnings. So correcting a job of 0 g can
-  set marks, even if that job is itself a replacement.
+- It has the same checks and warnings as any late job. But if the old job moved gas, it sets no mark,
+  clears none, and never warns `mixed_gases`. Correcting a job of 0 g can set marks and warn of them,
+  even if that job is itself a replacement.
 - It can be corrected in its turn, or voided, which doesn't bring the old one back.
 - A check, refill or reclaim gets 409 `not_a_job`, even if it's void, and a voided job gets 409
   `already_void`. Those come ahead of a 400 for weights that the cylinder or the kind of job rules out.
@@ -221,9 +221,9 @@ Proved, for any list of weighings:
 - A change that leaves the limits alone, and adds to no year's loss, calls for no case. A machine
   that's under its limit, with no loss dated in the future, can't pass it just as time goes by
   (src/limits.stet).
-- A machine stays repaired exactly when it has no loss since its last repair, and a change leaves its
-  losses on their dates with none larger. That never hides more loss in any year, and never keeps a
-  case from a change that leaves the limits alone, as jobs and voids do (src/limits.stet).
+- A repaired machine is spared a case exactly when it has no loss since its last repair, and the change
+  leaves it the same losses, with none larger. That never hides more loss in any year, and never keeps
+  a case from a change that leaves the limits alone (src/limits.stet).
 - A false alarm calls for a new case if its machine is over today's limit, and either was never
   repaired or has lost gas since. That case has the last year's loss and today's limit, and its
   `passed_at` is now. It also calls for one if such a machine is over at a time ahead of this server's
@@ -246,7 +246,7 @@ Proved of the routes:
 - Whenever a job is recorded, voided or corrected, or a machine is corrected or retired, that machine's
   case is reviewed. A new limit reviews every machine that was loaded. The review compares the loss and
   the limit before the change with those after it, and sends the statement that opens a case exactly
-  when they call for one and the machine doesn't stay repaired.
+  when they call for one and a repair doesn't spare the machine.
 - Closing a false alarm and reinstating a machine succeed only after looking at the machine again, and
   send the statement that opens a case exactly when that calls for one. No other closing opens a case.
   Finding the last repair is only tested.
