@@ -1,11 +1,5 @@
 # Notes
 
-## Open questions about the spec
-
-- Should relabeling a cylinder go by its heaviest weight too? It goes by its latest, since the owner
-  only named `room_g`, plans and hazards. So if a cylinder is checked at its tare, and a recovery is
-  then typed as just before that check, relabeling it doesn't mark it.
-
 ## Rules that must always hold
 
 1. Gas that's recovered from a machine and put back never counts as a leak, however much it is, and

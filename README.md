@@ -143,8 +143,9 @@ The marks have limits:
 - They err on the safe side, so what's marked may really be pure.
 - Relabeling a cylinder marks nothing else. A supervisor marks by hand the machines that a mislabeled
   cylinder filled.
-- A relabeling is judged once, by the weight that's on record then. So if a void or a late entry shows
-  that the cylinder wasn't empty, a supervisor marks it by hand.
+- A relabeling is judged once, by the latest weight that's on record then, and not by the heaviest. So
+  if a void, a late entry or one that was typed as just before the last shows that the cylinder wasn't
+  empty, a supervisor marks it by hand.
 - A mark that's set by hand doesn't follow gas that has already moved. A supervisor marks by hand
   whatever took that gas in, too.
 - A late job is judged by today's labels.
