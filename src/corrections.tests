@@ -3,7 +3,7 @@ import sql { Sql }
 import server/scenarios { Reply, TestClient }
 import server/test_db
 import ./scenes {
-  close, conflict, correct, correct_job, created, cylinder_body, is_marked, job, lost_g,
+  close, conflict, correct, correct_job, created, usual_cylinder, is_marked, job, lost_g,
   final_figures, new_building, new_cylinder, new_machine, open_cases, plan_recovery, retire,
   supervisor, technician, void, weigh, with_saved_rows, with_server,
 }
@@ -19,8 +19,7 @@ fn days_ago(days: Int) -> Text { "{Clock.now() - 24h * days}" }
 // The cylinder was opened 500 days ago at 15 kg, and the machine is already charged. Returns a
 // technician.
 fn set_up() -> TestClient {
-  body = cylinder_body("C-1", 15_000, opened_at: days_ago(500))
-  expect created(supervisor().post("/cylinders", body)) == cylinder
+  expect usual_cylinder() == cylinder
   expect new_machine(new_building("Library"), "Roof") == machine
   technician("ann")
 }
@@ -81,6 +80,24 @@ test "a replacement has `corrects_id` wherever it's shown, and no other entry do
     voided = supervisor().get("/entries/voided")
     expect not voided.json_at("items.0").contains("corrects_id")
     expect voided.int_at("items.1.entry.corrects_id") == created(typo)
+  })
+}
+
+test "a replacement's gap is its supervisor's, and the voided job is still its technician's" {
+  with_server(() => {
+    typo = job(set_up(), "add", cylinder, machine, 14_700, 14_500)
+    replacement = created(correct_job(created(typo), 14_800, 14_500))
+    (supervisor_id, technician_id) = (1, 2)
+
+    report = supervisor().get("/reports/vanished")
+    expect report.int_at("cylinders.size") == 1 and report.int_at("cylinders.0.gaps.size") == 1
+    expect report.int_at("cylinders.0.gaps.0.vanished_g") == 200
+    expect report.int_at("cylinders.0.gaps.0.found.entry_id") == replacement
+    expect report.int_at("cylinders.0.gaps.0.found.by") == supervisor_id
+
+    voided = supervisor().get("/entries/voided")
+    expect voided.int_at("items.0.entry.id") == created(typo)
+    expect voided.int_at("items.0.entry.recorded_by") == technician_id
   })
 }
 

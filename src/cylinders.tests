@@ -1,7 +1,7 @@
 import server/scenarios
 import ./scenes {
   conflict, created, job, new_machine, plan_recovery, weigh, workshop, cylinder_body, new_cylinder,
-  correct, large_cylinder, new_building, supervisor, void, with_server,
+  correct, large_cylinder, new_building, supervisor, void, with_server, usual_cylinder,
 }
 
 with scenarios
@@ -91,5 +91,17 @@ test "relabeling a cylinder doesn't mark the machines that it has filled" {
     _ = created(job(ann, "add", cylinder, machine, 20_000, 19_500))
     expect correct("/cylinders/{cylinder}", `{"gas":"R-22"}`)
     expect ann.get("/machines/{machine}").json_at("is_mixed") == "false"
+  })
+}
+
+test "a relabeling goes by the latest weight, even if the room goes by a heavier one" {
+  with_server(() => {
+    (id, machine) = (usual_cylinder(), new_machine(new_building("Library"), "Roof"))
+    now = Clock.now()
+    _ = created(weigh(supervisor(), id, 8_000, "{now}"))
+    _ = created(job(supervisor(), "recover", id, machine, 8_000, 12_000, "{now - 30s}"))
+    shown = supervisor().get("/cylinders/{id}")
+    expect shown.int_at("weight_g") == 8_000 and shown.int_at("room_g") == 16_000
+    expect not correct("/cylinders/{id}", `{"gas":"R-22"}`)
   })
 }

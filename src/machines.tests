@@ -1,7 +1,9 @@
+import json
 import server/scenarios
 import ./scenes {
   conflict, created, job, open_cases, workshop, machine_body, new_building, new_machine, supervisor,
   with_server, add_gas, correct, is_marked, large_cylinder, plan_recovery, recover_gas, void,
+  usual_cylinder,
 }
 
 with scenarios
@@ -86,5 +88,53 @@ test "a correction skips a void job, one that moved nothing, and a cylinder with
 
     expect not correct("/machines/{machine}", `{"gas":"R-22"}`)
     expect not is_marked("/cylinders/{cylinder}") and not is_marked("/cylinders/{relabeled}")
+  })
+}
+
+test "a building's machines are listed a hundred at a time, in the order of their ids" {
+  with_server(() => {
+    (library, gym) = (new_building("Library"), new_building("Gym"))
+    ids = List.filled_by(101, n => new_machine(library, "M-{101 - n}"))
+    _ = new_machine(gym, "Roof")
+
+    first = supervisor().get("/machines?building_id={library}")
+    expect ids.is_sorted() and first.int_at("items.size") == 100
+    for at in 0..100 { expect first.int_at("items.{at}.id") == ids[at] }
+
+    last = supervisor().get("/machines?building_id={library}&after={first.text_at("next")}")
+    expect last.int_at("items.size") == 1 and last.int_at("items.0.id") == ids[100]
+    expect not last.contains(`"next"`)
+  })
+}
+
+test "a machine that's moved needs a name that's free there, and takes its loss and its case along" {
+  with_server(() => {
+    (library, gym) = (new_building("Library"), new_building("Gym"))
+    (machine, _) = (new_machine(library, "Roof"), new_machine(gym, "Roof"))
+    case_id = add_gas(usual_cylinder(), machine, 1_500, days_ago: 5).int_at("open_case_id")
+
+    (path, move) = ("/machines/{machine}", json.object().put("building_id", gym))
+    expect conflict(supervisor().patch(path, move.finish())) == "name_taken"
+    expect supervisor().patch(path, move.put("name", "Attic").finish()).status() == 200
+    expect supervisor().get(path).int_at("open_case_id") == case_id
+
+    report = supervisor().get("/reports/losses")
+    figures = ["id", "lost_g", "open_cases", "machines.size"]
+    expect figures.map(field => report.int_at("buildings.0.{field}")) == [gym, 1_500, 1, 1]
+    expect figures.map(field => report.int_at("buildings.1.{field}")) == [library, 0, 0, 0]
+  })
+}
+
+test "a mark that's set by hand only follows the gas that moves afterwards" {
+  with_server(() => {
+    (library, cylinder) = (new_building("Library"), usual_cylinder())
+    machine = new_machine(library, "Roof")
+    _ = created(recover_gas(cylinder, machine, 4_000, days_ago: 5))
+    expect correct("/machines/{machine}", `{"is_mixed":true}`)
+    expect not is_marked("/cylinders/{cylinder}")
+    _ = created(plan_recovery(supervisor(), cylinder, new_machine(library, "Attic"), 1_000))
+
+    expect recover_gas(cylinder, machine, 1).json_at("warnings") == `["mixed_gases"]`
+    expect is_marked("/cylinders/{cylinder}")
   })
 }

@@ -2,7 +2,7 @@ import tasks
 import server/scenarios
 import ./scenes {
   conflict, created, job, new_cylinder, new_machine, plan_recovery, supervisor, technician, weigh,
-  with_server, workshop,
+  with_server, workshop, correct, new_building, usual_cylinder,
 }
 
 with scenarios
@@ -81,5 +81,34 @@ test "when three people plan at once, only as many as fit are accepted" {
 
     expect statuses.sorted() == [201, 201, 409]
     expect supervisor().get("/cylinders/{cylinder}").int_at("reserved_g") == 6_000
+  })
+}
+
+fn hazards(plan_ids: [Int]) -> List<Text> {
+  plan_ids.map(id => {
+    shown = supervisor().get("/plans/{id}")
+    if shown.contains("hazard") { shown.text_at("hazard") } else { "" }
+  })
+}
+
+test "every plan into a cylinder shows a hazard while its limit is too low or it's marked" {
+  with_server(() => {
+    (library, cylinder) = (new_building("Library"), usual_cylinder())
+    path = "/cylinders/{cylinder}"
+    ids = [
+      created(plan_recovery(supervisor(), cylinder, new_machine(library, "Roof"), 6_000)),
+      created(plan_recovery(supervisor(), cylinder, new_machine(library, "Attic"), 7_000)),
+    ]
+    expect hazards(ids) == ["", ""] and supervisor().get(path).int_at("room_g") == 0
+
+    expect supervisor().patch(path, `{"fill_limit_g":19999}`).status() == 200
+    expect supervisor().get(path).int_at("room_g") == -1
+    expect hazards(ids) == ["over_fill_limit", "over_fill_limit"]
+
+    expect correct(path, `{"is_mixed":true}`)
+    expect hazards(ids) == ["mixed_gases", "mixed_gases"]
+
+    expect not correct(path, `{"is_mixed":false,"fill_limit_g":20000}`)
+    expect hazards(ids) == ["", ""]
   })
 }

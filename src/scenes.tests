@@ -99,6 +99,12 @@ pub fn new_cylinder(serial: Str, opening_g: Int, gas: Str = "R-410A") -> Int {
   created(supervisor().post("/cylinders", cylinder_body(serial, opening_g, gas)))
 }
 
+// It was opened 500 days ago, at 15 kg.
+pub fn usual_cylinder() -> Int {
+  body = cylinder_body("C-1", 15_000, opened_at: "{Clock.now() - 24h * 500}")
+  created(supervisor().post("/cylinders", body))
+}
+
 pub fn weigh(client: TestClient, cylinder_id: Int, weight_g: Int, done_at: Str? = none) -> Reply {
   var body = json.object().put("weight_g", weight_g)
   if done_at is some(at) { body = body.put("done_at", at) }

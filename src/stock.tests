@@ -2,7 +2,10 @@ import json
 import server/db { Db }
 import server/scenarios { Reply, TestClient }
 import server/test_db
-import ./scenes { created, new_cylinder, supervisor, technician, weigh, with_server }
+import ./scenes {
+  created, new_cylinder, supervisor, technician, weigh, with_server, job, new_building, new_machine,
+  usual_cylinder,
+}
 
 with scenarios
 
@@ -71,5 +74,18 @@ test "the database refuses to change or erase a weight" {
     }
 
     expect supervisor().get("/cylinders/1/history").int_at("balance.vanished_g") == 100
+  })
+}
+
+test "a refill past the fill limit gives no warning, and a job that leaves it over does" {
+  with_server(() => {
+    (ann, cylinder) = (technician("ann"), usual_cylinder())
+    machine = new_machine(new_building("Library"), "Roof")
+    refill = post_weights(supervisor(), "/cylinders/{cylinder}/refills", 15_000, 29_000)
+    expect refill.status() == 201 and not refill.contains("warnings")
+
+    expect job(ann, "add", cylinder, machine, 29_000, 28_500).json_at("warnings")
+      == `["over_fill_limit"]`
+    expect job(ann, "add", cylinder, machine, 28_500, 28_000).json_at("warnings") == "[]"
   })
 }

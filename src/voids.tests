@@ -1,6 +1,7 @@
 import server/scenarios
 import ./scenes {
-  conflict, created, job, open_cases, supervisor, void, weigh, with_server, workshop,
+  conflict, created, job, open_cases, supervisor, void, weigh, with_server, workshop, is_marked,
+  new_building, new_machine, plan_recovery, technician, usual_cylinder,
 }
 
 with scenarios
@@ -56,5 +57,22 @@ test "a void opens a case for a year that has ended since the voided job" {
     case = ann.get("/cases/1")
     expect case.int_at("lost_g") == 1_200
       and case.text_at("passed_at") == "2026-06-02T00:00:00.000Z"
+  })
+}
+
+test "voiding a recovery doesn't reopen its plan, or clear its mark" {
+  with_server(() => {
+    (ann, cylinder, library) = (technician("ann"), usual_cylinder(), new_building("Library"))
+    machine = new_machine(library, "Roof")
+    plan = created(plan_recovery(ann, cylinder, machine, 5_000))
+    recovery = created(job(ann, "recover", cylinder, machine, 15_000, 19_000))
+    expect void(recovery).status() == 204
+    shown = ann.get("/plans/{plan}")
+    expect shown.text_at("status") == "done" and shown.int_at("job_id") == recovery
+    expect ann.get("/cylinders/{cylinder}").int_at("room_g") == 13_000
+
+    old_unit = new_machine(library, "Old unit", "R-22")
+    expect void(created(job(ann, "recover", cylinder, old_unit, 15_000, 16_000))).status() == 204
+    expect is_marked("/cylinders/{cylinder}")
   })
 }
