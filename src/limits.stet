@@ -1,7 +1,7 @@
 // When a machine's loss calls for a repair case.
 import ./fields { Grams }
 import ./ledger { Entry }
-import ./loss { Leak, RunningLoss, lost_in_year }
+import ./loss { Leak, RunningLoss, is_in_year, is_under_a_year_old, lost_in_year }
 import ./retirements { Retired }
 
 pub type Percent = Int where 0 <= it <= 100
@@ -79,7 +79,7 @@ pub fn find_breach(before: Standing, after: Standing, since: Moment, now: Moment
 
   // No case is dated in the future, a year or more ago, or before its cause took effect.
   claim if result is some(breach) {
-    0 <= now.micros() - breach.passed_at.micros() < 365 * 86_400_000_000
+    is_in_year(breach.passed_at, now)
       and (since <= breach.passed_at or (now < since and breach.passed_at == now))
   }
 
@@ -124,7 +124,7 @@ spec fn describes_year(
 
 spec fn is_worth_a_look(standing: Standing, end: Moment, since: Moment, now: Moment) -> Bool {
   end >= since
-    and now.micros() - end.micros() < 365 * 86_400_000_000
+    and is_under_a_year_old(end, now)
     and (standing.leaks.any(leak => leak.grams > 0 and leak.at == end)
       or standing.past_limits.any(past => past.until == end))
 }
@@ -153,7 +153,7 @@ pub fn find_unrepaired(standing: Standing, repaired_at: Moment?, now: Moment) ->
   claim if result is some(breach) {
     is_unrepaired(standing, repaired_at)
       and breach.lost_g > standing.limit_g
-      and 0 <= now.micros() - breach.passed_at.micros() < 365 * 86_400_000_000
+      and is_in_year(breach.passed_at, now)
   }
 
   find_still_over(standing, repaired_at, now) else find_missed(standing, repaired_at, now)
@@ -242,7 +242,7 @@ fn is_since_repair(leak: Leak, repaired_at: Moment?) -> Bool {
 // Whether a loss is recent and unrepaired, and its year was over both its own limit and today's.
 spec fn needs_case(standing: Standing, leak: Leak, repaired_at: Moment?, now: Moment) -> Bool {
   leak.grams > 0
-    and now.micros() - leak.at.micros() < 365 * 86_400_000_000
+    and is_under_a_year_old(leak.at, now)
     and (if repaired_at is some(at) { leak.at.micros() > at.micros() } else { true })
     and is_over(standing, leak.at, now)
     and lost_in_year(standing.leaks, leak.at) > standing.limit_g

@@ -224,12 +224,18 @@ pub fn find_leaks(first_charge_g: Grams, jobs: [Entry]) -> List<Leak> {
   List.filled_by(jobs.size, at => Leak { at: jobs[at].done_at, grams: splits[at].lost_g })
 }
 
+// What claims mean by a year. This doesn't use `year`, or a slip there would change them too. A
+// time that's ahead of `now` counts.
+pub spec fn is_under_a_year_old(at: Moment, now: Moment) -> Bool {
+  now.micros() - at.micros() < 365 * day_micros
+}
+
+pub spec fn is_in_year(at: Moment, end: Moment) -> Bool {
+  at.micros() <= end.micros() and is_under_a_year_old(at, end)
+}
+
 pub spec fn lost_in_year(leaks: [Leak], end: Moment) -> Int {
-  leaks.sum(leak => if 0 <= end.micros() - leak.at.micros() < 365 * 86_400_000_000 {
-    leak.grams
-  } else {
-    0
-  })
+  leaks.sum(leak => if is_in_year(leak.at, end) { leak.grams } else { 0 })
 }
 
 // The loss over the year that ends at `end`. A leak that's exactly a year old has dropped out.

@@ -71,7 +71,7 @@ spec fn needs_listing(view: MachineView, now: Moment) -> Bool {
   if view.lost_g > 0 or view.open_case_id is not none { return true }
   retired = view.retirement else return view.out_g > view.machine.value.full_charge_g
   retired.figures.value.surplus_g > 0
-    and now.micros() - retired.sent.value.retired_at.micros() < 365 * 86_400_000_000
+    and loss.is_under_a_year_old(retired.sent.value.retired_at, now)
 }
 
 // A retired machine's gas stays out for good, so its surplus is what counts, and only for a year.
