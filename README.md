@@ -218,20 +218,20 @@ Proved, for any list of weighings:
 - A change calls for a case exactly when it takes a year's loss over the limit, or adds to a year
   that's already over. The years that count are the one that ends now, and each that ended with a loss
   or a new limit, since the change took effect and less than a year ago. Each is judged by the limit
-  at its end. That end is the case's `passed_at`, which is never in the future (src/limits.stet).
+  at its end. That end is the case's `passed_at`, which is never in the future (src/breaches.stet).
 - A change that leaves the limits alone, and adds to no year's loss, calls for no case. A machine
   that's under its limit, with no loss dated in the future, can't pass it just as time goes by
-  (src/limits.stet).
+  (src/breaches.stet).
 - A repaired machine is spared a case exactly when it has no loss since its last repair, and the change
   leaves it the same losses, with none larger. That never hides more loss in any year, and never keeps
-  a case from a change that leaves the limits alone (src/limits.stet).
+  a case from a change that leaves the limits alone (src/breaches.stet).
 - A false alarm calls for a new case if its machine is over today's limit, and either was never
   repaired or has lost gas since. That case has the last year's loss and today's limit, and its
   `passed_at` is now. It also calls for one if such a machine is over at a time ahead of this server's
-  clock, because another copy dated a job or a limit then (src/limits.stet).
+  clock, because another copy dated a job or a limit then (src/breaches.stet).
 - Otherwise a false alarm calls for a case exactly when a loss that's under a year old, and after any
   last repair, ended a year that was over both the limit of that time and today's. The case has the
-  earliest such loss's date, its year's loss and its time's limit (src/limits.stet).
+  earliest such loss's date, its year's loss and its time's limit (src/breaches.stet).
 - A cylinder's opening weight, its entries and its gaps add up to its last weight, and each gap is
   exactly the difference between two weighings in a row (src/ledger.stet).
 - A recovery passes its check exactly when both sides have the same unmixed gas, and it fits beside

@@ -8,8 +8,9 @@ import server/row
 import server/row_ids { Id }
 import server/verbs { Verbs }
 import ./access { Cases }
+import ./breaches { Breach }
 import ./fields { Note, Paging }
-import ./limits { Breach, Standing }
+import ./limits { Standing }
 import ./machines
 
 pub fn add_routes(edit router: http.Router<Text>) {
@@ -39,27 +40,27 @@ pub fn review(edit tx: Tx, machine_id: Int, before: Standing, after: Standing, s
   // A case is opened exactly when there's a breach that isn't just a repaired leak, for that
   // machine and with that breach.
   claim before open(_, id, breach, now) {
-    id == machine_id and limits.find_breach(before, after, since, now) returned some(breach)
+    id == machine_id and breaches.find_breach(before, after, since, now) returned some(breach)
   }
 
   // Nobody is sent back to a leak that has been repaired.
   claim before open {
     last last_repaired_at(machine_id: machine_id) returned repaired_at
-      and not limits.is_only_repaired_loss(before, after, repaired_at)
+      and not breaches.is_only_repaired_loss(before, after, repaired_at)
   }
 
   claim if after.is_scrapped() { open never called }
   claim fails or after.is_scrapped() or any fields.now() returned now {
-    limits.find_breach(before, after, since, now) returned none
+    breaches.find_breach(before, after, since, now) returned none
       or open(now: now) returned _
       or (last last_repaired_at(machine_id: machine_id) returned repaired_at
-        and limits.is_only_repaired_loss(before, after, repaired_at))
+        and breaches.is_only_repaired_loss(before, after, repaired_at))
   }
 
   if after.is_scrapped() { return }
   now = fields.now()
-  breach = limits.find_breach(before, after, since, now) else return
-  if limits.stays_repaired(before, after, last_repaired_at(edit tx, machine_id)) { return }
+  breach = breaches.find_breach(before, after, since, now) else return
+  if breaches.stays_repaired(before, after, last_repaired_at(edit tx, machine_id)) { return }
   open(edit tx, machine_id, breach, now)
 }
 
@@ -146,10 +147,10 @@ pub fn review_unrepaired(edit tx: Tx, machine_id: Int, now: Moment) {
   // A case is opened exactly when that machine has a breach that's unrepaired, and with that
   // breach.
   claim before open(_, id, breach, at) {
-    id == machine_id and at == now and limits.find_unrepaired returned some(breach)
+    id == machine_id and at == now and breaches.find_unrepaired returned some(breach)
   }
 
-  claim before limits.find_unrepaired(standing, repaired_at, at) {
+  claim before breaches.find_unrepaired(standing, repaired_at, at) {
     last machines.find(id: machine_id) returned machine
       and machines.standing(machine: machine) returned standing
       and last_repaired_at(machine_id: machine_id) returned repaired_at
@@ -160,13 +161,14 @@ pub fn review_unrepaired(edit tx: Tx, machine_id: Int, now: Moment) {
   claim if succeeds {
     last machines.find(id: machine_id) returned machine
       and last machines.standing(machine: machine) returned standing
-      and (standing.is_scrapped() or limits.find_unrepaired returned none or open returned _)
+      and (standing.is_scrapped() or breaches.find_unrepaired returned none or open returned _)
   }
 
   machine = machines.find(edit tx, machine_id)
   standing = machines.standing(edit tx, machine)
   if standing.is_scrapped() { return }
-  breach = limits.find_unrepaired(standing, last_repaired_at(edit tx, machine_id), now) else return
+  breach =
+    breaches.find_unrepaired(standing, last_repaired_at(edit tx, machine_id), now) else return
   open(edit tx, machine_id, breach, now)
 }
 

@@ -1,4 +1,4 @@
-expect limit_in_grams(10_000, 10) == 1_000 and limit_in_grams(999, 10) == 99
+import ./limits { PastLimit }
 
 fn on_day(number: Int) -> Moment { Moment.epoch() + 24h * number }
 
