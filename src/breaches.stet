@@ -83,15 +83,26 @@ fn times_to_look(standing: Standing, since: Moment, now: Moment) -> List<Moment>
 pub fn stays_repaired(before: Standing, after: Standing, repaired_at: Moment?) -> Bool {
   claim result == is_only_repaired_loss(before, after, repaired_at)
 
-  if repaired_at is none or after.leaks.size != before.leaks.size { return false }
-  for at, leak in after.leaks {
-    known = before.leaks[at]
-    if is_since_repair(leak, repaired_at) or leak.at != known.at or leak.grams > known.grams {
-      return false
-    }
+  is_still_repaired(after, repaired_at) and adds_to_no_leak(before.leaks, after.leaks)
+}
+
+// Leaks are paired by position, since several can have one date. Each job has one, even of 0 g, in
+// the jobs' order, and any final loss is last. So a new limit or a correction leaves each where it
+// was, and a change that adds or removes one isn't spared.
+fn adds_to_no_leak(before: [Leak], after: [Leak]) -> Bool {
+  if after.size != before.size { return false }
+  for at, leak in after {
+    if leak.at != before[at].at or leak.grams > before[at].grams { return false }
   }
 
   true
+}
+
+// Whether a machine has been repaired, and has lost no gas since.
+fn is_still_repaired(standing: Standing, repaired_at: Moment?) -> Bool {
+  claim result == not is_unrepaired(standing, repaired_at)
+
+  repaired_at is not none and not standing.leaks.any(leak => is_since_repair(leak, repaired_at))
 }
 
 // Whether any gas was lost, and that was after the last repair if there has been one.
@@ -101,7 +112,9 @@ fn is_since_repair(leak: Leak, repaired_at: Moment?) -> Bool {
 
 // ## The second look
 
-// The breach that still needs a case when a false alarm is closed, if there's one.
+// The breach that still needs a case when a false alarm is closed or a machine is reinstated, if
+// there's one. That's today's if the machine is over now, and otherwise the earliest that was
+// missed.
 pub fn find_unrepaired(standing: Standing, repaired_at: Moment?, now: Moment) -> Breach? {
   claim result
     == (find_still_over(standing, repaired_at, now) else find_missed(standing, repaired_at, now))
@@ -149,9 +162,7 @@ fn find_still_over(standing: Standing, repaired_at: Moment?, now: Moment) -> Bre
     }
   }
 
-  if repaired_at is some(at) and not standing.leaks.any(leak => leak.grams > 0 and leak.at > at) {
-    return none
-  }
+  if is_still_repaired(standing, repaired_at) { return none }
 
   lost = RunningLoss(standing.leaks)
   for end in [now] + times_to_look(standing, since: now, now) {

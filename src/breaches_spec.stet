@@ -8,6 +8,7 @@ spec fn is_over(standing: Standing, end: Moment, now: Moment) -> Bool {
   lost_in_year(standing.leaks, end) > standing.limit_at(end, now)
 }
 
+// Whether a change took the year up to `end` over its limit, or further over.
 spec fn is_bad_news(before: Standing, after: Standing, end: Moment, now: Moment) -> Bool {
   is_over(after, end, now)
     and (not is_over(before, end, now)
@@ -36,6 +37,7 @@ spec fn is_worth_a_look(standing: Standing, end: Moment, since: Moment, now: Mom
 
 // ## Sparing a repair
 
+// Whether a machine was never repaired, or has lost gas since its last repair.
 spec fn is_unrepaired(standing: Standing, repaired_at: Moment?) -> Bool {
   at = repaired_at else return true
   any leak in standing.leaks { leak.grams > 0 and leak.at.micros() > at.micros() }

@@ -141,8 +141,8 @@ fn save_closing(
     """))
 }
 
-// While a false alarm was open, or its machine was scrapped, a real leak couldn't get a case of its
-// own.
+// The second look, for closing a false alarm and for reinstating a machine. While the false alarm
+// was open, or the machine was scrapped, a real leak couldn't get a case of its own.
 pub fn review_unrepaired(edit tx: Tx, machine_id: Int, now: Moment) {
   // A case is opened exactly when that machine has a breach that's unrepaired, and with that
   // breach.
