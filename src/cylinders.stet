@@ -13,6 +13,7 @@ import ./entries
 import ./fields { Grams, Name, Paging, PositiveGrams }
 import ./gases { GasName }
 import ./ledger { Balance, Entry, Gap }
+import ./mixtures { Mark }
 import ./plans
 import ./recovery { Contents, Space }
 
@@ -52,6 +53,7 @@ pub fn mark_mixed(edit tx: Tx, id: Int) {
 }
 
 pub fn Cylinder.contents(self) -> Contents { Contents { gas: @gas, is_mixed: @is_mixed } }
+pub fn Cylinder.mark(self) -> Mark { Mark { is_mixed: @is_mixed, cleared_at: @cleared_at } }
 
 pub fn space(edit tx: Tx, cylinder: Cylinder) -> Space {
   Space {

@@ -16,7 +16,6 @@ import ./loss
 import ./machines { Machine }
 import ./mixtures
 import ./plans
-import ./recovery
 import ./voids
 
 pub fn add_routes(edit router: http.Router<Text>) {
@@ -85,8 +84,7 @@ fn record_job(caller: SignedIn<Text>, edit tx: Tx, new: NewJob) -> Created<Recor
 
   after = machines.standing(edit tx, machine)
   cases.review(edit tx, new.machine_id, before, after, since: job.done_at)
-  mixed_gases = note_mixing(edit tx, job, cylinder, machine)
-  Created(follow_up(edit tx, job, cylinder, machine, after.jobs, mixed_gases))
+  Created(follow_up(edit tx, job, replaced: none, cylinder, machine, after.jobs))
 }
 
 data Correction is Json { reason: Note, before_g: Grams, after_g: Grams }
@@ -163,29 +161,30 @@ fn correct_job(
 
   after = machines.standing(edit tx, machine)
   cases.review(edit tx, machine_id, before, after, since: mistake.done_at)
-
-  // A job that moved gas has been judged already, and its weights don't change which gas that was.
-  mixed_gases = mistake.moved_g() == 0 and note_mixing(edit tx, job, cylinder, machine)
-  Created(follow_up(edit tx, job, cylinder, machine, after.jobs, mixed_gases))
+  Created(follow_up(edit tx, job, replaced: mistake, cylinder, machine, after.jobs))
 }
 
 spec fn moved_nothing(entry_id: Int) -> Bool {
   last voids.find(id: entry_id) returned mistake and mistake.before_g == mistake.after_g
 }
 
-// Finishes a new job's plan and works out its reply. `history` is its machine's, with the job in
-// it. A job has already happened, so one that no plan would have allowed is still recorded.
+// Sets a new job's marks, finishes its plan and works out its reply. `history` is its machine's,
+// with the job in it. A job has already happened, so one that no plan would have allowed is still
+// recorded.
 fn follow_up(
   edit tx: Tx,
   job: Entry,
+  replaced: Entry?,
   cylinder: Cylinder,
   machine: Machine,
   history: [Entry],
-  mixed_gases: Bool,
 ) -> RecordedJob {
+  mixing = mixtures.judge(job, replaced, cylinder, machine)
+  if mixing == :other_gas { mixtures.mark_from(edit tx, [job]) }
   plans.finish(edit tx, job)
+
   var warnings = List<Warning>()
-  if mixed_gases { warnings.push(:mixed_gases) }
+  if mixing != :no_mixing { warnings.push(:mixed_gases) }
   if job.after_g - cylinder.tare_g > cylinder.fill_limit_g { warnings.push(:over_fill_limit) }
   if takes_out_too_much(job, machine, history) { warnings.push(:over_full_charge) }
   RecordedJob {
@@ -193,28 +192,6 @@ fn follow_up(
     warnings,
     open_case_id: cases.open_case_id(edit tx, machine.id.value),
   }
-}
-
-// Returns whether a job mixed gases. Whichever side took another gas in is marked, and no recovery
-// can be planned with it.
-fn note_mixing(edit tx: Tx, job: Entry, cylinder: Cylinder, machine: Machine) -> Bool {
-  if job.moved_g() == 0 { return false }
-  is_from_mixture = draws_on_mixture(job, cylinder, machine)
-
-  // Pure gas that goes into a mixture starts no new one.
-  if is_from_mixture or machine.gas != cylinder.gas { mixtures.mark_from(edit tx, [job]) }
-  is_from_mixture or recovery.would_mix(machine.contents(), cylinder.contents())
-}
-
-// A mark that has been cleared still counts for a job that was done before then.
-fn draws_on_mixture(job: Entry, cylinder: Cylinder, machine: Machine) -> Bool {
-  (is_mixed, cleared_at) = if job.kind == :add {
-    (cylinder.is_mixed, cylinder.cleared_at)
-  } else {
-    (machine.is_mixed, machine.cleared_at)
-  }
-
-  is_mixed or (cleared_at is some(at) and job.done_at < at)
 }
 
 // Such a recovery is probably mistyped. It's still credited, since a machine can be overcharged.

@@ -16,7 +16,7 @@ import ./gases { GasName }
 import ./ledger { Entry }
 import ./limits { PastLimit, Standing }
 import ./loss { Leak, Split }
-import ./mixtures
+import ./mixtures { Mark }
 import ./policy
 import ./recovery { Contents }
 import ./retirements { Retired }
@@ -61,6 +61,7 @@ pub fn mark_mixed(edit tx: Tx, id: Int) {
 }
 
 pub fn Machine.contents(self) -> Contents { Contents { gas: @gas, is_mixed: @is_mixed } }
+pub fn Machine.mark(self) -> Mark { Mark { is_mixed: @is_mixed, cleared_at: @cleared_at } }
 
 fn Machine.first_charge_g(self) -> Grams {
   if @starts_empty { @full_charge_g } else { 0 }

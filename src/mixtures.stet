@@ -1,16 +1,62 @@
-// Marks the machines and cylinders that another gas has gone into.
+// Marks the machines and cylinders that another gas has gone into. No recovery can be planned with
+// one until a supervisor clears its mark.
 import server/db { Tx }
-import ./cylinders
+import ./cylinders { Cylinder }
 import ./entries
 import ./ledger { Entry }
 import ./machines { Machine }
+import ./recovery
+
+// ## A mark, and its clearing
+
+// `cleared_at` is when a supervisor last cleared it.
+pub data Mark { is_mixed: Bool, cleared_at: Moment? }
+
+// A mark that has been cleared still counts for a job that was done before then.
+fn Mark.counts_for(self, job: Entry) -> Bool {
+  @is_mixed or (@cleared_at is some(at) and job.done_at < at)
+}
+
+// ## Whether gases were mixed
 
 type Vessel = machine(Int) | cylinder(Int)
 
-fn receiver(job: Entry) -> Vessel {
-  if job.kind == :recover { return :cylinder(job.cylinder_id) }
-  :machine(job.machine_id else panic("every job has a machine"))
+// The side of a job that gave the gas, and the side that took it in.
+data Flow { giver: Vessel, receiver: Vessel }
+
+fn flow(job: Entry) -> Flow {
+  machine = Vessel.machine(job.machine_id else panic("every job has a machine"))
+  cylinder = Vessel.cylinder(job.cylinder_id)
+  if job.kind == :recover {
+    Flow { giver: machine, receiver: cylinder }
+  } else {
+    Flow { giver: cylinder, receiver: machine }
+  }
 }
+
+pub type Mixing =
+  | no_mixing
+  // Pure gas went into something that's already marked, which starts no new mixture.
+  | into_mixture
+  | other_gas  // The side that took the gas in has to be marked.
+
+// Judges a new job by the labels and the marks that its two sides have now. `replaced` is the job
+// that it corrects. If that moved gas it has been judged already, and its weights don't change
+// which gas that was.
+pub fn judge(job: Entry, replaced: Entry?, cylinder: Cylinder, machine: Machine) -> Mixing {
+  if job.moved_g() == 0 { return :no_mixing }
+  if replaced is some(mistake) and mistake.moved_g() > 0 { return :no_mixing }
+
+  givers_mark = if flow(job).giver is :machine(_) { machine.mark() } else { cylinder.mark() }
+  if givers_mark.counts_for(job) or machine.gas != cylinder.gas { return :other_gas }
+  if recovery.would_mix(machine.contents(), cylinder.contents()) {
+    :into_mixture
+  } else {
+    :no_mixing
+  }
+}
+
+// ## Setting marks
 
 fn is_before(one: Entry, other: Entry) -> Bool {
   (one.done_at, one.place()) < (other.done_at, other.place())
@@ -33,7 +79,7 @@ pub fn mark_from(edit tx: Tx, take jobs: List<Entry>) {
   var arrivals = Heap.of(jobs, is_before), marked = Set<Vessel>()
   var earliest = Map<Vessel, Entry>()
   while arrivals.pop(is_before) is some(arrival) {
-    vessel = receiver(arrival)
+    vessel = flow(arrival).receiver
     if not marked.add(vessel) { continue }
 
     mark(edit tx, vessel)
@@ -41,8 +87,9 @@ pub fn mark_from(edit tx: Tx, take jobs: List<Entry>) {
       if job.moved_g() == 0 or not is_before(arrival, job) { continue }
 
       // A vessel's later arrivals add nothing, and a long history has too many to queue.
-      if earliest.get(receiver(job)) is some(known) and is_before(known, job) { continue }
-      earliest[receiver(job)] = job
+      receiver = flow(job).receiver
+      if earliest.get(receiver) is some(known) and is_before(known, job) { continue }
+      earliest[receiver] = job
       arrivals.push(job, is_before)
     }
   }
@@ -56,14 +103,16 @@ fn mark(edit tx: Tx, vessel: Vessel) {
 }
 
 fn jobs_drawing_from(edit tx: Tx, vessel: Vessel) -> List<Entry> {
-  match vessel {
+  history = match vessel {
     :machine(id) => {
       machine = machines.find(edit tx, id)
-      entries.of_machine(edit tx, machine).filter(each => each.kind == :recover)
+      entries.of_machine(edit tx, machine)
     }
     :cylinder(id) => {
       cylinder = cylinders.find(edit tx, id)
-      entries.of_cylinder(edit tx, cylinder).filter(each => each.kind == :add)
+      entries.of_cylinder(edit tx, cylinder)
     }
   }
+
+  history.filter(each => each.machine_id is not none and flow(each).giver == vessel)
 }
