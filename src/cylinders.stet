@@ -169,7 +169,7 @@ fn correct_cylinder(
   cylinder = find(edit tx, id)
   new = patch.applied_to(Details {
     serial: cylinder.serial,
-    gas: gases.name_for(cylinder.gas),
+    gas: gases.sendable_name(cylinder.gas),
     is_mixed: cylinder.is_mixed,
     tare_g: cylinder.tare_g,
     fill_limit_g: cylinder.fill_limit_g,
@@ -184,17 +184,15 @@ fn correct_cylinder(
     check_not_under_tare(min(entry.before_g, entry.after_g), new.tare_g)
   }
 
-  // If the tare is corrected too, the cylinder is only taken to be empty if it's so by both.
   gas = gases.standard_spelling(new.gas)
-  holds_other_gas = gas != cylinder.gas
-    and entries.latest_weight(edit tx, cylinder) > min(cylinder.tare_g, new.tare_g)
-  is_mixed = new.is_mixed or holds_other_gas
+  holds_other_gas = mixtures.holds_other_gas(edit tx, cylinder, gas, new.tare_g)
+  mark = cylinder.mark().corrected_to(new.is_mixed or holds_other_gas, fields.now())
   corrected = Cylinder {
     ..cylinder,
     serial: new.serial,
     gas,
-    is_mixed,
-    cleared_at: if cylinder.is_mixed and not is_mixed { fields.now() } else { cylinder.cleared_at },
+    is_mixed: mark.is_mixed,
+    cleared_at: mark.cleared_at,
     tare_g: new.tare_g,
     fill_limit_g: new.fill_limit_g,
   }

@@ -18,11 +18,14 @@ pub fn standard_spelling(name: GasName) -> Text {
   if plain[..at] is "" | "CFC" | "HCFC" | "HFC" | "HFO" | "HC" { "R{plain[at..]}" } else { plain }
 }
 
-// A name with that standard spelling, which may itself be too long for one by the R that was added.
-pub fn name_for(spelling: Str) -> GasName {
+// A name that could be sent for a saved gas. A PATCH that leaves the gas alone needs one to start
+// from, and the saved spelling may be too long for a GasName by the R that was added to it. So that
+// R is taken off, and `standard_spelling` puts it back when the correction is saved.
+pub fn sendable_name(spelling: Str) -> GasName {
   if spelling.size > max_name_size { spelling.trim_prefix("R") } else { spelling }
 }
 
 expect standard_spelling("r-410a") == "R410A" and standard_spelling("R 410A") == "R410A"
 expect standard_spelling("R-1234ze(E)") != standard_spelling("R-1234ze(Z)")
+expect standard_spelling(sendable_name("R" + "2".repeat(40))) == "R" + "2".repeat(40)
 expect GasName.of("-") is none and GasName.of("R–22") is none

@@ -246,12 +246,13 @@ fn correct_machine(
   new = patch.applied_to(Details {
     building_id: machine.building_id,
     name: machine.name,
-    gas: gases.name_for(machine.gas),
+    gas: gases.sendable_name(machine.gas),
     full_charge_g: machine.full_charge_g,
     starts_empty: machine.starts_empty,
     is_mixed: machine.is_mixed,
   })
 
+  mark = machine.mark().corrected_to(new.is_mixed, fields.now())
   corrected = Machine {
     id: machine.id,
     building_id: new.building_id,
@@ -259,12 +260,8 @@ fn correct_machine(
     gas: gases.standard_spelling(new.gas),
     full_charge_g: new.full_charge_g,
     starts_empty: new.starts_empty,
-    is_mixed: new.is_mixed,
-    cleared_at: if machine.is_mixed and not new.is_mixed {
-      fields.now()
-    } else {
-      machine.cleared_at
-    },
+    is_mixed: mark.is_mixed,
+    cleared_at: mark.cleared_at,
     retired_at: machine.retired_at,
   }
 

@@ -3,6 +3,7 @@
 import server/db { Tx }
 import ./cylinders { Cylinder }
 import ./entries
+import ./fields { Grams }
 import ./ledger { Entry }
 import ./machines { Machine }
 import ./recovery
@@ -11,6 +12,11 @@ import ./recovery
 
 // `cleared_at` is when a supervisor last cleared it.
 pub data Mark { is_mixed: Bool, cleared_at: Moment? }
+
+// What a correction leaves. Only taking off a mark that's there is a clearing.
+pub fn Mark.corrected_to(self, is_mixed: Bool, now: Moment) -> Mark {
+  Mark { is_mixed, cleared_at: if @is_mixed and not is_mixed { now } else { @cleared_at } }
+}
 
 // A mark that has been cleared still counts for a job that was done before then.
 fn Mark.counts_for(self, job: Entry) -> Bool {
@@ -54,6 +60,13 @@ pub fn judge(job: Entry, replaced: Entry?, cylinder: Cylinder, machine: Machine)
   } else {
     :no_mixing
   }
+}
+
+// Whether labeling a cylinder as `gas` would pass off what's in it as that. If its tare is
+// corrected too, it's only taken to be empty if it's so by both.
+pub fn holds_other_gas(edit tx: Tx, cylinder: Cylinder, gas: Str, new_tare_g: Grams) -> Bool {
+  gas != cylinder.gas
+    and entries.latest_weight(edit tx, cylinder) > min(cylinder.tare_g, new_tare_g)
 }
 
 // ## Setting marks
