@@ -2,7 +2,7 @@
 import ./fields { Grams }
 import ./ledger { Entry }
 import ./loss { Leak }
-import ./retirements { Retired }
+import ./retirements { RetirementInForce }
 
 pub type Percent = Int where 0 <= it <= 100
 
@@ -25,14 +25,14 @@ pub data Standing {
   leaks: List<Leak>,
   limit_g: Grams,
   past_limits: List<PastLimit>,
-  retirement: Retired? = none,
+  retirement: RetirementInForce? = none,
 }
 
 // There's nothing left of it to repair. A converted machine's pipework stays.
 pub fn Standing.is_scrapped(self) -> Bool {
-  claim result == (@retirement is not none and @retirement?.sent.value.replaced_by_id is none)
+  claim result == (@retirement is not none and @retirement?.replaced_by_id is none)
 
-  @retirement is some(retired) and retired.sent.value.replaced_by_id is none
+  @retirement is some(retired) and retired.replaced_by_id is none
 }
 
 // Today's limit applies from `now` at the latest, even if it was set by a clock that's ahead.

@@ -19,7 +19,7 @@ import ./loss { Leak, Split }
 import ./mixtures { Mark }
 import ./policy
 import ./recovery { Contents }
-import ./retirements { Retired }
+import ./retirements { ListedRetirement, RetirementInForce }
 
 pub fn add_routes(edit router: http.Router<Text>) {
   router.query("GET /machines", list_machines)
@@ -67,9 +67,9 @@ fn Machine.first_charge_g(self) -> Grams {
   if @starts_empty { @full_charge_g } else { 0 }
 }
 
-spec fn final_leaks(retirement: Retired?) -> [Leak] {
+spec fn final_leaks(retirement: RetirementInForce?) -> [Leak] {
   retired = retirement else return []
-  [Leak { at: retired.sent.value.retired_at, grams: retired.figures.value.final_loss_g }]
+  [Leak { at: retired.retired_at, grams: retired.final_loss_g }]
 }
 
 pub fn standing(edit tx: Tx, machine: Machine) -> Standing {
@@ -103,10 +103,7 @@ pub fn standing(edit tx: Tx, machine: Machine) -> Standing {
   var leaks = loss.find_leaks(machine.first_charge_g(), jobs)
   retirement = retirements.in_force(edit tx, machine, jobs)
   if retirement is some(retired) {
-    leaks.push(Leak {
-      at: retired.sent.value.retired_at,
-      grams: retired.figures.value.final_loss_g,
-    })
+    leaks.push(Leak { at: retired.retired_at, grams: retired.final_loss_g })
   }
 
   Standing {
@@ -128,7 +125,7 @@ pub data MachineView is Json {
   lost_g: Size,
   limit_g: Grams,
   open_case_id: Int?,
-  retirement: Retired?,
+  retirement: RetirementInForce?,
 }
 
 pub fn view(edit tx: Tx, machine: Machine, now: Moment) -> MachineView {
@@ -174,7 +171,7 @@ fn show_machine(_: SignedIn<Text>, edit tx: Tx, id: Int) -> MachineView {
 }
 
 data HistoryLine is Json { job: Flat<Entry>, split: Split }
-data History is Json { jobs: List<HistoryLine>, retirements: List<retirements.HistoryLine> }
+data History is Json { jobs: List<HistoryLine>, retirements: List<ListedRetirement> }
 
 fn show_history(_: SignedIn<Text>, edit tx: Tx, id: Int) -> History {
   machine = find(edit tx, id)
@@ -276,8 +273,9 @@ fn correct_machine(
   find(edit tx, id)
 }
 
-pub fn save(edit tx: Tx, supervisor: Staff<Text>, machine: Machine, corrected: Machine) {
-  tx.save(access.machines_for(supervisor), machine, corrected)
+// Saves a correction, a retirement or a reinstatement.
+pub fn save(edit tx: Tx, supervisor: Staff<Text>, machine: Machine, changed: Machine) {
+  tx.save(access.machines_for(supervisor), machine, changed)
 }
 
 // A name only has to be unique among a building's machines in service.

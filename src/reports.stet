@@ -70,14 +70,13 @@ fn loss_report(take losses: List<BuildingLoss>, now: Moment) -> LossReport {
 spec fn needs_listing(view: MachineView, now: Moment) -> Bool {
   if view.lost_g > 0 or view.open_case_id is not none { return true }
   retired = view.retirement else return view.out_g > view.machine.value.full_charge_g
-  retired.figures.value.surplus_g > 0
-    and loss.is_under_a_year_old(retired.sent.value.retired_at, now)
+  retired.surplus_g > 0 and loss.is_under_a_year_old(retired.retired_at, now)
 }
 
 // A retired machine's gas stays out for good, so its surplus is what counts, and only for a year.
 fn has_too_much_out(view: MachineView, now: Moment) -> Bool {
   retired = view.retirement else return view.out_g > view.machine.value.full_charge_g
-  retired.figures.value.surplus_g > 0 and now - retired.sent.value.retired_at < loss.year
+  retired.surplus_g > 0 and now - retired.retired_at < loss.year
 }
 
 fn building_loss(building: Building, take views: List<MachineView>, now: Moment) -> BuildingLoss {

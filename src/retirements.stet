@@ -23,6 +23,7 @@ pub fn add_routes(edit router: http.Router<Text>) {
   router.change("POST /machines/:id/reinstate", reinstate_machine)
 }
 
+// A retirement as it's saved: what was sent for it, and for its undoing if it has been undone.
 pub data Retirement is Json, Row {
   reason: Text,
   retired_at: Moment,
@@ -37,25 +38,48 @@ pub data Retirement is Json, Row {
 // It's never erased, so a repeated reply needs no id to look for.
 pub Retirement is row_ids.Searchable { skip reason, undo_reason }
 
-// The retirement that's in force, and what it comes to.
-pub data Retired is Json { sent: Flat<Retirement>, figures: Flat<FinalLoss> }
+// The retirement that hasn't been undone, with the figures that are worked out for it. This is what
+// the rules on losses, cases and reports read, and what a retired machine shows.
+pub data RetirementInForce is Json {
+  reason: Text,
+  retired_at: Moment,
+  handed_over_g: Grams,
+  retired_by: Int,
+  replaced_by_id: Int?,
+  final_loss_g: Size,
+  surplus_g: Size,
+}
+
+pub RetirementInForce is row_ids.Searchable { skip reason }
 
 // Returns none for a machine that's in service.
-pub fn in_force(edit tx: Tx, machine: Machine, jobs: [Entry]) -> Retired? {
+pub fn in_force(edit tx: Tx, machine: Machine, jobs: [Entry]) -> RetirementInForce? {
   claim if succeeds { (result is none) == (machine.retired_at is none) }
-  claim if succeeds and result is some(retired) {
+  claim if succeeds and result is some(found) {
     last of_machine(machine: machine) returned all
-      and all.last() == retired.sent.value
-      and retired.figures.value == loss.final_loss(
-        machine.full_charge_g, machine.starts_empty, jobs, retired.sent.value.handed_over_g,
-      )
+      and all.last() is some(saved)
+      and (found.reason, found.retired_at, found.handed_over_g)
+        == (saved.reason, saved.retired_at, saved.handed_over_g)
+      and (found.retired_by, found.replaced_by_id) == (saved.retired_by, saved.replaced_by_id)
+      and FinalLoss { final_loss_g: found.final_loss_g, surplus_g: found.surplus_g }
+        == loss.final_loss(machine.full_charge_g, machine.starts_empty, jobs, saved.handed_over_g)
   }
 
   if machine.retired_at is none { return none }
   all = of_machine(edit tx, machine)
-  sent = row.required(all.last())
-  figures = loss.final_loss(machine.full_charge_g, machine.starts_empty, jobs, sent.handed_over_g)
-  Retired { sent: Flat(sent), figures: Flat(figures) }
+  Retirement { reason, retired_at, handed_over_g, retired_by, replaced_by_id, .. } =
+    row.required(all.last())
+  FinalLoss { final_loss_g, surplus_g } =
+    loss.final_loss(machine.full_charge_g, machine.starts_empty, jobs, handed_over_g)
+  RetirementInForce {
+    reason,
+    retired_at,
+    handed_over_g,
+    retired_by,
+    replaced_by_id,
+    final_loss_g,
+    surplus_g,
+  }
 }
 
 // They're in the order in which they were recorded.
@@ -67,14 +91,18 @@ fn of_machine(edit tx: Tx, machine: Machine) -> List<Retirement> {
     """)
 }
 
-// One that was undone has no figures.
-pub data HistoryLine is Json { sent: Flat<Retirement>, final_loss_g: Size?, surplus_g: Size? }
+// How a machine's history lists each of its retirements. One that was undone has no figures.
+pub data ListedRetirement is Json { saved: Flat<Retirement>, final_loss_g: Size?, surplus_g: Size? }
 
-pub fn history(edit tx: Tx, machine: Machine, jobs: [Entry]) -> List<HistoryLine> {
-  figures = in_force(edit tx, machine, jobs)?.figures.value
-  of_machine(edit tx, machine).map(sent => {
-    own: FinalLoss? = if sent.undone_at is none { figures } else { none }
-    HistoryLine { sent: Flat(sent), final_loss_g: own?.final_loss_g, surplus_g: own?.surplus_g }
+pub fn history(edit tx: Tx, machine: Machine, jobs: [Entry]) -> List<ListedRetirement> {
+  current = in_force(edit tx, machine, jobs)
+  of_machine(edit tx, machine).map(saved => {
+    own: RetirementInForce? = if saved.undone_at is none { current } else { none }
+    ListedRetirement {
+      saved: Flat(saved),
+      final_loss_g: own?.final_loss_g,
+      surplus_g: own?.surplus_g,
+    }
   })
 }
 
@@ -133,15 +161,20 @@ fn retire_machine(
   plans.cancel_all(edit tx, supervisor, id)
   retired = Machine { ..machine, retired_at }
   machines.save(edit tx, supervisor, machine, retired)
-  replaced_by_id = new.convert_to.map(to => add_replacement(edit tx, supervisor, machine, to))
+  replaced_by_id = new.convert_to.map(to => register_converted(edit tx, supervisor, machine, to))
   save(edit tx, supervisor, id, new, retired_at, replaced_by_id)
   after = machines.standing(edit tx, retired)
   cases.review(edit tx, id, before, after, since: retired_at)
   machines.view(edit tx, retired, fields.now())
 }
 
-// Returns the new machine's id.
-fn add_replacement(edit tx: Tx, supervisor: Staff<Text>, machine: Machine, to: Conversion) -> Int {
+// Registers the machine that a converted one goes on as, and returns its id.
+fn register_converted(
+  edit tx: Tx,
+  supervisor: Staff<Text>,
+  machine: Machine,
+  to: Conversion,
+) -> Int {
   added = machines.register(edit tx, supervisor, machines.Details {
     building_id: machine.building_id,
     name: machine.name,
