@@ -2,17 +2,12 @@
 import server/scenarios { move_clock }
 import server/test_db
 import ./scenes {
-  add_gas, close, close_false_alarm, conflict, correct, created, final_figures, is_marked,
-  large_cylinder, lost_g, new_building, new_cylinder, new_machine, open_cases, put_limit,
-  recover_gas, reinstate, retire, supervisor, void, with_server,
+  cylinder_and_machine, add_gas, close, close_false_alarm, conflict, correct, created,
+  final_figures, is_marked, large_cylinder, lost_g, new_building, new_cylinder, new_machine,
+  open_cases, put_limit, recover_gas, reinstate, retire, supervisor, void, with_server,
 }
 
 with scenarios
-
-// Returns a cylinder, and a machine that holds 10 kg and may lose 1,000 g.
-fn set_up() -> (Int, Int) {
-  (large_cylinder("C-1", 50_000), new_machine(new_building("Library"), "Roof"))
-}
 
 fn case_of(machine: Int) -> Int {
   supervisor().get("/machines/{machine}").int_at("open_case_id")
@@ -54,7 +49,7 @@ test "a converted machine's final loss opens a case, and the new machine starts 
 test "a void, a late job, a correction and a new limit each open a converted machine's case" {
   change = each(0..4)
   with_server(() => {
-    (cylinder, machine) = set_up()
+    (cylinder, machine) = cylinder_and_machine()
     _ = created(recover_gas(cylinder, machine, 8_999, days_ago: 20))
     last_gram = created(recover_gas(cylinder, machine, 1, days_ago: 20))
     expect retire(machine, days_ago: 10, convert_to: "R-410A").int_at("lost_g") == 1_000
@@ -74,7 +69,7 @@ test "a void, a late job, a correction and a new limit each open a converted mac
 
 test "a converted machine's final loss outlasts a false alarm, and ends with a repair" {
   with_server(() => {
-    (cylinder, machine) = set_up()
+    (cylinder, machine) = cylinder_and_machine()
     first = retire(machine, days_ago: 10, convert_to: "R-32").int_at("open_case_id")
     expect close_false_alarm(first).status() == 200 and case_of(machine) != first
     expect close(case_of(machine)).status() == 200
@@ -87,14 +82,14 @@ test "a converted machine's final loss outlasts a false alarm, and ends with a r
 
 test "a conversion that's a year old opens no case" {
   with_server(() => {
-    (_, machine) = set_up()
+    (_, machine) = cylinder_and_machine()
     expect retire(machine, days_ago: 365, convert_to: "R-32").status() == 200 and open_cases() == 0
   })
 }
 
 test "a conversion is saved whole or not at all, and keeps what was sent" {
   with_server(() => {
-    (_, machine) = set_up()
+    (_, machine) = cylinder_and_machine()
     expect retire(machine, convert_to: "").status() == 400
     expect supervisor().get("/machines?status=retired").int_at("items.size") == 0
 

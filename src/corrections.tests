@@ -3,7 +3,7 @@ import sql { Sql }
 import server/scenarios { Reply, TestClient }
 import server/test_db
 import ./scenes {
-  close, conflict, correct, correct_job, created, usual_cylinder, is_marked, job, lost_g,
+  ids_in, close, conflict, correct, correct_job, created, usual_cylinder, is_marked, job, lost_g,
   final_figures, new_building, new_cylinder, new_machine, open_cases, plan_recovery, retire,
   supervisor, technician, void, weigh, with_saved_rows, with_server,
 }
@@ -292,10 +292,6 @@ test "a job that was dated by a clock that's ahead can be corrected, and keeps t
 // The ids in the machine's history, and in the cylinder's.
 fn orders() -> (List<Int>, List<Int>) {
   (ids_in(machine_history(), "jobs"), ids_in(cylinder_history(), "entries"))
-}
-
-fn ids_in(history: Reply, list: Str) -> List<Int> {
-  List.filled_by(history.int_at("{list}.size"), at => history.int_at("{list}.{at}.id"))
 }
 
 test "a replacement takes its job's place in a visit, however often it's corrected" {

@@ -24,6 +24,17 @@ fn breaks(rule: Str, statement: Statement) -> Bool {
   refusal(statement) is some(e) and "{e}".contains(rule)
 }
 
+test "the database refuses to change or erase a weight" {
+  with_server(() => {
+    _ = created(weigh(supervisor(), new_cylinder("C-1", 9_000), 8_900))
+    expect breaks("entry_is_never_changed", "update entry set before_g = 9000, after_g = 9000")
+    expect breaks("entry_is_never_erased", "delete from entry")
+    expect breaks("opening_is_never_changed", "update cylinder set opening_g = 8900")
+    expect refusal("update cylinder set serial = 'C-2'") is none
+    expect supervisor().get("/cylinders/1/history").int_at("balance.vanished_g") == 100
+  })
+}
+
 test "the database refuses to change or erase a void" {
   with_server(() => {
     (ann, cylinder, _) = workshop()

@@ -2,16 +2,12 @@
 import sql { Sql }
 import server/scenarios { move_clock }
 import ./scenes {
-  add_gas, close, close_false_alarm, created, large_cylinder, lost_g, new_building, new_machine,
-  open_cases, recover_gas, retire, supervisor, void, with_server, with_upgrade,
+  cylinder_and_machine, add_gas, close, close_false_alarm, created, large_cylinder, lost_g,
+  new_building, new_machine, open_cases, recover_gas, retire, supervisor, void, with_server,
+  with_upgrade,
 }
 
 with scenarios
-
-// Returns a cylinder, and a machine that may lose 1,000 g.
-fn set_up() -> (Int, Int) {
-  (large_cylinder("C-1", 50_000), new_machine(new_building("Library"), "Roof"))
-}
 
 // Records a top-up and voids it. Returns the case that it leaves open.
 fn mistype(cylinder: Int, machine: Int, grams: Int, days_ago: Int = 0) -> Int {
@@ -22,7 +18,7 @@ fn mistype(cylinder: Int, machine: Int, grams: Int, days_ago: Int = 0) -> Int {
 
 test "closing a false alarm opens a case for the real leak that followed it" {
   with_server(() => {
-    (cylinder, machine) = set_up()
+    (cylinder, machine) = cylinder_and_machine()
     id = mistype(cylinder, machine, 5_000, days_ago: 10)
     _ = created(add_gas(cylinder, machine, 1_500, days_ago: 5))
     move_clock(1h)
@@ -42,7 +38,7 @@ test "closing a false alarm opens a case for the real leak that followed it" {
 
 test "after a repair, closing a false alarm only opens a case if gas was lost since" {
   with_server(() => {
-    (cylinder, machine) = set_up()
+    (cylinder, machine) = cylinder_and_machine()
     first = mistype(cylinder, machine, 5_000, days_ago: 10)
     _ = created(add_gas(cylinder, machine, 1_500, days_ago: 5))
     expect close_false_alarm(first).status() == 200
@@ -64,7 +60,7 @@ test "after a repair, closing a false alarm only opens a case if gas was lost si
 
 test "a loss between two repairs isn't one since the last" {
   with_server(() => {
-    (cylinder, machine) = set_up()
+    (cylinder, machine) = cylinder_and_machine()
     for grams in [1_500, 100] {
       expect close(add_gas(cylinder, machine, grams).int_at("open_case_id")).status() == 200
       move_clock(1h)
@@ -76,7 +72,7 @@ test "a loss between two repairs isn't one since the last" {
 
 test "closing a false alarm opens nothing for a machine that's exactly at its limit" {
   with_server(() => {
-    (cylinder, machine) = set_up()
+    (cylinder, machine) = cylinder_and_machine()
     id = mistype(cylinder, machine, 5_000, days_ago: 10)
     _ = created(add_gas(cylinder, machine, 1_000, days_ago: 5))
     expect close_false_alarm(id).status() == 200 and open_cases() == 0
@@ -85,7 +81,7 @@ test "closing a false alarm opens nothing for a machine that's exactly at its li
 
 test "a false alarm doesn't swallow a year that a late job took over the limit" {
   with_server(() => {
-    (cylinder, machine) = set_up()
+    (cylinder, machine) = cylinder_and_machine()
     _ = created(add_gas(cylinder, machine, 800, days_ago: 400))
     id = mistype(cylinder, machine, 5_000, days_ago: 1)
     late = add_gas(cylinder, machine, 800, days_ago: 100)
@@ -104,7 +100,7 @@ test "a false alarm doesn't swallow a year that a late job took over the limit" 
 
 test "a false alarm opens nothing for a year that a late job only took up to the limit" {
   with_server(() => {
-    (cylinder, machine) = set_up()
+    (cylinder, machine) = cylinder_and_machine()
     _ = created(add_gas(cylinder, machine, 800, days_ago: 400))
     id = mistype(cylinder, machine, 5_000, days_ago: 1)
     _ = created(add_gas(cylinder, machine, 200, days_ago: 100))
@@ -115,7 +111,7 @@ test "a false alarm opens nothing for a year that a late job only took up to the
 test "a past year only gets its case from a false alarm if its machine wasn't scrapped" {
   convert_to: Str? = each(none, "R-32")
   with_server(() => {
-    (cylinder, machine) = set_up()
+    (cylinder, machine) = cylinder_and_machine()
     _ = created(add_gas(cylinder, machine, 800, days_ago: 400))
     id = mistype(cylinder, machine, 5_000, days_ago: 1)
     _ = created(add_gas(cylinder, machine, 800, days_ago: 100))

@@ -2,8 +2,8 @@
 import sql { Sql }
 import server/scenarios
 import ./scenes {
-  created, job, new_building, new_cylinder, new_machine, open_cases, supervisor, void,
-  with_saved_rows, with_server,
+  lost_g, read_each, created, job, new_building, new_cylinder, new_machine, open_cases, supervisor,
+  void, with_saved_rows, with_server,
 }
 
 with scenarios
@@ -24,17 +24,16 @@ fn add(machine: Int, grams: Int, at: Moment) -> Int {
 // Each job's returned gas, first fill and loss.
 fn splits(machine: Int) -> List<(Int, Int, Int)> {
   history = supervisor().get("/machines/{machine}/history")
-  List.filled_by(
-    history.int_at("jobs.size"),
-    at => (
-      history.int_at("jobs.{at}.split.returned_g"),
-      history.int_at("jobs.{at}.split.first_fill_g"),
-      history.int_at("jobs.{at}.split.lost_g"),
+  read_each(
+    history,
+    "jobs",
+    item => (
+      history.int_at("{item}.split.returned_g"),
+      history.int_at("{item}.split.first_fill_g"),
+      history.int_at("{item}.split.lost_g"),
     ),
   )
 }
-
-fn lost_g(machine: Int) -> Int { supervisor().get("/machines/{machine}").int_at("lost_g") }
 
 test "a top-up years after a short first fill is a leak" {
   with_server(() => {

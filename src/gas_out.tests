@@ -1,39 +1,25 @@
 // Recovered gas that hasn't gone back, which excuses the top-ups that follow it.
 import server/scenarios
 import ./scenes {
-  add_gas, created, large_cylinder, new_building, new_machine, open_cases, plan_recovery,
-  recover_gas, supervisor, void, with_server, workshop,
+  reported, cylinder_and_machine, add_gas, created, large_cylinder, new_building, new_machine,
+  open_cases, plan_recovery, recover_gas, supervisor, void, with_server, workshop,
 }
 
 with scenarios
-
-// Returns a cylinder that holds 5 kg, and a machine that holds 10 kg.
-fn set_up() -> (Int, Int) {
-  (large_cylinder("C-1", 5_000), new_machine(new_building("Library"), "Roof"))
-}
 
 fn lost_and_out(machine: Int) -> (Int, Int) {
   shown = supervisor().get("/machines/{machine}")
   (shown.int_at("lost_g"), shown.int_at("out_g"))
 }
 
-// The `lost_g` and `out_g` of each machine that the losses report lists.
-fn reported() -> List<(Int, Int)> {
-  report = supervisor().get("/reports/losses")
-  List.filled_by(report.int_at("buildings.0.machines.size"), at => {
-    path = "buildings.0.machines.{at}"
-    (report.int_at("{path}.lost_g"), report.int_at("{path}.out_g"))
-  })
-}
-
 test "a mistyped recovery warns, and its machine is in the report until it's voided" {
   with_server(() => {
-    (cylinder, machine) = set_up()
+    (cylinder, machine) = cylinder_and_machine(contents_g: 5_000)
     typo = recover_gas(cylinder, machine, 80_000, days_ago: 10)
     expect typo.json_at("warnings") == `["over_full_charge"]`
     expect add_gas(cylinder, machine, 10_000, days_ago: 9).json_at("warnings") == "[]"
     _ = created(add_gas(cylinder, machine, 3_000, days_ago: 5))
-    expect reported() == [(0, 67_000)] and open_cases() == 0
+    expect reported("lost_g", "out_g") == [(0, 67_000)] and open_cases() == 0
 
     expect void(created(typo)).status() == 204
     _ = created(recover_gas(cylinder, machine, 8_000, days_ago: 10))
@@ -43,28 +29,29 @@ test "a mistyped recovery warns, and its machine is in the report until it's voi
 
 test "the first gram over the full charge warns, and is still no leak when it goes back" {
   with_server(() => {
-    (cylinder, machine) = set_up()
-    expect recover_gas(cylinder, machine, 10_000).json_at("warnings") == "[]" and reported() == []
+    (cylinder, machine) = cylinder_and_machine(contents_g: 5_000)
+    expect recover_gas(cylinder, machine, 10_000).json_at("warnings") == "[]"
+      and reported("lost_g", "out_g") == []
     expect recover_gas(cylinder, machine, 1).json_at("warnings") == `["over_full_charge"]`
-    expect reported() == [(0, 10_001)]
+    expect reported("lost_g", "out_g") == [(0, 10_001)]
     expect supervisor().get("/machines").int_at("items.0.out_g") == 10_001
 
     _ = created(add_gas(cylinder, machine, 10_001))
-    expect lost_and_out(machine) == (0, 0) and reported() == []
+    expect lost_and_out(machine) == (0, 0) and reported("lost_g", "out_g") == []
   })
 }
 
 test "a late recovery is judged at its own place in the history" {
   with_server(() => {
-    (cylinder, machine) = set_up()
+    (cylinder, machine) = cylinder_and_machine(contents_g: 5_000)
     _ = created(recover_gas(cylinder, machine, 9_000, days_ago: 10))
     _ = created(add_gas(cylinder, machine, 9_000, days_ago: 8))
     expect recover_gas(cylinder, machine, 2_000, days_ago: 9).json_at("warnings")
       == `["over_full_charge"]`
-    expect lost_and_out(machine) == (0, 2_000) and reported() == []
+    expect lost_and_out(machine) == (0, 2_000) and reported("lost_g", "out_g") == []
 
     expect recover_gas(cylinder, machine, 9_000, days_ago: 11).json_at("warnings") == "[]"
-    expect reported() == [(0, 11_000)]
+    expect reported("lost_g", "out_g") == [(0, 11_000)]
   })
 }
 

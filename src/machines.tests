@@ -1,9 +1,9 @@
 import json
 import server/scenarios
 import ./scenes {
-  conflict, created, job, open_cases, workshop, machine_body, new_building, new_machine, supervisor,
-  with_server, add_gas, correct, is_marked, large_cylinder, plan_recovery, recover_gas, void,
-  usual_cylinder,
+  ids_in, conflict, created, job, open_cases, workshop, machine_body, new_building, new_machine,
+  supervisor, with_server, add_gas, correct, is_marked, large_cylinder, plan_recovery, recover_gas,
+  void, usual_cylinder,
 }
 
 with scenarios
@@ -98,12 +98,10 @@ test "a building's machines are listed a hundred at a time, in the order of thei
     _ = new_machine(gym, "Roof")
 
     first = supervisor().get("/machines?building_id={library}")
-    expect ids.is_sorted() and first.int_at("items.size") == 100
-    for at in 0..100 { expect first.int_at("items.{at}.id") == ids[at] }
+    expect ids.is_sorted() and ids_in(first) == ids[..100]
 
     last = supervisor().get("/machines?building_id={library}&after={first.text_at("next")}")
-    expect last.int_at("items.size") == 1 and last.int_at("items.0.id") == ids[100]
-    expect not last.contains(`"next"`)
+    expect ids_in(last) == ids[100..] and not last.contains(`"next"`)
   })
 }
 

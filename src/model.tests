@@ -4,8 +4,9 @@ import json
 import random
 import server/scenarios { move_clock }
 import ./scenes {
-  close, close_false_alarm, conflict, correct_job, created, job, new_building, new_cylinder,
-  new_machine, plan_recovery, put_limit, reinstate, supervisor, void, weigh, with_server,
+  read_each, close, close_false_alarm, conflict, correct_job, created, job, new_building,
+  new_cylinder, new_machine, plan_recovery, put_limit, reinstate, supervisor, void, weigh,
+  with_server,
 }
 
 with scenarios
@@ -472,10 +473,10 @@ fn Model.check_losses(self) {
     expect report.int_at("buildings.{at}.lost_g") == inside.sum(machine => @lost_g(machine, @today))
     expect report.int_at("buildings.{at}.open_cases") == inside.count(machine => @has_case(machine))
 
-    path = "buildings.{at}.machines"
-    listed = List.filled_by(
-      report.int_at("{path}.size"),
-      n => (report.int_at("{path}.{n}.id"), report.int_at("{path}.{n}.out_g")),
+    listed = read_each(
+      report,
+      "buildings.{at}.machines",
+      item => (report.int_at("{item}.id"), report.int_at("{item}.out_g")),
     )
     expect listed.sorted() == inside
       .filter(machine => @is_listed(machine))

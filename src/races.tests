@@ -46,6 +46,12 @@ fn send_after(delay: Duration, request: fn() -> Reply) -> Sent {
   Sent { status, began_at, ended_at: Clock.now() }
 }
 
+// Passes a reply on. If it's a 409, it has to have that code.
+fn only_conflict(code: Str, take reply: Reply) -> Reply {
+  if reply.status() == 409 { expect reply.text_at("code") == code }
+  reply
+}
+
 test "racing top-ups that only pass the limit together open one case" {
   lag = each_lag()
   with_server(() => {
@@ -252,17 +258,12 @@ test "of a new machine and a reinstated one that are racing for a name, one gets
     expect retire(machine).status() == 200
     statuses = race(
       lag,
-      () => only_name_taken(supervisor().post("/machines", machine_body(1, "Roof"))),
-      () => only_name_taken(reinstate(machine)),
+      () => only_conflict("name_taken", supervisor().post("/machines", machine_body(1, "Roof"))),
+      () => only_conflict("name_taken", reinstate(machine)),
     )
     expect statuses == (201, 409) or statuses == (409, 200)
     expect ann.get("/machines?status=in_service").int_at("items.size") == 1
   })
-}
-
-fn only_name_taken(take reply: Reply) -> Reply {
-  if reply.status() == 409 { expect reply.text_at("code") == "name_taken" }
-  reply
 }
 
 test "of two corrections of a job that are racing, one replaces it and the other is refused" {
@@ -272,8 +273,8 @@ test "of two corrections of a job that are racing, one replaces it and the other
     id = created(job(ann, "add", cylinder, machine, 20_000, 19_500))
     statuses = race(
       lag,
-      () => only_already_void(correct_job(id, 20_000, 19_600)),
-      () => only_already_void(correct_job(id, 20_000, 19_700)),
+      () => only_conflict("already_void", correct_job(id, 20_000, 19_600)),
+      () => only_conflict("already_void", correct_job(id, 20_000, 19_700)),
     )
     outcome = (statuses, lost_g(machine))
     expect outcome == ((201, 409), 400) or outcome == ((409, 201), 300)
@@ -287,8 +288,8 @@ test "of a job's correction and its void that are racing, just one is recorded" 
     id = created(job(ann, "add", cylinder, machine, 20_000, 19_500))
     statuses = race(
       lag,
-      () => only_already_void(correct_job(id, 20_000, 19_600)),
-      () => only_already_void(void(id)),
+      () => only_conflict("already_void", correct_job(id, 20_000, 19_600)),
+      () => only_conflict("already_void", void(id)),
     )
     outcome =
       (statuses, lost_g(machine), supervisor().get("/entries/voided").text_at("items.0.reason"))
@@ -320,9 +321,4 @@ test "a job that's being corrected still stops an earlier retirement" {
     statuses = race(lag, () => correct_job(id, 20_000, 19_600), () => retire(machine, days_ago: 1))
     expect statuses == (201, 409)
   })
-}
-
-fn only_already_void(take reply: Reply) -> Reply {
-  if reply.status() == 409 { expect reply.text_at("code") == "already_void" }
-  reply
 }

@@ -1,20 +1,16 @@
 // Undoing a retirement.
 import server/scenarios { move_clock }
 import ./scenes {
-  add_gas, close, conflict, created, large_cylinder, lost_g, new_building, new_machine, open_cases,
-  plan_recovery, recover_gas, reinstate, retire, supervisor, technician, with_server,
+  cylinder_and_machine, add_gas, close, conflict, created, large_cylinder, lost_g, new_building,
+  new_machine, open_cases, plan_recovery, recover_gas, reinstate, retire, supervisor, technician,
+  with_server,
 }
 
 with scenarios
 
-// Returns a cylinder, and a machine that holds 10 kg and may lose 1,000 g.
-fn set_up() -> (Int, Int) {
-  (large_cylinder("C-1", 50_000), new_machine(new_building("Library"), "Roof"))
-}
-
 test "a reinstated machine has no final loss, and gets the case that it missed" {
   with_server(() => {
-    (cylinder, machine) = set_up()
+    (cylinder, machine) = cylinder_and_machine()
     path = "/machines/{machine}"
     expect retire(machine).int_at("lost_g") == 10_000
     _ = created(add_gas(cylinder, machine, 1_500, days_ago: 5))
@@ -39,7 +35,7 @@ test "a reinstated machine has no final loss, and gets the case that it missed" 
 
 test "a mistaken retirement doesn't swallow a year that a late job took over the limit" {
   with_server(() => {
-    (cylinder, machine) = set_up()
+    (cylinder, machine) = cylinder_and_machine()
     _ = created(add_gas(cylinder, machine, 800, days_ago: 400))
     expect retire(machine).status() == 200
     late = add_gas(cylinder, machine, 800, days_ago: 100)
@@ -52,7 +48,7 @@ test "a mistaken retirement doesn't swallow a year that a late job took over the
 
 test "reinstating opens no case for a machine that has lost nothing since its repair" {
   with_server(() => {
-    (cylinder, machine) = set_up()
+    (cylinder, machine) = cylinder_and_machine()
     expect close(add_gas(cylinder, machine, 1_500).int_at("open_case_id")).status() == 200
     move_clock(1h)
     expect retire(machine).status() == 200
@@ -62,7 +58,7 @@ test "reinstating opens no case for a machine that has lost nothing since its re
 
 test "a reinstated machine's plans stay canceled, and it takes new ones" {
   with_server(() => {
-    (cylinder, machine) = set_up()
+    (cylinder, machine) = cylinder_and_machine()
     id = created(plan_recovery(supervisor(), cylinder, machine, 500))
     expect retire(machine).status() == 200 and reinstate(machine).status() == 200
     expect supervisor().get("/plans/{id}").text_at("status") == "canceled"
@@ -72,7 +68,7 @@ test "a reinstated machine's plans stay canceled, and it takes new ones" {
 
 test "a machine's history has each retirement as it was sent, and the figures of the one in force" {
   with_server(() => {
-    (_, machine) = set_up()
+    (_, machine) = cylinder_and_machine()
     path = "/machines/{machine}/history"
     expect supervisor().get(path).json_at("retirements") == "[]"
     first_at = retire(machine, handed_over_g: 100).json_at("retirement.retired_at")
@@ -96,7 +92,7 @@ test "a machine's history has each retirement as it was sent, and the figures of
 test "retiring, converting and reinstating change no job's split and no cylinder's history" {
   convert_to: Str? = each(none, "R-32")
   with_server(() => {
-    (cylinder, _) = set_up()
+    (cylinder, _) = cylinder_and_machine()
     machine = new_machine(1, "Attic", starts_empty: true)
     _ = created(add_gas(cylinder, machine, 11_000, days_ago: 90))
     _ = created(recover_gas(cylinder, machine, 3_000, days_ago: 20))

@@ -3,16 +3,11 @@
 import json
 import server/scenarios { move_clock }
 import ./scenes {
-  add_gas, close, created, large_cylinder, new_building, new_machine, open_cases, put_limit, retire,
-  supervisor, with_server,
+  cylinder_and_machine, add_gas, close, created, large_cylinder, new_building, new_machine,
+  open_cases, put_limit, retire, supervisor, with_server,
 }
 
 with scenarios
-
-// Returns a cylinder, and a machine that may lose 1,000 g.
-fn set_up() -> (Int, Int) {
-  (large_cylinder("C-1", 50_000), new_machine(new_building("Library"), "Roof"))
-}
 
 fn repair(machine: Int) {
   expect close(supervisor().get("/machines/{machine}").int_at("open_case_id")).status() == 200
@@ -26,7 +21,7 @@ fn set_charge(machine: Int, grams: Int) {
 
 test "correcting a repaired machine's full charge opens no case, and its next loss does" {
   with_server(() => {
-    (cylinder, machine) = set_up()
+    (cylinder, machine) = cylinder_and_machine()
     _ = created(add_gas(cylinder, machine, 960, days_ago: 100))
     _ = created(add_gas(cylinder, machine, 540, days_ago: 50))
     repair(machine)
@@ -42,7 +37,7 @@ test "correcting a repaired machine's full charge opens no case, and its next lo
 
 test "putting the limit back only opens a case for a repaired machine that has lost more since" {
   with_server(() => {
-    (cylinder, first) = set_up()
+    (cylinder, first) = cylinder_and_machine()
     second = new_machine(1, "Attic")
     for machine in [first, second] {
       _ = created(add_gas(cylinder, machine, 1_500, days_ago: 5))
@@ -61,7 +56,7 @@ test "putting the limit back only opens a case for a repaired machine that has l
 
 test "a correction that shows more loss still opens a repaired machine's case" {
   with_server(() => {
-    (cylinder, converted) = set_up()
+    (cylinder, converted) = cylinder_and_machine()
     expect retire(converted, days_ago: 5, convert_to: "R-32").status() == 200
     repair(converted)
     set_charge(converted, 9_999)
@@ -81,7 +76,7 @@ test "a correction that shows more loss still opens a repaired machine's case" {
 
 test "a late job from before a repair still opens a case" {
   with_server(() => {
-    (cylinder, machine) = set_up()
+    (cylinder, machine) = cylinder_and_machine()
     _ = created(add_gas(cylinder, machine, 1_500, days_ago: 5))
     repair(machine)
     expect add_gas(cylinder, machine, 1, days_ago: 10).contains("open_case_id")

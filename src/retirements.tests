@@ -2,31 +2,24 @@
 import json
 import server/scenarios { move_clock }
 import ./scenes {
-  add_gas, close_false_alarm, conflict, created, final_figures, job, large_cylinder, lost_g,
-  machine_body, new_building, new_cylinder, new_machine, open_cases, plan_recovery, put_limit,
-  recover_gas, retire, supervisor, technician, void, with_server,
+  reported, ids_in, cylinder_and_machine, add_gas, close_false_alarm, conflict, created,
+  final_figures, job, large_cylinder, lost_g, machine_body, new_building, new_cylinder, new_machine,
+  open_cases, plan_recovery, put_limit, recover_gas, retire, supervisor, technician, void,
+  with_server,
 }
 
 with scenarios
-
-// Returns a cylinder, and a machine that holds 10 kg and may lose 1,000 g.
-fn set_up() -> (Int, Int) {
-  (large_cylinder("C-1", 50_000), new_machine(new_building("Library"), "Roof"))
-}
 
 fn retire_at(machine: Int, at: Str) -> scenarios.Reply {
   body = json.object().put("reason", "Scrapped.").put("retired_at", at)
   supervisor().post("/machines/{machine}/retire", body.finish())
 }
 
-fn listed(query: Str) -> List<Int> {
-  page = supervisor().get("/machines{query}")
-  List.filled_by(page.int_at("items.size"), at => page.int_at("items.{at}.id"))
-}
+fn listed(query: Str) -> List<Int> { ids_in(supervisor().get("/machines{query}")) }
 
 test "what wasn't recovered from a scrapped machine is lost, and later entries rework that" {
   with_server(() => {
-    (cylinder, machine) = set_up()
+    (cylinder, machine) = cylinder_and_machine()
     path = "/machines/{machine}"
     _ = created(add_gas(cylinder, machine, 400, days_ago: 30))
     recovery = created(recover_gas(cylinder, machine, 3_000, days_ago: 10))
@@ -68,7 +61,7 @@ test "what wasn't recovered from a scrapped machine is lost, and later entries r
 
 test "a machine can't be retired as of a time before one of its jobs, unless that's void" {
   with_server(() => {
-    (cylinder, machine) = set_up()
+    (cylinder, machine) = cylinder_and_machine()
     recovery = recover_gas(cylinder, machine, 12_000, days_ago: 3)
     expect conflict(retire(machine, days_ago: 4)) == "later_jobs"
     done_at = json.decode<Moment>(recovery.json_at("done_at"))
@@ -83,7 +76,7 @@ test "a machine can't be retired as of a time before one of its jobs, unless tha
 
 test "a job is recorded up to the millisecond of its machine's retirement, and no later" {
   with_server(() => {
-    (cylinder, machine) = set_up()
+    (cylinder, machine) = cylinder_and_machine()
     expect retire_at(machine, "2027-02-01T00:00:00.0009Z").status() == 200
     (last, late) = ("2027-02-01T00:00:00.0005Z", "2027-02-01T00:00:00.001Z")
     _ = created(job(supervisor(), "recover", cylinder, machine, 58_000, 59_000, last))
@@ -97,7 +90,7 @@ test "a job is recorded up to the millisecond of its machine's retirement, and n
 
 test "retiring a machine cancels its open plans, and no others" {
   with_server(() => {
-    (cylinder, machine) = set_up()
+    (cylinder, machine) = cylinder_and_machine()
     (ann, spare) = (technician("ann"), new_cylinder("C-2", 8_000))
     done = created(plan_recovery(ann, cylinder, machine, 100))
     _ = created(recover_gas(cylinder, machine, 0))
@@ -112,13 +105,13 @@ test "retiring a machine cancels its open plans, and no others" {
       == ["done", "canceled", "canceled", "open"]
     expect ann.get("/cylinders/{cylinder}").int_at("reserved_g") == 0
     expect final_figures(machine) == (0, 0)
-    expect reported() == []
+    expect reported("id", "lost_g") == []
   })
 }
 
 test "only machines in service compete for a name" {
   with_server(() => {
-    (_, first) = set_up()
+    (_, first) = cylinder_and_machine()
     expect retire(first).status() == 200
     second = new_machine(1, "Attic")
     expect supervisor().patch("/machines/{second}", `{"name":"Roof"}`).status() == 200
@@ -134,7 +127,7 @@ test "only machines in service compete for a name" {
 
 test "a retirement needs a machine, a reason, a time that has come and a possible weight" {
   with_server(() => {
-    (_, machine) = set_up()
+    (_, machine) = cylinder_and_machine()
     expect retire(99).status() == 404
     expect supervisor().post("/machines/{machine}/retire", `{"reason":" "}`).status() == 400
     expect retire(machine, days_ago: -1).status() == 400
@@ -146,7 +139,7 @@ test "a retirement needs a machine, a reason, a time that has come and a possibl
 
 test "a machine that starts empty has no charge, its first fill, or its full charge" {
   with_server(() => {
-    (cylinder, _) = set_up()
+    (cylinder, _) = cylinder_and_machine()
     [unused, long_pipes, precharged] =
       ["A", "B", "C"].map(name => new_machine(1, name, starts_empty: true)) else panic("three")
     _ = created(add_gas(cylinder, long_pipes, 11_500, days_ago: 100))
@@ -163,7 +156,7 @@ test "a machine that starts empty has no charge, its first fill, or its full cha
 
 test "a final loss can be more than any one weight may be" {
   with_server(() => {
-    (cylinder, _) = set_up()
+    (cylinder, _) = cylinder_and_machine()
     machine = new_machine(1, "Huge", starts_empty: true)
     for _ in 0..2 {
       _ = created(job(supervisor(), "add", cylinder, machine, 1_000_000_000, 8_000))
@@ -175,7 +168,7 @@ test "a final loss can be more than any one weight may be" {
 
 test "a final loss drops out a year after its retirement's date" {
   with_server(() => {
-    (_, machine) = set_up()
+    (_, machine) = cylinder_and_machine()
     expect retire(machine, days_ago: 364).int_at("lost_g") == 10_000
     move_clock(24h)
     expect lost_g(machine) == 0 and final_figures(machine) == (10_000, 0)
@@ -184,7 +177,7 @@ test "a final loss drops out a year after its retirement's date" {
 
 test "a scrapped machine's case stays until it's closed, and a false alarm opens no other" {
   with_server(() => {
-    (cylinder, machine) = set_up()
+    (cylinder, machine) = cylinder_and_machine()
     id = add_gas(cylinder, machine, 1_500, days_ago: 5).int_at("open_case_id")
     _ = created(recover_gas(cylinder, machine, 10_000))
     expect retire(machine).int_at("open_case_id") == id
@@ -195,37 +188,28 @@ test "a scrapped machine's case stays until it's closed, and a false alarm opens
 
 test "a lower limit opens no case for a scrapped machine" {
   with_server(() => {
-    (cylinder, machine) = set_up()
+    (cylinder, machine) = cylinder_and_machine()
     _ = created(add_gas(cylinder, machine, 800, days_ago: 5))
     expect retire(machine, handed_over_g: 10_000).status() == 200
     expect put_limit(5).status() == 200 and open_cases() == 0
   })
 }
 
-// The id and `lost_g` of each machine that the losses report lists.
-fn reported() -> List<(Int, Int)> {
-  (report, path) = (supervisor().get("/reports/losses"), "buildings.0.machines")
-  List.filled_by(
-    report.int_at("{path}.size"),
-    at => (report.int_at("{path}.{at}.id"), report.int_at("{path}.{at}.lost_g")),
-  )
-}
-
 test "the losses report lists a surplus for a year, and no longer the gas that's out" {
   with_server(() => {
-    (cylinder, machine) = set_up()
+    (cylinder, machine) = cylinder_and_machine()
     _ = created(recover_gas(cylinder, machine, 12_000, days_ago: 3))
     expect retire(machine).status() == 200 and final_figures(machine) == (0, 2_000)
 
     earlier = new_machine(1, "Attic")
     done_at = recover_gas(cylinder, earlier, 12_000, days_ago: 400).text_at("done_at")
-    expect reported() == [(machine, 0), (earlier, 0)]
+    expect reported("id", "lost_g") == [(machine, 0), (earlier, 0)]
     expect retire_at(earlier, done_at).status() == 200 and final_figures(earlier) == (0, 2_000)
-    expect reported() == [(machine, 0)]
+    expect reported("id", "lost_g") == [(machine, 0)]
 
     move_clock(24h * 365 - 1m)
-    expect reported() == [(machine, 0)]
+    expect reported("id", "lost_g") == [(machine, 0)]
     move_clock(1m)
-    expect reported() == []
+    expect reported("id", "lost_g") == []
   })
 }

@@ -46,6 +46,15 @@ pub fn conflict(reply: Reply) -> Text {
   reply.text_at("code")
 }
 
+// Calls `read_item` with the path of each item in one of a reply's lists.
+pub fn read_each<T: Owned>(reply: Reply, list: Str, read_item: fn(Str) -> T) -> List<T> {
+  List.filled_by(reply.int_at("{list}.size"), at => read_item("{list}.{at}"))
+}
+
+pub fn ids_in(reply: Reply, list: Str = "items") -> List<Int> {
+  read_each(reply, list, item => reply.int_at("{item}.id"))
+}
+
 pub fn new_building(name: Str) -> Int {
   created(supervisor().post("/buildings", json.object().put("name", name).finish()))
 }
@@ -147,6 +156,11 @@ pub fn large_cylinder(serial: Str, contents_g: Int) -> Int {
   created(supervisor().post("/cylinders", body.finish()))
 }
 
+// A large cylinder, and a machine that's already charged with 10 kg and may lose 1,000 g.
+pub fn cylinder_and_machine(contents_g: Int = 50_000) -> (Int, Int) {
+  (large_cylinder("C-1", contents_g), new_machine(new_building("Library"), "Roof"))
+}
+
 pub fn add_gas(cylinder_id: Int, machine_id: Int, grams: Int, days_ago: Int = 0) -> Reply {
   job_from_last_weight("add", cylinder_id, machine_id, -grams, days_ago)
 }
@@ -180,7 +194,7 @@ pub fn correct_job(id: Int, before_g: Int, after_g: Int, by: TestClient? = none)
 // `path` is a machine's or a cylinder's.
 pub fn is_marked(path: Str) -> Bool { supervisor().get(path).json_at("is_mixed") == "true" }
 
-// Returns whether it's marked as mixed afterwards.
+// Patches a machine or a cylinder, which has to succeed.
 pub fn correct(path: Str, body: Str) -> Bool {
   reply = supervisor().patch(path, body)
   expect reply.status() == 200 and reply.json_at("is_mixed") == "{is_marked(path)}"
@@ -235,6 +249,16 @@ pub fn reinstate(machine_id: Int) -> Reply {
 
 pub fn lost_g(machine_id: Int) -> Int {
   supervisor().get("/machines/{machine_id}").int_at("lost_g")
+}
+
+// Two figures of each machine that the losses report lists for its first building.
+pub fn reported(one: Str, other: Str) -> List<(Int, Int)> {
+  report = supervisor().get("/reports/losses")
+  read_each(
+    report,
+    "buildings.0.machines",
+    item => (report.int_at("{item}.{one}"), report.int_at("{item}.{other}")),
+  )
 }
 
 // A retired machine's final loss and its surplus.

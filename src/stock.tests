@@ -1,7 +1,5 @@
 import json
-import server/db { Db }
 import server/scenarios { Reply, TestClient }
-import server/test_db
 import ./scenes {
   created, new_cylinder, supervisor, technician, weigh, with_server, job, new_building, new_machine,
   usual_cylinder,
@@ -58,22 +56,6 @@ test "an impossible weighing is refused" {
     expect weigh(ann, id, 9_000, done_at: "2027-03-02T00:00:00Z").text_at("field") == "done_at"
     expect weigh(ann, id + 1, 9_000).status() == 404
     expect ann.get("/cylinders/{id}/history").int_at("entries.size") == 0
-  })
-}
-
-test "the database refuses to change or erase a weight" {
-  with_server(() => {
-    _ = created(weigh(supervisor(), new_cylinder("C-1", 9_000), 8_900))
-    with db.Pool = db.new_pool(), Db = test_db.of_scene() {
-      expect db.transaction(
-        tx => tx.execute("update entry set before_g = 9000, after_g = 9000")
-      ) fails _
-      expect db.transaction(tx => tx.execute("delete from entry")) fails _
-      expect db.transaction(tx => tx.execute("update cylinder set opening_g = 8900")) fails _
-      db.transaction(tx => tx.execute("update cylinder set serial = 'C-2'"))
-    }
-
-    expect supervisor().get("/cylinders/1/history").int_at("balance.vanished_g") == 100
   })
 }
 
