@@ -38,7 +38,7 @@ test "an upgrade ends a second token that the admin was issued, and nobody else'
     "insert into account (name, role, token_hash) values ('ann', 'technician', 'other')",
   ]
 
-  with_upgrade(from_step: 21, saved, () => {
+  with_upgrade(from: :admin_has_no_stored_token, saved, () => {
     expect test_db.rows("select name from account where token_hash is not null") == [["ann"]]
   })
 }

@@ -2,7 +2,7 @@
 import server/scenarios { move_clock }
 import server/test_db
 import ./scenes {
-  cylinder_and_machine, add_gas, close, close_false_alarm, conflict, correct, created,
+  cylinder_and_machine, add_gas, close, close_false_alarm, conflict, is_marked_after_patch, created,
   final_figures, is_marked, large_cylinder, lost_g, new_building, new_cylinder, new_machine,
   open_cases, put_limit, recover_gas, reinstate, retire, supervisor, void, with_server,
 }
@@ -19,7 +19,7 @@ test "a converted machine's final loss opens a case, and the new machine starts 
     library = new_building("Library")
     machine = new_machine(library, "Roof", "R-22")
     _ = created(recover_gas(new_cylinder("C-1", 8_000, "R-22"), machine, 8_000, days_ago: 60))
-    expect correct("/machines/{machine}", `{"is_mixed":true}`)
+    expect is_marked_after_patch("/machines/{machine}", `{"is_mixed":true}`)
 
     retired = retire(machine, days_ago: 59, convert_to: "R-407C")
     expect retired.body == supervisor().get("/machines/{machine}").body
@@ -94,7 +94,7 @@ test "a conversion is saved whole or not at all, and keeps what was sent" {
     expect supervisor().get("/machines?status=retired").int_at("items.size") == 0
 
     new = retire(machine, convert_to: "R-32").int_at("retirement.replaced_by_id")
-    expect not correct("/machines/{new}", `{"gas":"R-22","full_charge_g":5}`)
+    expect not is_marked_after_patch("/machines/{new}", `{"gas":"R-22","full_charge_g":5}`)
     expect test_db.rows("select new_gas || ' ' || new_full_charge_g from retirement")[0][0]
       == "R-32 9000"
   })

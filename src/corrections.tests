@@ -3,9 +3,9 @@ import sql { Sql }
 import server/scenarios { Reply, TestClient }
 import server/test_db
 import ./scenes {
-  ids_in, close, conflict, correct, correct_job, created, usual_cylinder, is_marked, job, lost_g,
-  final_figures, new_building, new_cylinder, new_machine, open_cases, plan_recovery, retire,
-  supervisor, technician, void, weigh, with_saved_rows, with_server,
+  ids_in, close, conflict, is_marked_after_patch, correct_job, created, usual_cylinder, is_marked,
+  job, lost_g, final_figures, new_building, new_cylinder, new_machine, open_cases, plan_recovery,
+  retire, supervisor, technician, void, weigh, with_saved_rows, with_server,
 }
 
 with scenarios
@@ -189,7 +189,7 @@ test "a replacement warns like any job, and voiding it doesn't bring the old one
 test "a replacement marks what it mixed, and clears no mark" {
   with_server(() => {
     typo = created(job(set_up(), "recover", cylinder, machine, 15_000, 15_000, days_ago(1)))
-    expect not correct("/machines/{machine}", `{"gas":"R-22"}`)
+    expect not is_marked_after_patch("/machines/{machine}", `{"gas":"R-22"}`)
     expect not is_marked("/cylinders/{cylinder}")
 
     reply = correct_job(typo, 15_000, 15_500)
@@ -212,7 +212,7 @@ test "correcting a job that moved gas marks nothing, whatever has been marked or
     _ = created(plan_recovery(ann, new_cylinder("C-2", 15_000), machine, 1_000))
 
     _ = created(supervisor().post("{path}/reclaims", `{"before_g":15500,"after_g":8000}`))
-    expect not correct(path, `{"is_mixed":false}`)
+    expect not is_marked_after_patch(path, `{"is_mixed":false}`)
     expect correct_job(recovery, 14_500, 15_510).json_at("warnings") == "[]" and not is_marked(path)
   })
 }

@@ -1,7 +1,8 @@
 import server/scenarios
 import ./scenes {
   conflict, created, job, new_machine, plan_recovery, weigh, workshop, cylinder_body, new_cylinder,
-  correct, large_cylinder, new_building, supervisor, void, with_server, usual_cylinder,
+  is_marked_after_patch, large_cylinder, new_building, supervisor, void, with_server,
+  usual_cylinder,
 }
 
 with scenarios
@@ -56,14 +57,14 @@ test "a cylinder that's relabeled with gas in it takes no plan until its mark is
   with_server(() => {
     (id, old_unit) =
       (large_cylinder("C-1", 12_000), new_machine(new_building("Gym"), "Roof", "R-22"))
-    expect not correct("/cylinders/{id}", `{"gas":"r410a"}`)
-    expect correct("/cylinders/{id}", `{"gas":"R-22","is_mixed":false}`)
+    expect not is_marked_after_patch("/cylinders/{id}", `{"gas":"r410a"}`)
+    expect is_marked_after_patch("/cylinders/{id}", `{"gas":"R-22","is_mixed":false}`)
     expect conflict(plan_recovery(supervisor(), id, old_unit, 100)) == "mixed_gases"
-    expect not correct("/cylinders/{id}", `{"is_mixed":false}`)
+    expect not is_marked_after_patch("/cylinders/{id}", `{"is_mixed":false}`)
     _ = created(plan_recovery(supervisor(), id, old_unit, 100))
 
     empty = large_cylinder("C-2", 0)
-    expect not correct("/cylinders/{empty}", `{"gas":"R-22"}`)
+    expect not is_marked_after_patch("/cylinders/{empty}", `{"gas":"R-22"}`)
     _ = created(plan_recovery(supervisor(), empty, old_unit, 100))
   })
 }
@@ -80,7 +81,7 @@ test "a relabeled cylinder is empty if its latest weight is its tare, both as it
     if weight_g < tare_g {
       expect supervisor().patch(path, body).text_at("code") == "under_tare"
     } else {
-      expect correct(path, body) == ((weight_g, tare_g) != (8_000, 8_000))
+      expect is_marked_after_patch(path, body) == ((weight_g, tare_g) != (8_000, 8_000))
     }
   })
 }
@@ -89,7 +90,7 @@ test "relabeling a cylinder doesn't mark the machines that it has filled" {
   with_server(() => {
     (ann, cylinder, machine) = workshop()
     _ = created(job(ann, "add", cylinder, machine, 20_000, 19_500))
-    expect correct("/cylinders/{cylinder}", `{"gas":"R-22"}`)
+    expect is_marked_after_patch("/cylinders/{cylinder}", `{"gas":"R-22"}`)
     expect ann.get("/machines/{machine}").json_at("is_mixed") == "false"
   })
 }
@@ -102,6 +103,6 @@ test "a relabeling goes by the latest weight, even if the room goes by a heavier
     _ = created(job(supervisor(), "recover", id, machine, 8_000, 12_000, "{now - 30s}"))
     shown = supervisor().get("/cylinders/{id}")
     expect shown.int_at("weight_g") == 8_000 and shown.int_at("room_g") == 16_000
-    expect not correct("/cylinders/{id}", `{"gas":"R-22"}`)
+    expect not is_marked_after_patch("/cylinders/{id}", `{"gas":"R-22"}`)
   })
 }

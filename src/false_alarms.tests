@@ -136,7 +136,7 @@ test "a case that was closed before the upgrade is a repair" {
       """,
   ]
 
-  with_upgrade(from_step: 23, saved, () => {
+  with_upgrade(from: :mark_false_alarms, saved, () => {
     _ = created(add_gas(large_cylinder("C-1", 50_000), 1, 1_500, days_ago: 5))
     expect supervisor().get("/cases/1").json_at("false_alarm") == "false"
     expect close_false_alarm(2).status() == 200 and open_cases() == 0

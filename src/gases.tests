@@ -4,8 +4,8 @@ import random
 import sql { Sql }
 import server/scenarios
 import ./scenes {
-  add_gas, correct, created, is_marked, new_building, new_cylinder, new_machine, plan_recovery,
-  retire, supervisor, with_server, with_upgrade,
+  add_gas, is_marked_after_patch, created, is_marked, new_building, new_cylinder, new_machine,
+  plan_recovery, retire, supervisor, with_server, with_upgrade,
 }
 
 with scenarios
@@ -21,8 +21,8 @@ test "a machine takes R-410A, and is recovered into it, by any of its names" {
     expect add_gas(cylinder, machine, 100).json_at("warnings") == "[]"
     _ = created(plan_recovery(supervisor(), cylinder, machine, 100))
 
-    expect not correct("/cylinders/{cylinder}", `{"gas":"410A"}`)
-    expect not correct("/machines/{machine}", `{"gas":"HFC 410A"}`)
+    expect not is_marked_after_patch("/cylinders/{cylinder}", `{"gas":"410A"}`)
+    expect not is_marked_after_patch("/machines/{machine}", `{"gas":"HFC 410A"}`)
   })
 }
 
@@ -36,9 +36,6 @@ test "a gas is shown by its R number, if it has one" {
   })
 }
 
-// The migration that respells saved names.
-const respelling = 39
-
 test "a name that was saved before the upgrade is respelled, which sets and clears no mark" {
   saved: List<Sql> = [
     """
@@ -51,7 +48,7 @@ test "a name that was saved before the upgrade is respelled, which sets and clea
       """,
   ]
 
-  with_upgrade(from_step: respelling, saved, () => {
+  with_upgrade(from: :respell_machine_gases, saved, () => {
     for list in ["/machines", "/cylinders"] {
       expect gas_of("{list}/1") == "R410A" and gas_of("{list}/2") == "R410A"
       expect not is_marked("{list}/1") and is_marked("{list}/2")
@@ -108,13 +105,13 @@ test "every route and the upgrade spell a name alike, even one of the longest" {
       """,
   ]
 
-  with_upgrade(from_step: respelling, saved, () => {
+  with_upgrade(from: :respell_machine_gases, saved, () => {
     _ = (new_machine(1, "New", name), new_cylinder("New", 15_000, name))
     _ = (new_machine(1, "Corrected", "R-32"), new_cylinder("Corrected", 8_000, "R-32"))
     for list in ["/machines", "/cylinders"] {
-      expect not correct("{list}/3", json.object().put("gas", name).finish())
+      expect not is_marked_after_patch("{list}/3", json.object().put("gas", name).finish())
       for id in 1..=3 {
-        expect not correct("{list}/{id}", `{"is_mixed":false}`)
+        expect not is_marked_after_patch("{list}/{id}", `{"is_mixed":false}`)
         expect gas_of("{list}/{id}") == expected
       }
 

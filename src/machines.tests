@@ -2,8 +2,8 @@ import json
 import server/scenarios
 import ./scenes {
   ids_in, conflict, created, job, open_cases, workshop, machine_body, new_building, new_machine,
-  supervisor, with_server, add_gas, correct, is_marked, large_cylinder, plan_recovery, recover_gas,
-  void, usual_cylinder,
+  supervisor, with_server, add_gas, is_marked_after_patch, is_marked, large_cylinder, plan_recovery,
+  recover_gas, void, usual_cylinder,
 }
 
 with scenarios
@@ -55,7 +55,7 @@ test "correcting a machine's gas marks the cylinder that took it, and what that 
     _ = created(recover_gas(cylinder, a, 3_000, days_ago: 10))
     _ = created(add_gas(cylinder, b, 500, days_ago: 5))
 
-    expect not correct("/machines/{a}", `{"gas":"R-22"}`)
+    expect not is_marked_after_patch("/machines/{a}", `{"gas":"R-22"}`)
     expect is_marked("/cylinders/{cylinder}") and is_marked("/machines/{b}")
     expect conflict(plan_recovery(supervisor(), cylinder, new_machine(library, "Third"), 100))
       == "mixed_gases"
@@ -67,12 +67,12 @@ test "a machine that was topped up with what's now another gas is marked, whatev
     (_, cylinder, machine) = workshop()
     path = "/machines/{machine}"
     _ = created(add_gas(cylinder, machine, 500))
-    expect correct(path, `{"gas":"R-22","is_mixed":false}`)
+    expect is_marked_after_patch(path, `{"gas":"R-22","is_mixed":false}`)
       and not is_marked("/cylinders/{cylinder}")
 
     // A request that doesn't change the gas can clear it.
-    expect not correct(path, `{"gas":"r22","is_mixed":false}`)
-    expect not correct(path, `{"name":"Attic"}`)
+    expect not is_marked_after_patch(path, `{"gas":"r22","is_mixed":false}`)
+    expect not is_marked_after_patch(path, `{"name":"Attic"}`)
   })
 }
 
@@ -83,10 +83,10 @@ test "a correction skips a void job, one that moved nothing, and a cylinder with
     _ = created(recover_gas(cylinder, machine, 0))
     relabeled = large_cylinder("C-2", 0)
     _ = created(recover_gas(relabeled, machine, 500))
-    expect correct("/cylinders/{relabeled}", `{"gas":"R-22"}`)
-    expect not correct("/cylinders/{relabeled}", `{"is_mixed":false}`)
+    expect is_marked_after_patch("/cylinders/{relabeled}", `{"gas":"R-22"}`)
+    expect not is_marked_after_patch("/cylinders/{relabeled}", `{"is_mixed":false}`)
 
-    expect not correct("/machines/{machine}", `{"gas":"R-22"}`)
+    expect not is_marked_after_patch("/machines/{machine}", `{"gas":"R-22"}`)
     expect not is_marked("/cylinders/{cylinder}") and not is_marked("/cylinders/{relabeled}")
   })
 }
@@ -128,7 +128,7 @@ test "a mark that's set by hand only follows the gas that moves afterwards" {
     (library, cylinder) = (new_building("Library"), usual_cylinder())
     machine = new_machine(library, "Roof")
     _ = created(recover_gas(cylinder, machine, 4_000, days_ago: 5))
-    expect correct("/machines/{machine}", `{"is_mixed":true}`)
+    expect is_marked_after_patch("/machines/{machine}", `{"is_mixed":true}`)
     expect not is_marked("/cylinders/{cylinder}")
     _ = created(plan_recovery(supervisor(), cylinder, new_machine(library, "Attic"), 1_000))
 

@@ -2,8 +2,8 @@
 import random
 import server/scenarios { Reply, move_clock }
 import ./scenes {
-  correct, created, is_marked, job, new_building, new_cylinder, new_machine, supervisor, void,
-  with_server,
+  is_marked_after_patch, created, is_marked, job, new_building, new_cylinder, new_machine,
+  supervisor, void, with_server,
 }
 
 with scenarios
@@ -113,7 +113,7 @@ test "whatever a machine's real gas has reached is marked, whenever its label is
       }
 
       if at == corrected_after {
-        _ = correct("/machines/{other_gas}", `{"gas":"R-22","is_mixed":false}`)
+        _ = is_marked_after_patch("/machines/{other_gas}", `{"gas":"R-22","is_mixed":false}`)
       }
     }
 
@@ -179,7 +179,7 @@ test "whatever holds another gas is marked, however late jobs and clearings foll
       move_clock(24h)
       if rng.below(2) == 0 {
         path = draw_move(edit rng).ends().0
-        expect not correct(path, `{"is_mixed":false}`)
+        expect not is_marked_after_patch(path, `{"is_mixed":false}`)
         if marks.marked.has(path) { marks.clearings.push(Clearing { path, day: today }) }
         _ = marks.marked.swap_remove(path)
       }

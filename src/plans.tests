@@ -2,7 +2,7 @@ import tasks
 import server/scenarios
 import ./scenes {
   conflict, created, job, new_cylinder, new_machine, plan_recovery, supervisor, technician, weigh,
-  with_server, workshop, correct, new_building, usual_cylinder,
+  with_server, workshop, is_marked_after_patch, new_building, usual_cylinder,
 }
 
 with scenarios
@@ -105,10 +105,10 @@ test "every plan into a cylinder shows a hazard while its limit is too low or it
     expect supervisor().get(path).int_at("room_g") == -1
     expect hazards(ids) == ["over_fill_limit", "over_fill_limit"]
 
-    expect correct(path, `{"is_mixed":true}`)
+    expect is_marked_after_patch(path, `{"is_mixed":true}`)
     expect hazards(ids) == ["mixed_gases", "mixed_gases"]
 
-    expect not correct(path, `{"is_mixed":false,"fill_limit_g":20000}`)
+    expect not is_marked_after_patch(path, `{"is_mixed":false,"fill_limit_g":20000}`)
     expect hazards(ids) == ["", ""]
   })
 }

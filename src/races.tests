@@ -3,9 +3,9 @@
 import tasks
 import server/scenarios { Reply, kill, set_peer, start, wait }
 import ./scenes {
-  close, close_false_alarm, correct, correct_job, created, lost_g, is_marked, new_building, job,
-  new_cylinder, new_machine, open_cases, plan_recovery, put_limit, machine_body, reinstate, retire,
-  supervisor, technician, void, with_server, workshop,
+  close, close_false_alarm, is_marked_after_patch, correct_job, created, lost_g, is_marked,
+  new_building, job, new_cylinder, new_machine, open_cases, plan_recovery, put_limit, machine_body,
+  reinstate, retire, supervisor, technician, void, with_server, workshop,
 }
 
 with scenarios
@@ -158,7 +158,7 @@ test "a late top-up that's racing the clearing of its cylinder marks its machine
   lag = each_lag()
   with_server(() => {
     (ann, cylinder, machine) = workshop()
-    expect correct("/cylinders/{cylinder}", `{"is_mixed":true}`)
+    expect is_marked_after_patch("/cylinders/{cylinder}", `{"is_mixed":true}`)
     statuses = race(
       lag,
       () => job(ann, "add", cylinder, machine, 20_000, 19_500, "2027-02-01T00:00:00Z"),

@@ -13,13 +13,26 @@ const admin_token: Str = "the admin's token for tests"
 pub fn with_server(scene: fn()) { with_saved_rows([], scene) }
 
 pub fn with_saved_rows(inserts: [Sql], scene: fn()) {
-  with_upgrade(from_step: database.Migrations.steps.size, inserts, scene)
+  with_rows_before(database.Migrations.steps.size, inserts, scene)
+}
+
+// The migrations that tests upgrade from, by their names in database.stet. A step's name can't be
+// read from outside the library, but its position never changes.
+pub table Migration         | position: Size {
+  admin_has_no_stored_token | 21
+  mark_false_alarms         | 23
+  date_clearings            | 24
+  respell_machine_gases     | 39
 }
 
 // The rows are saved before that migration, and the server runs the rest as it starts.
-pub fn with_upgrade(from_step: Size, inserts: [Sql], scene: fn()) {
+pub fn with_upgrade(from: Migration, inserts: [Sql], scene: fn()) {
+  with_rows_before(from.position, inserts, scene)
+}
+
+fn with_rows_before(position: Size, inserts: [Sql], scene: fn()) {
   (settings, steps) = (["ADMIN_TOKEN={admin_token}"], database.Migrations.steps)
-  test_db.run(main.main, steps[..from_step], settings: settings, inserts: inserts, scene)
+  test_db.run(main.main, steps[..position], settings: settings, inserts: inserts, scene)
 }
 
 pub fn with_token(name: Str, token: Str) -> TestClient {
@@ -195,7 +208,7 @@ pub fn correct_job(id: Int, before_g: Int, after_g: Int, by: TestClient? = none)
 pub fn is_marked(path: Str) -> Bool { supervisor().get(path).json_at("is_mixed") == "true" }
 
 // Patches a machine or a cylinder, which has to succeed.
-pub fn correct(path: Str, body: Str) -> Bool {
+pub fn is_marked_after_patch(path: Str, body: Str) -> Bool {
   reply = supervisor().patch(path, body)
   expect reply.status() == 200 and reply.json_at("is_mixed") == "{is_marked(path)}"
   is_marked(path)
