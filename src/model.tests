@@ -1,4 +1,4 @@
-// The whole server against a plain model of NOTES.md. The proofs can't see what a statement reads
+// The whole server against a plain model of its rules. The proofs can't see what a statement reads
 // or writes, so this is what checks the SQL. The model shares no code with the server.
 import json
 import random
@@ -10,6 +10,60 @@ import ./scenes {
 }
 
 with scenarios
+
+// ## Kinds of run
+// Each run takes 80 random steps, and compares the server with the model after each.
+
+// Large recoveries excuse most top-ups, which leaves few cases, and retired machines take few jobs.
+// So only some runs have each. In one that `corrects_jobs`, a third of the steps try to correct a
+// recent job, and the rest are drawn from its mix.
+table Run                 | count: Size | mix: Mix     | largest_recovery_g: Int | corrects_jobs: Bool {
+  plain                   | 8           | :in_service  | 2_000                   | false
+  large_recoveries        | 4           | :in_service  | 10_000                  | false
+  large_and_retiring      | 3           | :retiring    | 10_000                  | false
+  retiring                | 5           | :retiring    | 2_000                   | false
+  retiring_and_correcting | 4           | :retiring    | 2_000                   | true
+  correcting              | 4           | :in_service  | 2_000                   | true
+  about_cases             | 8           | :about_cases | 2_000                   | false
+}
+
+// The first two mixes close few cases, and soon leave their machines far over the limit. The third
+// closes many, and its jobs are very late. An entry's lateness is drawn from `days_late`.
+table Mix     | days_late: [Int] {
+  in_service  | mostly_prompt
+  retiring    | mostly_prompt
+  about_cases | very_late
+}
+
+const mostly_prompt: [Int] = [0, 0, 0, 1, 1, 2, 30, 200, 364, 365]
+const very_late: [Int] = [0, 200, 300, 364, 400, 400]
+
+// Each kind of step's chances of being drawn, in each mix.
+table Step        | in_service: Size | retiring: Size | about_cases: Size {
+  job             | 6                | 6              | 3
+  check           | 1                | 1              | 0
+  void            | 2                | 2              | 2
+  correct_machine | 1                | 1              | 1
+  set_limit       | 1                | 1              | 1
+  close_case      | 2                | 2              | 4
+  plan            | 2                | 2              | 0
+  cancel_plan     | 1                | 1              | 0
+  retire          | 0                | 2              | 1
+  reinstate       | 0                | 2              | 2
+}
+
+fn Mix.chances(self, step: Step) -> Size {
+  match self {
+    :in_service => step.in_service
+    :retiring => step.retiring
+    :about_cases => step.about_cases
+  }
+}
+
+fn Mix.draw(self, edit rng: random.Rng) -> Step {
+  steps = Step.all.flat_map(step => List.filled(@chances(step), step))
+  steps[rng.below(steps.size)]
+}
 
 // ## The model
 // Its times are whole days. Jobs are done and machines are retired as of the start of a day, and
@@ -50,11 +104,8 @@ data Case {
 }
 
 data Model {
+  run: Run,
   units: List<Unit>,
-  largest_recovery_g: Int,
-  has_retirements: Bool,
-  has_replacements: Bool,
-  is_about_cases: Bool,
   today: Int = 0,
   percents: List<(Int, Int)> = [],  // Each new limit's day and percentage.
   records: List<Record> = [],
@@ -63,7 +114,7 @@ data Model {
 }
 
 const opening_g = 20_000
-const heaviest_g = 28_000  // a cylinder's tare and its fill limit
+const full_cylinder_g = 28_000  // its tare and its fill limit
 
 fn Model.in_order(self) -> List<Record> {
   @records.filter(each => not each.is_void).sorted_by(each => (each.day, each.turn))
@@ -183,7 +234,7 @@ fn Model.weight_g(self, cylinder: Int) -> Int {
 
 fn Model.room_g(self, cylinder: Int) -> Int {
   held_g = @open_plans.filter(plan => plan.cylinder == cylinder).sum(plan => plan.grams)
-  heaviest_g - @weight_g(cylinder) - held_g
+  full_cylinder_g - @weight_g(cylinder) - held_g
 }
 
 // The grams that vanished, and that appeared, after the day `since`.
@@ -216,56 +267,49 @@ fn Model.step(edit self, edit rng: random.Rng) {
   was = copy self
   (cylinder, machine) = (pick(edit rng, [1, 2]), pick(edit rng, @machines()))
   var since = @today
-  if @has_replacements and not @records.is_empty() and rng.below(3) == 0 {
-    return @open_cases(was, since: @replace_job(edit rng))
+  if @run.corrects_jobs and not @records.is_empty() and rng.below(3) == 0 {
+    return @open_cases(was, since: @correct_job(edit rng))
   }
 
-  // Most runs have few closings, and soon leave their machines far over the limit.
-  kind = if @is_about_cases {
-    pick(edit rng, [0, 0, 0, 7, 7, 9, 10, 11, 11, 11, 11, 16, 18, 18])
-  } else {
-    rng.below(if @has_retirements { 20 } else { 16 })
-  }
-
+  kind = @run.mix.draw(edit rng)
   match kind {
-    0..=5 => since = @record(edit rng, cylinder, machine)
-    6 => since = @record(edit rng, cylinder, none)
-    7 | 8 => if not @records.is_empty() { since = @void(rng.below(@records.size)) }
-    9 => {
-      @correct(machine, pick(edit rng, [2_000, 5_000, 10_000]), starts_empty: rng.below(2) == 0)
+    :job => since = @record(edit rng, cylinder, machine)
+    :check => since = @record(edit rng, cylinder, none)
+    :void => if not @records.is_empty() { since = @void(rng.below(@records.size)) }
+    :correct_machine => {
+      @correct_machine(
+        machine,
+        pick(edit rng, [2_000, 5_000, 10_000]),
+        starts_empty: rng.below(2) == 0,
+      )
       since = Int.min_value()
     }
-    10 => @set_limit(pick(edit rng, [5, 10, 50]))
-    11 | 12 => @close(machine, is_false_alarm: rng.below(2) == 0)
-    13 | 14 => {
+    :set_limit => @set_limit(pick(edit rng, [5, 10, 50]))
+    :close_case => @close(machine, is_false_alarm: rng.below(2) == 0)
+    :plan => {
       room_g = max(@room_g(cylinder), 1)
       @plan(cylinder, machine, pick(edit rng, [1_000, 2_000, room_g, room_g + 1]))
     }
-    15 => if @open_plans.pop() is some(plan) {
+    :cancel_plan => if @open_plans.pop() is some(plan) {
       expect supervisor().post("/plans/{plan.id}/cancel", "").status() == 200
     }
-    16 | 17 => since = @retire(edit rng, machine)
-    else => @reinstate(machine)
+    :retire => since = @retire(edit rng, machine)
+    :reinstate => @reinstate(machine)
   }
 
-  @open_cases(was, since, is_setting: kind is 9 | 10)
+  @open_cases(was, since, is_setting: kind is :correct_machine | :set_limit)
 }
 
 // Records a job, or a check if there's no machine, and returns its day.
 fn Model.record(edit self, edit rng: random.Rng, cylinder: Int, machine: Int?) -> Int {
-  var day = @today
-    - if @is_about_cases {
-      pick(edit rng, [0, 200, 300, 364, 400, 400])
-    } else {
-      pick(edit rng, [0, 0, 0, 1, 1, 2, 30, 200, 364, 365])
-    }
+  var day = @today - pick(edit rng, @run.mix.days_late)
 
   // A replacement's place only matters among records that have the same time.
-  if @has_replacements and @records.last() is some(last) and rng.below(3) > 0 { day = last.day }
+  if @run.corrects_jobs and @records.last() is some(last) and rng.below(3) > 0 { day = last.day }
   (at, before_g) = ("{@time_of(day)}", pick(edit rng, [19_000, 20_000, 24_000]))
   var after_g = before_g
   if machine is some(id) {
-    after_g += pick(edit rng, [-2_000, -1_000, -500, -500, -1, 0, 500, @largest_recovery_g])
+    after_g += pick(edit rng, [-2_000, -1_000, -500, -500, -1, 0, 500, @run.largest_recovery_g])
     kind = if after_g < before_g { "add" } else { "recover" }
     reply = job(supervisor(), kind, cylinder, id, before_g, after_g, at)
     if @units[id - 1].end is some(end) and day > end.day {
@@ -289,10 +333,10 @@ fn Model.record(edit self, edit rng: random.Rng, cylinder: Int, machine: Int?) -
 }
 
 // Tries to correct the weights of one of the latest records, and returns its day.
-fn Model.replace_job(edit self, edit rng: random.Rng) -> Int {
+fn Model.correct_job(edit self, edit rng: random.Rng) -> Int {
   at = @records.size - 1 - rng.below(min(@records.size, 8))
   (mistake, before_g) = (@records[at], pick(edit rng, [19_000, 20_000, 24_000]))
-  moved_g = pick(edit rng, [-1, 0, 499, 500, 1_000, 2_000, @largest_recovery_g])
+  moved_g = pick(edit rng, [-1, 0, 499, 500, 1_000, 2_000, @run.largest_recovery_g])
   after_g = if mistake.is_add { before_g - moved_g } else { before_g + moved_g }
   reply = correct_job(at + 1, before_g, after_g)
   if mistake.machine is none {
@@ -318,7 +362,7 @@ fn Model.void(edit self, at: Int) -> Int {
   record.day
 }
 
-fn Model.correct(edit self, machine: Int, charge_g: Int, starts_empty: Bool) {
+fn Model.correct_machine(edit self, machine: Int, charge_g: Int, starts_empty: Bool) {
   body = json.object().put("full_charge_g", charge_g).put("starts_empty", starts_empty).finish()
   expect supervisor().patch("/machines/{machine}", body).status() == 200
   @units[machine - 1] = Unit { ..@units[machine - 1], charge_g, starts_empty }
@@ -499,24 +543,19 @@ fn Model.check_cylinders(self) {
 }
 
 test "the server agrees with a plain model after each of 80 steps" {
-  // Large recoveries excuse most top-ups, which leaves few cases. So only some runs have them.
-  // Retired machines take few jobs, so the same goes for those. Later runs also correct jobs, and
-  // the last are about cases, with jobs that are very late.
-  seed = each(0..36)
+  runs = Run.all.flat_map(run => List.filled(run.count, run))
+  seed = each(0..runs.size)
   var rng = random.new(seed)
   set_time_limit(5m)
   with_server(() => {
     (library, gym) = (new_building("Library"), new_building("Gym"))
     var model = Model {
+      run: runs[seed],
       units: [
         Unit { building: library, name: "A", starts_empty: false },
         Unit { building: gym, name: "B", starts_empty: false },
         Unit { building: gym, name: "C", starts_empty: true },
       ],
-      largest_recovery_g: if 8 <= seed < 15 { 10_000 } else { 2_000 },
-      has_retirements: 12 <= seed < 24 or seed >= 28,
-      has_replacements: 20 <= seed < 28,
-      is_about_cases: seed >= 28,
     }
 
     for unit in model.units {
@@ -530,7 +569,7 @@ test "the server agrees with a plain model after each of 80 steps" {
       model.check_cases()
       model.check_losses()
       model.check_cylinders()
-      if model.has_retirements { model.check_retirements() }
+      if model.run.mix.chances(:retire) > 0 { model.check_retirements() }
     }
   })
 }
