@@ -186,7 +186,7 @@ test "a replacement warns like any job, and voiding it doesn't bring the old one
   })
 }
 
-test "a replacement marks what it mixed, and clears no mark" {
+test "correcting a job of 0 g marks what it mixed, and correcting it back clears no mark" {
   with_server(() => {
     typo = created(job(set_up(), "recover", cylinder, machine, 15_000, 15_000, days_ago(1)))
     expect not is_marked_after_patch("/machines/{machine}", `{"gas":"R-22"}`)

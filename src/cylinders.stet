@@ -83,13 +83,14 @@ data CylinderView is Json {
 }
 
 fn view(edit tx: Tx, cylinder: Cylinder) -> CylinderView {
-  (weight_g, now) = (entries.latest_weight(edit tx, cylinder), space(edit tx, cylinder))
+  weight_g = entries.latest_weight(edit tx, cylinder)
+  free_space = space(edit tx, cylinder)
   CylinderView {
     cylinder: Flat(cylinder),
     weight_g,
     contents_g: weight_g - cylinder.tare_g,
-    reserved_g: now.reserved_g,
-    room_g: now.room_g(),
+    reserved_g: free_space.reserved_g,
+    room_g: free_space.room_g(),
   }
 }
 

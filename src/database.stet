@@ -163,6 +163,9 @@ pub Migrations is db.Schema {
     //
     // `db_rules.on_insert` would make jobs take turns, and test/campus.py take nearly twice as
     // long. A plain trigger is enough, because every transaction is serializable.
+    //
+    // The trigger is still in use, but this body of `check_new_plan` is superseded. The one in
+    // force is in `plan_fits_heaviest_weight`.
     db.step(
       "new_plan_is_safe",
       """
@@ -340,7 +343,8 @@ pub Migrations is db.Schema {
     ),
 
     // Among entries with the same `done_at`, a replacement goes by its original's id. An older
-    // build would count it last, and find leaks and gaps that aren't there.
+    // build would count it last, and find leaks and gaps that aren't there. This `check_new_plan`
+    // is superseded too.
     db.step(
       "keep_corrected_places",
       """
@@ -393,7 +397,8 @@ pub Migrations is db.Schema {
         """,
     ),
 
-    // This finds the weight as `entries.heaviest_weight` does.
+    // This is the `check_new_plan` that's in force, and `new_plan_is_safe` says why there is one.
+    // It finds the weight as `entries.heaviest_weight` does.
     db.step(
       "plan_fits_heaviest_weight",
       """

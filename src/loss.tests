@@ -31,7 +31,7 @@ test "a recovery excuses gas only once, and never an earlier top-up" {
   expect losses(0, [500, -500]) == [500, 0]
 }
 
-test "a first fill isn't a leak, whatever its size or number of cylinders" {
+test "a first fill takes any amount on its first day, and up to the full charge on the next few" {
   expect losses(5_000, [5_200, 100]) == [0, 100]
   expect losses(5_000, [0, 5_200]) == [0, 0]
   expect losses(5_000, [2_000, 2_000, 1_000, 100]) == [0, 0, 0, 100]

@@ -1,6 +1,12 @@
 #!/bin/sh
-# Asks the built server its largest questions, with 1,000 machines and 200,000 jobs over twenty
-# years. One machine has 10,000 of those, half start empty, and every job follows a gap of 1 g.
+# Asks the built server its largest questions, checks the answers and prints how long each took. The
+# scenes share one database, and each builds on those before it:
+#
+# 1. The reports, lists and histories, and a new limit, over twenty years of a campus.
+# 2. Recording, voiding and correcting jobs, and a false alarm, on a machine with 30,000 top-ups.
+# 3. A corrected gas, and then a corrected job, whose mixture reaches every machine and cylinder.
+# 4. Retiring, reinstating and converting scene 2's machine, and a report with 1,000 retired.
+# 5. A plan into a cylinder with 30,000 checks in one hour, and a missed year among 30,000 top-ups.
 set -e
 command -v psql > /dev/null || { echo "psql isn't installed" > "$SKIP_FILE"; exit 0; }
 
@@ -10,6 +16,8 @@ server=$!
 trap 'kill $server' EXIT
 curl -sf --retry 60 --retry-delay 1 --retry-connrefused -o /dev/null "$URL/healthz"
 
+# There are 1,000 machines and 200,000 jobs. One machine has 10,000 of those, half start empty, and
+# every job follows a gap of 1 g.
 psql -q -v ON_ERROR_STOP=1 "$DATABASE_URL" <<'SQL'
 insert into building (name) select 'B' || n from generate_series(1, 50) n;
 insert into machine (building_id, name, gas, full_charge_g, starts_empty)
